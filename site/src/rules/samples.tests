@@ -1,8 +1,10 @@
 // Boards for the tests to share.
 import ./board { Board }
 import ./grid { Cell, Direction, cell_at, columns, rows }
+import ./machine { Beat, Machine, MarbleCount }
 import ./piece { Chute, Fork, Piece }
 import ./sketch
+import ./track { Track }
 
 // The cell with a name such as "C4".
 pub fn cell(name: Str) -> Cell {
@@ -64,4 +66,8 @@ fn piece_for(tile: Tile) -> Piece {
     :crossing => :crossing
     :rocker(is_down_first) => :rocker(if is_down_first { Fork.down_right } else { Fork.right_down })
   }
+}
+
+pub fn machine_for(board: Board, beat: Beat = 3, marble_count: MarbleCount = 36) -> Machine {
+  Machine { track: Track.of(board) else panic("the track is open"), beat, marble_count }
 }

@@ -1,0 +1,180 @@
+// A closed track with its screw and its marbles, and what one tick does to them.
+import ./grid { Cell, cell_count }
+import ./piece { Piece }
+import ./track { Lane, Track, first_lane, onward }
+
+// The screw has this many pockets, and each turn moves every marble in it up by one.
+pub const pocket_count = 10
+
+// How long a marble takes to roll the length of the tray, if nothing is in its way.
+pub const tray_ticks = 14
+
+pub const fewest_marbles = 12
+pub const most_marbles = 36
+pub const fastest_beat = 2
+pub const slowest_beat = 6
+
+pub type MarbleCount = Int where fewest_marbles <= it <= most_marbles
+
+// The number of ticks in one turn of the screw.
+pub type Beat = Int where fastest_beat <= it <= slowest_beat
+
+// Where a marble is. Marbles wait in line in the tray, where the front one has place 0.
+pub type Spot =
+  | tray(place: Int, ticks_to_roll: Int)
+  | screw(pocket: Int)
+  | track(lane: Lane, ticks_spent: Int)
+
+// Everything that changes as a machine runs.
+pub data State {
+  // Each marble keeps its own index for good, so two that have traded spots make a different state.
+  marbles: List<Spot>,
+
+  // How many ticks the screw is into its turn.
+  phase: Int,
+
+  // For each cell in reading order, whether it has a rocker that's tipped to its second way.
+  tipped: List<Bool>,
+}
+
+pub data Machine { track: Track, beat: Beat, marble_count: MarbleCount }
+
+// Whether the state is one of this machine's: every marble is there, and none is off the track.
+pub spec fn Machine.holds(self, state: State) -> Bool {
+  state.marbles.size == @marble_count
+    and state.tipped.size == cell_count
+    and 0 <= state.phase < @beat
+    and every spot in state.marbles { @has_spot(spot) }
+}
+
+pub spec fn Machine.has_spot(self, spot: Spot) -> Bool {
+  match spot {
+    :tray(_, ticks_to_roll) => 0 <= ticks_to_roll <= tray_ticks
+    :screw(pocket) => 0 <= pocket < pocket_count
+    :track(lane, ticks_spent) => @track.lanes.has(lane) and ticks_spent >= 0
+  }
+}
+
+// All the marbles start in the tray, in order.
+pub fn Machine.start(self) -> State {
+  claim @holds(result)
+
+  State {
+    marbles: List.filled_by(@marble_count, place => Spot.tray(place, 0)),
+    phase: 0,
+    tipped: List.filled(cell_count, false),
+  }
+}
+
+pub fn Machine.piece_at(self, cell: Cell) -> Piece {
+  @track.board.at(cell) else panic("a closed track has a piece in every lane")
+}
+
+// Whether the screw finishes a turn as this tick ends.
+pub fn Machine.is_turning(self, state: State) -> Bool { state.phase == @beat - 1 }
+
+// The marble that the screw accepts as this tick ends, if any.
+pub fn Machine.boarding(self, state: State) -> Int? {
+  if @is_turning(state) { state.marbles.find_where(spot => spot is :tray(0, 0)) } else { none }
+}
+
+// The state one tick later.
+pub fn Machine.next(self, state: State) -> State {
+  proved require @holds(state)
+  claim result.marbles.size == state.marbles.size
+  claim @holds(result)
+
+  boarding = @boarding(state)
+  line_end = end_of_line(state.marbles)
+  marbles = List.filled_by(state.marbles.size, marble => {
+    moved = @move(state, state.marbles[marble], line_end)
+    if boarding is none { moved } else if boarding == marble { :screw(0) } else { step_up(moved) }
+  })
+
+  phase = if @is_turning(state) { 0 } else { state.phase + 1 }
+  State { marbles, phase, tipped: @tip_rockers(state) }
+}
+
+// Where a marble goes in one tick, if the screw accepts none.
+fn Machine.move(self, state: State, spot: Spot, line_end: Int) -> Spot {
+  match spot {
+    :tray(place, ticks_to_roll) => :tray(place, max(ticks_to_roll - 1, 0))
+    :screw(_) if not @is_turning(state) => spot
+    :screw(pocket) if pocket + 1 < pocket_count => :screw(pocket + 1)
+    :screw(_) => :track(first_lane, 0)
+    :track(lane, spent) if spent < @piece_at(lane.cell).ticks() - 1 => :track(lane, spent + 1)
+    :track(lane, _) => @leave(state, lane, line_end)
+  }
+}
+
+fn Machine.leave(self, state: State, lane: Lane, line_end: Int) -> Spot {
+  exit = @piece_at(lane.cell).exit(lane.heading, state.tipped[lane.cell.index()])
+  match onward(@track.board, lane, exit) {
+    :lane(next) => :track(next, 0)
+    :tray => :tray(line_end, tray_ticks)
+    :loose_end | :head_on => panic("every way on a closed track leads on")
+  }
+}
+
+// When the screw accepts the tray's front marble, the others move up by one place.
+fn step_up(spot: Spot) -> Spot {
+  if spot is :tray(place, ticks_to_roll) { :tray(place - 1, ticks_to_roll) } else { spot }
+}
+
+// The first place in the tray that's behind all of the marbles there.
+fn end_of_line(marbles: [Spot]) -> Int {
+  var end = 0
+  for spot in marbles {
+    if spot is :tray(place, _) { end = max(end, place + 1) }
+  }
+
+  end
+}
+
+// A marble tips a rocker the other way as it leaves.
+fn Machine.tip_rockers(self, state: State) -> List<Bool> {
+  var tipped = state.tipped
+  for spot in state.marbles {
+    if spot is :track(lane, _) and @piece_at(lane.cell) is :rocker(_) {
+      tipped[lane.cell.index()] = not state.tipped[lane.cell.index()]
+    }
+  }
+
+  tipped
+}
+
+// The cell that a marble is in, if it's on the track.
+pub fn Spot.cell(self) -> Cell? {
+  if self is :track(lane, _) { lane.cell } else { none }
+}
+
+pub fn are_on_one_piece(a: Spot, b: Spot) -> Bool {
+  a is :track(one, _) and b is :track(other, _) and one.cell == other.cell
+}
+
+// A piece has room for one marble, so two on the same piece have crashed.
+pub spec fn State.has_crash(self) -> Bool {
+  any second in 0..@marbles.size {
+    any first in 0..second { are_on_one_piece(@marbles[first], @marbles[second]) }
+  }
+}
+
+pub data Crash { cell: Cell, first: Int, second: Int }
+
+// Finds two marbles that have crashed, if any have.
+pub fn State.crash(self) -> Crash? {
+  claim (result is not none) == @has_crash()
+  claim if result is some(crash) {
+    0 <= crash.first < crash.second < @marbles.size
+      and @marbles[crash.first].cell() == crash.cell
+      and @marbles[crash.second].cell() == crash.cell
+  }
+
+  for second, spot in @marbles {
+    cell = spot.cell() else continue
+    first = @marbles[..second].find_where(other => are_on_one_piece(other, spot)) else continue
+    return Crash { cell, first, second }
+  }
+
+  none
+}
