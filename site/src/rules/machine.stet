@@ -84,6 +84,9 @@ pub fn Machine.next(self, state: State) -> State {
   claim result.marbles.size == state.marbles.size
   claim @holds(result)
 
+  // No marble runs off a loose end or into an empty cell. The exceptions only count places in line.
+  claim never panics except [end_of_line, step_up]
+
   boarding = @boarding(state)
   line_end = end_of_line(state.marbles)
   marbles = List.filled_by(state.marbles.size, marble => {
@@ -97,6 +100,8 @@ pub fn Machine.next(self, state: State) -> State {
 
 // Where a marble goes in one tick, if the screw accepts none.
 fn Machine.move(self, state: State, spot: Spot, line_end: Int) -> Spot {
+  proved require @holds(state) and @has_spot(spot)
+
   match spot {
     :tray(place, ticks_to_roll) => :tray(place, max(ticks_to_roll - 1, 0))
     :screw(_) if not @is_turning(state) => spot
@@ -108,6 +113,8 @@ fn Machine.move(self, state: State, spot: Spot, line_end: Int) -> Spot {
 }
 
 fn Machine.leave(self, state: State, lane: Lane, line_end: Int) -> Spot {
+  proved require @holds(state) and @track.lanes.has(lane)
+
   exit = @piece_at(lane.cell).exit(lane.heading, state.tipped[lane.cell.index()])
   match onward(@track.board, lane, exit) {
     :lane(next) => :track(next, 0)
@@ -123,6 +130,10 @@ fn step_up(spot: Spot) -> Spot {
 
 // The first place in the tray that's behind all of the marbles there.
 fn end_of_line(marbles: [Spot]) -> Int {
+  claim every spot in marbles {
+    if spot is :tray(place, _) { place < result }
+  }
+
   var end = 0
   for spot in marbles {
     if spot is :tray(place, _) { end = max(end, place + 1) }
@@ -133,6 +144,8 @@ fn end_of_line(marbles: [Spot]) -> Int {
 
 // A marble tips a rocker the other way as it leaves.
 fn Machine.tip_rockers(self, state: State) -> List<Bool> {
+  proved require @holds(state)
+
   var tipped = state.tipped
   for spot in state.marbles {
     if spot is :track(lane, _) and @piece_at(lane.cell) is :rocker(_) {
