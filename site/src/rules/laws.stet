@@ -1,6 +1,6 @@
 // What's true of every tick on every machine, in the words of the specification.
 import ./grid { Cell }
-import ./machine { Machine, Spot, State }
+import ./machine { Machine, Spot, State, is_in_tray }
 
 // Whether the marble isn't in the screw in one state, and is in the next.
 spec fn is_accepted(before: State, after: State, marble: Int) -> Bool {
@@ -53,8 +53,46 @@ pub spec fn are_all_apart(state: State) -> Bool {
   }
 }
 
+// Whether the place that the next marble to reach the tray will take is behind all the others.
+pub spec fn has_room_in_line(state: State) -> Bool {
+  every spot in state.marbles {
+    if spot is :tray(place, _) { place < state.marbles.count(is_in_tray) }
+  }
+}
+
 // No touch goes unnoticed: marbles that are apart stay apart, unless a crash is found.
 pub proof fn marbles_touch_only_in_a_crash(machine: Machine, state: State) {
-  require machine.holds(state) and are_all_apart(state)
-  claim machine.next(state).has_crash() or are_all_apart(machine.next(state))
+  require machine.holds(state) and are_all_apart(state) and has_room_in_line(state)
+
+  spec next = machine.next(state)
+  claim next.has_crash() or are_all_apart(next)
+  claim has_room_in_line(next)
+
+  the_line_changes(state.marbles, next.marbles, machine.boarding(state) else -1, -1)
+  prove every marble in 0..state.marbles.size {
+    if is_in_tray(next.marbles[marble]) and not is_in_tray(state.marbles[marble]) {
+      next.marbles.count(is_in_tray)
+        > state.marbles.count(is_in_tray) - Int(machine.boarding(state) is not none)
+    }
+  } by {
+    the_line_changes(state.marbles, next.marbles, machine.boarding(state) else -1, marble)
+  }
+}
+
+// How long the line is after the marble `leaver` has left it, and `joiner` may have joined it.
+// Either is -1 for no marble.
+proof fn the_line_changes(before: [Spot], after: [Spot], leaver: Int, joiner: Int) {
+  require before.size == after.size
+  require every marble, spot in before {
+    marble == leaver or not is_in_tray(spot) or is_in_tray(after[marble])
+  }
+
+  spec has_left = 0 <= leaver < before.size
+  spec has_joined =
+    0 <= joiner < before.size and is_in_tray(after[joiner]) and not is_in_tray(before[joiner])
+  claim after.count(is_in_tray) >= before.count(is_in_tray) - Int(has_left) + Int(has_joined)
+
+  if before.size > 0 {
+    the_line_changes(before[..before.size - 1], after[..after.size - 1], leaver, joiner)
+  }
 }

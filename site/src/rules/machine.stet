@@ -49,7 +49,7 @@ pub spec fn Machine.holds(self, state: State) -> Bool {
 
 pub spec fn Machine.has_spot(self, spot: Spot) -> Bool {
   match spot {
-    :tray(_, ticks_to_roll) => 0 <= ticks_to_roll <= tray_ticks
+    :tray(place, ticks_to_roll) => 0 <= place <= @marble_count and 0 <= ticks_to_roll <= tray_ticks
     :screw(pocket) => 0 <= pocket < pocket_count
     :track(lane, ticks_spent) => @track.lanes.has(lane) and ticks_spent >= 0
   }
@@ -83,19 +83,29 @@ pub fn Machine.next(self, state: State) -> State {
   proved require @holds(state)
   claim result.marbles.size == state.marbles.size
   claim @holds(result)
+  claim result.phase == (state.phase + 1) % @beat
+  claim every marble, spot in result.marbles {
+    spot == @next_spot(state, marble, @boarding(state), state.marbles.count(is_in_tray))
+  }
 
-  // No marble runs off a loose end or into an empty cell. The exceptions only count places in line.
-  claim never panics except [end_of_line, step_up]
+  // So no marble ever runs off a loose end, or into an empty cell.
+  claim never panics
 
   boarding = @boarding(state)
-  line_end = end_of_line(state.marbles)
-  marbles = List.filled_by(state.marbles.size, marble => {
-    moved = @move(state, state.marbles[marble], line_end)
-    if boarding is none { moved } else if boarding == marble { :screw(0) } else { step_up(moved) }
-  })
+  line_end = state.marbles.count(is_in_tray)
+  State {
+    marbles: List.filled_by(@marble_count, marble => @next_spot(state, marble, boarding, line_end)),
+    phase: if @is_turning(state) { 0 } else { state.phase + 1 },
+    tipped: @tip_rockers(state),
+  }
+}
 
-  phase = if @is_turning(state) { 0 } else { state.phase + 1 }
-  State { marbles, phase, tipped: @tip_rockers(state) }
+fn Machine.next_spot(self, state: State, marble: Int, boarding: Int?, line_end: Int) -> Spot {
+  proved require @holds(state) and 0 <= marble < @marble_count
+
+  if boarding == marble { return :screw(0) }
+  moved = @move(state, state.marbles[marble], line_end)
+  if boarding is none { moved } else { step_up(moved) }
 }
 
 // Where a marble goes in one tick, if the screw accepts none.
@@ -125,22 +135,13 @@ fn Machine.leave(self, state: State, lane: Lane, line_end: Int) -> Spot {
 
 // When the screw accepts the tray's front marble, the others move up by one place.
 fn step_up(spot: Spot) -> Spot {
-  if spot is :tray(place, ticks_to_roll) { :tray(place - 1, ticks_to_roll) } else { spot }
+  match spot {
+    :tray(place, ticks_to_roll) if place > 0 => :tray(place - 1, ticks_to_roll)
+    else => spot
+  }
 }
 
-// The first place in the tray that's behind all of the marbles there.
-fn end_of_line(marbles: [Spot]) -> Int {
-  claim every spot in marbles {
-    if spot is :tray(place, _) { place < result }
-  }
-
-  var end = 0
-  for spot in marbles {
-    if spot is :tray(place, _) { end = max(end, place + 1) }
-  }
-
-  end
-}
+pub fn is_in_tray(spot: Spot) -> Bool { spot is :tray(_, _) }
 
 // A marble tips a rocker the other way as it leaves.
 fn Machine.tip_rockers(self, state: State) -> List<Bool> {

@@ -3,6 +3,7 @@ import ./board { Board }
 import ./grid { Cell, Direction, cell_at, columns, rows }
 import ./machine { Beat, Machine, MarbleCount }
 import ./piece { Chute, Fork, Piece }
+import ./run { Run }
 import ./sketch
 import ./track { Track }
 
@@ -70,4 +71,11 @@ fn piece_for(tile: Tile) -> Piece {
 
 pub fn machine_for(board: Board, beat: Beat = 3, marble_count: MarbleCount = 36) -> Machine {
   Machine { track: Track.of(board) else panic("the track is open"), beat, marble_count }
+}
+
+// Runs the machine until it has a verdict, or for `tick_limit` ticks.
+pub fn run_until(machine: Machine, tick_limit: Int) -> Run {
+  var run = Run(machine)
+  while run.verdict is :undecided and run.tick < tick_limit { _ = run.advance() }
+  run
 }
