@@ -42,6 +42,15 @@ pub fn Cell.neighbor(self, direction: Direction) -> Cell? {
   }
 }
 
+// The cell that a marble has just left, if it comes into this one going `heading`.
+pub fn Cell.behind(self, heading: Direction) -> Cell? {
+  match heading {
+    :left => @neighbor(:right)
+    :right => @neighbor(:left)
+    :down => cell_at(@column, @row - 1)
+  }
+}
+
 // The name that people see, such as "C4": a letter for the column and a number for the row.
 pub fn Cell.name(self) -> Text { "{Char(u8(@column + 65))}{@row + 1}" }
 

@@ -86,3 +86,17 @@ fn is_among(next: Onward, lanes: [Lane]) -> Bool {
     :loose_end | :head_on => false
   }
 }
+
+// The headings on which the pieces next to a cell send marbles into it, whether or not any marble
+// reaches those pieces.
+pub fn headings_into(board: Board, cell: Cell) -> List<Direction> {
+  Direction.all.filter(heading => is_fed(board, Lane { cell, heading }))
+}
+
+fn is_fed(board: Board, lane: Lane) -> Bool {
+  if lane == first_lane { return true }
+  cell = lane.cell.behind(lane.heading) else return false
+  feeder = board.at(cell) else return false
+  if feeder is :crossing { return is_fed(board, Lane { cell, heading: lane.heading }) }
+  feeder.exits(lane.heading).has(lane.heading)
+}

@@ -59,3 +59,12 @@ test "a track is refused just when there's a fault to show" (
     expect (Track.of(board) is none) == not faults(board).is_empty()
   }
 }
+
+test "a cell is fed by the pieces that point at it, and through crossings" {
+  board = crossed_board(:ramp)
+  expect headings_into(board, cell("A1")) == [:right]
+  expect headings_into(board, cell("A3")) == [:left]
+  expect headings_into(board, cell("A4")) == [:left, :down]
+  expect headings_into(board, cell("C3")) == [:down]
+  expect headings_into(board, cell("A2")).is_empty()
+}
