@@ -11,7 +11,7 @@ import ./point { Point, eased }
 const zigzag_swing = 11.0
 
 // This is small enough that marbles on two spirals side by side stay clear of each other.
-const widest_orbit = 19.0
+const widest_orbit = 17.0
 
 pub data Way { cell: Cell, piece: Piece, heading: Direction, exit: Direction }
 
