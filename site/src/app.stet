@@ -1,37 +1,25 @@
-import browser
+// The Endless Marble Run: a machine to build, and to time so that it never crashes.
+import icons { Icon }
+import widgets/tooltips
 
-import ./picture/scene { Painter, draw_running }
-import ./rules/machine { Machine }
-import ./rules/run { Run }
-import ./rules/showpieces
-import ./rules/track { Track }
-
-fn animate(canvas: HTMLCanvasElement) {
-  var painter = Painter(canvas)
-  track = Track.of(showpieces.loom) else return
-  var run = Run(Machine { track, beat: 3, marble_count: 36 })
-  var fraction = 0.0, last_frame = await Window.next_frame()
-  loop {
-    now = await Window.next_frame()
-    fraction += min(now - last_frame, 100.0) / 125.0
-    last_frame = now
-    if fraction >= 1.0 {
-      fraction -= 1.0
-      _ = run.advance()
-    }
-
-    pen = painter.begin(showpieces.loom) else return
-    draw_running(pen, run.machine, run.state, fraction)
-  }
-}
+import ./views/controls { Controls }
+import ./views/figures { Figures }
+import ./views/pegboard { Pegboard }
+import ./views/verdict { Verdict }
 
 view Page() {
-  <main>
-    <canvas
-      style.width="1080px"
-      role="img"
-      aria-label="The pegboard"
-      on.mount={await animate(element)}
-    ></canvas>
-  </main>
+  <div class="page dark">
+    <header>
+      <h1><Icon name={icons.infinity}/>"The Endless Marble Run"</h1>
+    </header>
+    <main>
+      <section class="bench" aria-label="The machine"><Pegboard/></section>
+      <aside aria-label="The run">
+        <Verdict/>
+        <Controls/>
+        <Figures/>
+      </aside>
+    </main>
+    <tooltips.Tooltips/>
+  </div>
 }

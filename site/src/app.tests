@@ -1,10 +1,41 @@
-import test_tabs { css, open_tab, wait }
+import test_tabs { open_tab, wait }
+
+import ./pages { figures, skip_to_verdict, tick, verdict }
 
 with test_tabs
 
-test "the pegboard is drawn with its pieces" {
+test "a run goes at 8 ticks a second, and can be paused, resumed and stopped" {
   tab = open_tab("/")
-  wait(100ms)
-  bowl = tab.color_at(css("canvas"), 246.0 + 22.0, 294.0)
-  expect bowl.b > 140 and bowl.r < 80
+  tab.click("Run")
+  wait(2s)
+  start = tick(tab)
+  wait(1s)
+  expect tick(tab) == start + 8
+  tab.click("Pause")
+  wait(1s)
+  expect tick(tab) == start + 8 and verdict(tab)[0] == "Paused"
+  tab.click("Fast")
+  tab.click("Resume")
+  wait(1s)
+  expect 31 <= tick(tab) - start - 8 <= 32
+  tab.click("Stop")
+  expect figures(tab) == ["0", "0", "0", "0", "0", "36"] and verdict(tab)[0] == "Ready to run"
+}
+
+test "single ticks load the screw at one marble a turn" {
+  tab = open_tab("/")
+  for _ in 0..7 { tab.click("One tick") }
+  expect figures(tab) == ["7", "0", "0", "2", "0", "34"]
+}
+
+// Its loop begins on tick 110, and the first landmark after that is on tick 120.
+test "the showpiece earns its seal, and runs on" {
+  tab = open_tab("/")
+  skip_to_verdict(tab)
+  expect verdict(tab) == [
+    "Endless · thrill 833",
+    "Tick 600 was exactly like tick 120. The loop is 480 ticks long, with 400 near misses.",
+  ]
+  wait(1s)
+  expect tick(tab) > 600 and tab.is_disabled("Skip to the verdict")
 }

@@ -1,0 +1,18 @@
+// Helpers for the page tests.
+import test_tabs { BrowserTab, becomes_true, css }
+
+pub const pegboard = css("canvas")
+
+pub fn verdict(tab: BrowserTab) -> List<Text> { tab.texts(css(".verdict h3, .verdict p")) }
+
+// The tick, the near misses and the points, and then the marbles in the screw, track and tray.
+pub fn figures(tab: BrowserTab) -> List<Text> { tab.texts(css(".figures dd")) }
+
+pub fn tick(tab: BrowserTab) -> Int {
+  figures(tab)[0].replace(",", "").to_int() else panic("the tick isn't a number")
+}
+
+pub fn skip_to_verdict(tab: BrowserTab) {
+  tab.click("Skip to the verdict")
+  expect becomes_true(10s, () => not tab.is_visible("Skipping ahead…"))
+}

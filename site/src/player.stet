@@ -1,0 +1,76 @@
+// The run that's being shown, and the controls that pace it.
+import ./playback { Playback }
+import ./rules/machine { Machine }
+import ./rules/run { Verdict }
+
+pub table Speed | label: Str | ticks_per_second: F64 {
+  slow          | "Slow"     | 2.0
+  normal        | "Normal"   | 8.0
+  fast          | "Fast"     | 32.0
+}
+
+pub type Pace = paused | playing | skipping
+
+// A skip is spread over frames, so that the page still answers while a long one goes on.
+const skipped_ticks_per_frame = 600
+
+// A hidden tab gets no frames, so a long gap counts as a short one.
+const longest_frame_ms = 100.0
+
+// This is none while a machine is being built.
+pub var playback: Playback? = none
+pub var pace = Pace.paused
+pub var speed = Speed.normal
+
+pub live verdict: Verdict? = @playback?.run.verdict
+pub live has_crashed = @verdict is some(:crashed(_))
+pub live is_moving = @pace != :paused and not @has_crashed
+
+pub fn set_speed(chosen: Speed) { @speed = chosen }
+
+pub fn stop() {
+  @playback = none
+  @pace = :paused
+}
+
+// Makes sure that there's a run which can go on.
+fn prepare(machine: Machine) {
+  if @playback is none or @has_crashed { @playback = Playback(machine) }
+}
+
+pub fn play_or_pause(machine: Machine) {
+  @pace = if @is_moving { :paused } else { :playing }
+  prepare(machine)
+}
+
+pub fn step(machine: Machine) {
+  prepare(machine)
+  @pace = :paused
+  if edit @playback is some(shown) { _ = shown.step() }
+}
+
+pub fn skip(machine: Machine) {
+  prepare(machine)
+  @pace = :skipping
+}
+
+task keep_time {
+  run while @is_moving
+
+  var last_frame = await Window.next_frame()
+  loop {
+    now = await Window.next_frame()
+    pass_time(min(now - last_frame, longest_frame_ms) / 1000.0)
+    last_frame = now
+  }
+}
+
+fn pass_time(seconds: F64) {
+  ticks = seconds * @speed.ticks_per_second
+  is_skipping = @pace == :skipping
+  if edit @playback is some(shown) {
+    if is_skipping { shown.skip(skipped_ticks_per_frame) } else { _ = shown.play(ticks) }
+  }
+
+  if is_skipping and @verdict != some(:undecided) { @pace = :playing }
+}

@@ -1,0 +1,60 @@
+// The buttons that run a machine.
+import icons { Icon }
+
+import ../player { Speed }
+import ../workbench
+
+pub live can_run = workbench.machine is not none
+pub live can_skip = @can_run and player.verdict is not some(:endless(_))
+
+pub fn play_or_pause() { player.play_or_pause(workbench.machine else return) }
+pub fn step() { player.step(workbench.machine else return) }
+pub fn skip() { player.skip(workbench.machine else return) }
+
+live play_label = if player.is_moving {
+  "Pause"
+} else if player.has_crashed {
+  "Run again"
+} else if player.playback is not none {
+  "Resume"
+} else {
+  "Run"
+}
+
+pub view Controls() {
+  <div class="controls">
+    <button class="primary play" disabled={not @can_run} on.click={play_or_pause()}>
+      <Icon name={if player.is_moving { icons.pause } else { icons.play }}/>
+      {@play_label}
+    </button>
+    <button
+      class="icon"
+      aria-label="One tick"
+      data-tip="One tick"
+      disabled={not @can_run}
+      on.click={step()}
+    >
+      <Icon name={icons.step_forward}/>
+    </button>
+    <button
+      class="icon"
+      aria-label="Stop"
+      data-tip="Stop, and put the marbles back"
+      disabled={player.playback is none}
+      on.click={player.stop()}
+    >
+      <Icon name={icons.square}/>
+    </button>
+    <button class="whole-row" disabled={not @can_skip} on.click={skip()}>
+      <Icon name={icons.fast_forward}/>
+      "Skip to the verdict"
+    </button>
+    <div class="segmented whole-row" role="group" aria-label="Speed">
+      for speed in Speed.all {
+        <button aria-pressed={speed == player.speed} on.click={player.set_speed(speed)}>
+          {speed.label}
+        </button>
+      }
+    </div>
+  </div>
+}
