@@ -37,6 +37,12 @@ body { min-height: 100dvh; background: radial-gradient(120% 90% at 35% 20%, #142
 h1 { display: flex; align-items: center; gap: 0.5rem; margin: 0; font-size: 1.5rem }
 h1 svg { width: 1.75rem; height: 1.75rem; color: var(--brass) }
 
+nav, .extras { display: flex; align-items: center; gap: 0.15rem }
+.extras { margin-inline-start: auto }
+
+.brief h2 { margin: 0 0 0.2rem; font-size: 1.45rem }
+.brief p { margin: 0; color: var(--faint); font-size: 0.88rem; line-height: 1.4 }
+
 @media (width < 60rem) {
   .page { padding-inline: 0.5rem }
   .page > main { grid-template-columns: minmax(0, 1fr) }

@@ -1,25 +1,27 @@
 // The Endless Marble Run: a machine to build, and to time so that it never crashes.
-import icons { Icon }
+import widgets/toasts
 import widgets/tooltips
 
+import ./views/brief { Brief }
 import ./views/controls { Controls }
 import ./views/figures { Figures }
+import ./views/masthead { Masthead }
 import ./views/pegboard { Pegboard }
 import ./views/verdict { Verdict }
 
 view Page() {
   <div class="page dark">
-    <header>
-      <h1><Icon name={icons.infinity}/>"The Endless Marble Run"</h1>
-    </header>
+    <Masthead/>
     <main>
       <section class="bench" aria-label="The machine"><Pegboard/></section>
       <aside aria-label="The run">
+        <Brief/>
         <Verdict/>
         <Controls/>
         <Figures/>
       </aside>
     </main>
+    <toasts.ToastList/>
     <tooltips.Tooltips/>
   </div>
 }

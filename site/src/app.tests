@@ -5,7 +5,7 @@ import ./pages { figures, skip_to_verdict, tick, verdict }
 with test_tabs
 
 test "a run goes at 8 ticks a second, and can be paused, resumed and stopped" {
-  tab = open_tab("/")
+  tab = open_tab("/#workshop")
   tab.click("Run")
   wait(2s)
   start = tick(tab)
@@ -23,7 +23,7 @@ test "a run goes at 8 ticks a second, and can be paused, resumed and stopped" {
 }
 
 test "single ticks load the screw at one marble a turn" {
-  tab = open_tab("/")
+  tab = open_tab("/#workshop")
   for _ in 0..7 { tab.click("One tick") }
   expect figures(tab) == ["7", "0", "0", "2", "0", "34"]
 }

@@ -1,5 +1,8 @@
 // Helpers for the page tests.
-import test_tabs { BrowserTab, becomes_true, css }
+import test_tabs { BrowserTab, becomes_true, css, open_tab }
+
+import ./rules/code
+import ./rules/design { Design }
 
 pub const pegboard = css("canvas")
 
@@ -16,3 +19,14 @@ pub fn skip_to_verdict(tab: BrowserTab) {
   tab.click("Skip to the verdict")
   expect becomes_true(10s, () => not tab.is_visible("Skipping ahead…"))
 }
+
+pub fn title(tab: BrowserTab) -> Text { tab.texts(css(".brief h2")).join("") }
+
+// The design that's on the pegboard, read back from the link that the page shares.
+pub fn design_on(tab: BrowserTab) -> Design {
+  tab.click("Share")
+  link = tab.copied() else panic("nothing was copied")
+  code.decode(link.cut('#').1 else "") else panic("the link holds no design")
+}
+
+pub fn open_design(design: Design) -> BrowserTab { open_tab("/#{code.encode(design)}") }

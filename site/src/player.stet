@@ -14,6 +14,8 @@ pub type Pace = paused | playing | skipping
 // A skip is spread over frames, so that the page still answers while a long one goes on.
 const skipped_ticks_per_frame = 600
 
+const head_start_turns = 30
+
 // A hidden tab gets no frames, so a long gap counts as a short one.
 const longest_frame_ms = 100.0
 
@@ -31,6 +33,15 @@ pub fn set_speed(chosen: Speed) { @speed = chosen }
 pub fn stop() {
   @playback = none
   @pace = :paused
+}
+
+// Starts a run with the marbles already spread over the track. It waits to be played if the person
+// has asked for less motion.
+pub fn show_off(machine: Machine) {
+  var shown = Playback(machine)
+  shown.skip(head_start_turns * machine.beat)
+  @playback = shown
+  @pace = if Window.matches_media("(prefers-reduced-motion: reduce)") { :paused } else { :playing }
 }
 
 // Makes sure that there's a run which can go on.

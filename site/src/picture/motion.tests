@@ -1,7 +1,7 @@
+import ../benches/showpieces
 import ../rules/machine { Beat, MarbleCount }
 import ../rules/run { Run }
 import ../rules/samples { Tile, crossed_board, machine_for, run_until, tiled_board }
-import ../rules/showpieces
 
 // Checks that what's drawn agrees with the rules: marbles don't overlap unless they're about to
 // crash, and each one starts a tick where it ended the last.
@@ -20,7 +20,7 @@ fn expect_smooth_and_apart(machine: Machine, ticks: Int) {
 }
 
 test "the showpiece's marbles move smoothly, and are never drawn touching" {
-  expect_smooth_and_apart(machine_for(showpieces.loom), 200)
+  expect_smooth_and_apart(machine_for(showpieces.loom.start.board), 200)
 }
 
 test "so do any machine's" (tiles: [Tile; 16], beat: Beat, marbles: MarbleCount) {
@@ -35,6 +35,6 @@ test "marbles that crash in a crossing are drawn just touching" {
 }
 
 test "a run starts with the marbles where they were resting" {
-  machine = machine_for(showpieces.loom)
+  machine = machine_for(showpieces.loom.start.board)
   expect positions(machine, machine.start(), 0.0) == resting_positions(36)
 }

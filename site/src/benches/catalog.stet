@@ -1,0 +1,44 @@
+// Finds the bench that an address names.
+import ../rules/bench { Bench }
+import ../rules/code
+import ../rules/design { Design }
+import ../rules/sketch
+import ./showpieces
+
+pub const workshop = Bench {
+  id: "workshop",
+  title: "Your Workshop",
+  blurb: "Build whatever you like. Split the track, cross it over itself, and time it to a hair.",
+  start: Design {
+    board: sketch.read("""
+      >  >  >  >  3> >  >  v
+      .  .  .  .  .  .  .  v
+      .  .  .  .  .  .  .  v
+      .  .  .  .  .  .  .  v
+      .  .  .  .  .  .  .  2v
+      .  .  .  .  .  .  .  v
+      .  .  .  .  .  .  .  v
+      .  .  .  .  .  .  .  v
+      .  .  .  .  .  .  .  v
+      .  .  .  .  .  .  .  >  >  >  >  3> >  >  >  v
+      """),
+  },
+}
+
+pub const first = showpieces.loom
+
+// `id` is one of the page's own benches, or the code of a design that someone has shared.
+pub fn find(id: Str) -> Bench? {
+  if id.is_empty() { return first }
+  if (showpieces.all + [workshop]).first_where(bench => bench.id == id) is some(bench) {
+    return bench
+  }
+
+  Bench {
+    id,
+    title: "A Shared Machine",
+    blurb: "This one came in a link. Changing it leaves your workshop as it was.",
+    is_showpiece: true,
+    start: try code.decode(id),
+  }
+}

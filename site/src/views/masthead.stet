@@ -1,0 +1,39 @@
+// The top of the page, with the ways to other benches.
+import browser
+import icons { Icon }
+import widgets/menus
+import widgets/toasts
+
+import ../benches/catalog
+import ../benches/showpieces
+import ../rules/code
+import ../workbench
+
+action share() {
+  skip if running
+
+  (page, _) = window.location.href.cut('#')
+  if await Clipboard.write("{page}#{code.encode(workbench.design)}") {
+    toasts.show("A link to this machine is on your clipboard.", kind: :success)
+  } else {
+    toasts.show("This browser wouldn't copy the link.", kind: :error)
+  }
+}
+
+pub view Masthead() {
+  <header>
+    <h1><Icon name={icons.infinity}/>"The Endless Marble Run"</h1>
+    <nav>
+      <menus.Menu class="ghost">
+        view label() { "Showpieces" <Icon name={icons.chevron_down}/> }
+        for bench in showpieces.all {
+          <menus.MenuLink href="#{bench.id}">{bench.title}</menus.MenuLink>
+        }
+      </menus.Menu>
+      <a class="button ghost" href="#{catalog.workshop.id}">"Workshop"</a>
+    </nav>
+    <div class="extras">
+      <button class="ghost" on.click={share()}><Icon name={icons.link}/>"Share"</button>
+    </div>
+  </header>
+}

@@ -1,0 +1,45 @@
+import test_tabs { open_blank_tab, open_tab, wait }
+
+import ./benches/showpieces
+import ./pages { design_on, skip_to_verdict, tick, title, verdict }
+
+with test_tabs
+
+test "the page opens on a showpiece that's already running" {
+  tab = open_tab("/")
+  wait(1s)
+  expect title(tab) == "The Loom" and 97 <= tick(tab) <= 98
+}
+
+test "it waits to be played, for someone who has asked for less motion" {
+  tab = open_blank_tab()
+  tab.set_reduced_motion(true)
+  tab.visit("/")
+  wait(1s)
+  expect tick(tab) == 90 and verdict(tab)[0] == "Paused"
+}
+
+test "the menu opens another bench, and Back returns from it" {
+  tab = open_tab("/#workshop")
+  tab.click("Showpieces")
+  tab.click("The Staircase")
+  skip_to_verdict(tab)
+  expect title(tab) == "The Staircase" and verdict(tab)[0] == "Endless · thrill 875"
+  tab.back()
+  expect title(tab) == "Your Workshop" and verdict(tab)[0] == "Ready to run"
+}
+
+test "a shared link opens the same machine in another browser" {
+  tab = open_tab("/#borrowed-time")
+  expect design_on(tab) == showpieces.all[2].start
+  link = tab.copied() else ""
+  friend = open_tab("/#{link.cut('#').1 else ""}", browser: "friend")
+  skip_to_verdict(friend)
+  expect title(friend) == "A Shared Machine"
+  expect verdict(friend) == ["Crash!", "Two marbles met in the crossing at E5, on tick 195."]
+}
+
+test "a link that has been cut short says so" {
+  tab = open_tab("/#3-36-bbbb")
+  expect tab.is_visible("That link doesn't hold a whole machine.") and title(tab) == "The Loom"
+}
