@@ -1,8 +1,10 @@
 // Helpers for the page tests.
-import test_tabs { BrowserTab, becomes_true, css, open_tab }
+import test_tabs { BrowserTab, becomes_true, css, open_tab, TestColor }
 
+import ./picture/layout
 import ./rules/code
 import ./rules/design { Design }
+import ./rules/samples { cell }
 
 pub const pegboard = css("canvas")
 
@@ -30,3 +32,15 @@ pub fn design_on(tab: BrowserTab) -> Design {
 }
 
 pub fn open_design(design: Design) -> BrowserTab { open_tab("/#{code.encode(design)}") }
+
+// Where a point is on the canvas, given in the picture's units from the center of a cell.
+fn on_canvas(tab: BrowserTab, name: Str, x: F64, y: F64) -> (F64, F64) {
+  scale = tab.bounding_box(pegboard).width / layout.width
+  center = layout.center_of(cell(name))
+  ((center.x + x) * scale, (center.y + y) * scale)
+}
+
+pub fn color_near(tab: BrowserTab, name: Str, x: F64, y: F64) -> TestColor {
+  (left, top) = on_canvas(tab, name, x, y)
+  tab.color_at(pegboard, left, top)
+}

@@ -1,15 +1,24 @@
 // A run as it's watched, which may be partway through a tick.
+import ./picture/effects { Flash }
 import ./picture/motion { moment_of_impact }
 import ./picture/scene { Snapshot }
 import ./rules/grid { Cell }
 import ./rules/machine { Machine, pocket_count }
 import ./rules/run { Run }
+import ./rules/stopwatch { Stopwatch }
 
 // Nothing can happen until the first marble is out of the screw, so that part is hurried.
 const wind_up_hurry = 4.0
 
+// How long a near miss goes on showing.
+const flash_ticks = 4
+
+data NearMiss { cell: Cell, tick: Int }
+
 pub type Playback {
   pub readonly run: Run,
+  pub readonly stopwatch: Stopwatch = Stopwatch(),
+  recent_near_misses: List<NearMiss> = [],
 
   // How much of the run's tick has gone by.
   fraction: F64 = 0.0,
@@ -47,7 +56,21 @@ pub fn Playback.skip(edit self, tick_limit: Int) {
   }
 }
 
-fn Playback.advance(edit self) -> List<Cell> { @run.advance() }
+fn Playback.advance(edit self) -> List<Cell> {
+  cells = @run.advance()
+  @stopwatch.observe(@run)
+  tick = @run.tick
+  @recent_near_misses.retain(it => tick - it.tick < flash_ticks)
+  for cell in cells { @recent_near_misses.push(NearMiss { cell, tick }) }
+  cells
+}
+
+pub fn Playback.flashes(self) -> List<Flash> {
+  if @has_crashed() { return [] }
+  @recent_near_misses.map(it => {
+    Flash { cell: it.cell, age: (F64(@run.tick - it.tick) + @fraction) / F64(flash_ticks) }
+  })
+}
 
 pub fn Playback.snapshot(self) -> Snapshot {
   fraction = if @has_crashed() { moment_of_impact } else { @fraction }

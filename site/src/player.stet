@@ -2,6 +2,7 @@
 import ./playback { Playback }
 import ./rules/machine { Machine }
 import ./rules/run { Verdict }
+import ./rules/stopwatch { Gap }
 
 pub table Speed | label: Str | ticks_per_second: F64 {
   slow          | "Slow"     | 2.0
@@ -24,6 +25,10 @@ pub var playback: Playback? = none
 pub var pace = Pace.paused
 pub var speed = Speed.normal
 
+// A run's gaps stay up after it has stopped, since they're what a builder works from.
+var last_gaps: List<Gap> = []
+
+pub live gaps = @playback.map(shown => shown.stopwatch.gaps()) else @last_gaps
 pub live verdict: Verdict? = @playback?.run.verdict
 pub live has_crashed = @verdict is some(:crashed(_))
 pub live is_moving = @pace != :paused and not @has_crashed
@@ -31,8 +36,15 @@ pub live is_moving = @pace != :paused and not @has_crashed
 pub fn set_speed(chosen: Speed) { @speed = chosen }
 
 pub fn stop() {
+  @last_gaps = @gaps
   @playback = none
   @pace = :paused
+}
+
+// Stops, and forgets what was measured.
+pub fn clear() {
+  stop()
+  @last_gaps = []
 }
 
 // Starts a run with the marbles already spread over the track. It waits to be played if the person

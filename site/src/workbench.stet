@@ -25,7 +25,7 @@ task follow_address {
 }
 
 fn open(chosen: Bench) {
-  player.stop()
+  player.clear()
   @bench = chosen
   @design = chosen.start
   if chosen.is_showpiece and @machine is some(machine) { player.show_off(machine) }

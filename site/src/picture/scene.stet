@@ -1,6 +1,10 @@
 // All that the picture shows at one moment.
+import browser
+
 import ../rules/board { Board }
 import ../rules/machine { Machine, State }
+import ../rules/stopwatch { Gap }
+import ./effects { Flash, draw_flash, draw_gap }
 import ./marbles { draw_marbles }
 import ./motion { positions, resting_positions, turn }
 import ./pen { Pen }
@@ -10,10 +14,28 @@ import ./works { draw_rockers, draw_screw }
 pub data Snapshot { machine: Machine, state: State, fraction: F64 }
 
 // With no snapshot, the marbles are at rest in the tray.
-pub data Scene { board: Board, marble_count: Int, snapshot: Snapshot? }
+pub data Scene {
+  board: Board,
+  marble_count: Int,
+  snapshot: Snapshot?,
+  flashes: List<Flash>,
+  gaps: List<Gap>,
+}
 
 // Draws all that goes over the backdrop.
 pub fn draw_foreground(pen: Pen, scene: Scene) {
+  // Gaps that are left over from the last run are faded, since the timing may have changed.
+  pen.global_alpha = if scene.snapshot is none { 0.7 } else { 1.0 }
+  for gap in scene.gaps {
+    if scene.board.at(gap.cell) is some(:crossing) { draw_gap(pen, gap) }
+  }
+
+  pen.global_alpha = 1
+  for flash in scene.flashes { draw_flash(pen, flash) }
+  draw_moving_parts(pen, scene)
+}
+
+fn draw_moving_parts(pen: Pen, scene: Scene) {
   if scene.snapshot is some(now) {
     draw_screw(pen, turn(now.machine, now.state, now.fraction))
     draw_rockers(pen, scene.board, now.state, now.fraction)

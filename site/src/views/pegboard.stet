@@ -10,6 +10,8 @@ live scene = Scene {
   board: workbench.design.board,
   marble_count: workbench.design.marble_count,
   snapshot: player.playback.map(shown => shown.snapshot()),
+  flashes: player.playback.map(shown => shown.flashes()) else [],
+  gaps: player.gaps,
 }
 
 fn keep_painting(canvas: HTMLCanvasElement) {

@@ -1,0 +1,55 @@
+import test_tabs { BrowserTab, TestColor, wait }
+
+import ../pages { color_near, figures, open_design, tick }
+import ../rules/design { Design }
+import ../rules/samples { crossed_board }
+
+with test_tabs
+
+fn step_to(tab: BrowserTab, wanted: Int) {
+  for _ in tick(tab)..wanted { tab.click("One tick") }
+  wait(50ms)
+}
+
+fn is_bright(color: TestColor) -> Bool { max(color.r, max(color.g, color.b)) > 150 }
+
+test "a marble is drawn in the cell that it has reached" {
+  // A shared machine opens on tick 90. Marbles go down through the crossing on ticks 90, 96 and so
+  // on, and across it one tick before each of those.
+  tab = open_design(Design { board: crossed_board(:ramp) })
+  tab.click("Pause")
+  step_to(tab, 94)
+  expect not is_bright(color_near(tab, "B2", 0.0, 0.0))
+    and not is_bright(color_near(tab, "B3", 0.0, 0.0))
+  step_to(tab, 95)
+  expect is_bright(color_near(tab, "B3", 0.0, 0.0)) and is_bright(color_near(tab, "B2", 0.0, 0.0))
+}
+
+test "a near miss lights its crossing, and adds 10 points" {
+  // The near misses come on ticks 42, 48 and so on, which makes 9 by tick 90.
+  tab = open_design(Design { board: crossed_board(:ramp) })
+  tab.click("Pause")
+  step_to(tab, 95)
+  expect figures(tab)[..3] == ["95", "9", "90"] and color_near(tab, "B3", 0.0, -20.0).r < 40
+  step_to(tab, 96)
+  expect figures(tab)[..3] == ["96", "10", "100"] and color_near(tab, "B3", 0.0, -20.0).r > 80
+}
+
+test "a crossing's diamond is gold for a gap of 1, gray for more, and red for a crash" {
+  for (design, expected) in [
+    (Design { board: crossed_board(:ramp) }, (255, 212, 94)),
+    (Design { board: crossed_board(:zigzag) }, (185, 205, 209)),
+    (Design { board: crossed_board(:ramp), beat: 2 }, (255, 92, 77)),
+  ] {
+    tab = open_design(design)
+    if design.beat == 3 {
+      tab.click("Pause")
+      step_to(tab, 95)
+    }
+
+    wait(50ms)
+    color = color_near(tab, "B3", 21.0 + 7.5, 21.0)
+    expect (color.r, color.g, color.b) == expected
+    tab.close()
+  }
+}
