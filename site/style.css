@@ -60,6 +60,33 @@ nav, .extras { display: flex; align-items: center; gap: 0.15rem }
 
 .pegboard canvas { display: block; width: 100%; aspect-ratio: 1080 / 730; border-radius: 8px }
 
+.replay-tag {
+  position: absolute;
+  inset: 1.1rem auto auto 50%;
+  translate: -50%;
+  margin: 0;
+  padding: 0.25rem 0.9rem;
+  border-radius: 2rem;
+  background: #b8342a;
+  font-size: 0.8rem;
+  font-weight: 700;
+  letter-spacing: 0.12em;
+  text-transform: uppercase;
+  pointer-events: none;
+}
+
+/* The seal comes down on the board as it's earned, and then gets out of the way. */
+.stamp { position: absolute; inset: 0; display: grid; place-items: center; overflow: hidden; pointer-events: none }
+.stamp .wax-seal { font-size: min(4rem, 9vw); opacity: 0; animation: stamp 2.4s }
+
+@keyframes stamp {
+  0% { opacity: 0; scale: 3; animation-timing-function: ease-in }
+  10%, 75% { opacity: 1; scale: 1 }
+  100% { opacity: 0; scale: 1 }
+}
+
+@media (prefers-reduced-motion: reduce) { .stamp { display: none } }
+
 /* The run */
 
 .controls { display: grid; grid-template-columns: 1fr auto auto; gap: 0.5rem }

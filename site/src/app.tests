@@ -39,3 +39,17 @@ test "the showpiece earns its seal, and runs on" {
   wait(1s)
   expect tick(tab) > 600 and tab.is_disabled("Skip to the verdict")
 }
+
+test "a crash stops the run, and is replayed once by itself and again on request" {
+  tab = open_tab("/#borrowed-time")
+  skip_to_verdict(tab)
+  expect not tab.is_visible("Slow replay")
+  wait(1500ms)
+  expect tab.is_visible("Slow replay")
+  wait(6s)
+  expect not tab.is_visible("Slow replay") and figures(tab)[..3] == ["195", "73", "730"]
+  tab.click("Replay the crash")
+  expect tab.is_visible("Slow replay")
+  tab.click("Run again")
+  expect not tab.is_visible("Slow replay") and verdict(tab)[0] == "No crash yet" and tick(tab) < 5
+}

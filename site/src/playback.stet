@@ -1,9 +1,9 @@
 // A run as it's watched, which may be partway through a tick.
 import ./picture/effects { Flash }
-import ./picture/motion { moment_of_impact }
 import ./picture/scene { Snapshot }
+import ./replay { replayed_ticks }
 import ./rules/grid { Cell }
-import ./rules/machine { Machine, pocket_count }
+import ./rules/machine { Machine, State, pocket_count }
 import ./rules/run { Run }
 import ./rules/stopwatch { Stopwatch }
 
@@ -19,6 +19,9 @@ pub type Playback {
   pub readonly run: Run,
   pub readonly stopwatch: Stopwatch = Stopwatch(),
   recent_near_misses: List<NearMiss> = [],
+
+  // The states just before the run's own, oldest first, in case there's a crash to replay.
+  recent_states: List<State> = [],
 
   // How much of the run's tick has gone by.
   fraction: F64 = 0.0,
@@ -57,6 +60,9 @@ pub fn Playback.skip(edit self, tick_limit: Int) {
 }
 
 fn Playback.advance(edit self) -> List<Cell> {
+  if @has_crashed() { return [] }
+  if @recent_states.size == replayed_ticks { _ = @recent_states.remove(0) }
+  @recent_states.push(@run.state)
   cells = @run.advance()
   @stopwatch.observe(@run)
   tick = @run.tick
@@ -66,13 +72,23 @@ fn Playback.advance(edit self) -> List<Cell> {
 }
 
 pub fn Playback.flashes(self) -> List<Flash> {
-  if @has_crashed() { return [] }
   @recent_near_misses.map(it => {
     Flash { cell: it.cell, age: (F64(@run.tick - it.tick) + @fraction) / F64(flash_ticks) }
   })
 }
 
 pub fn Playback.snapshot(self) -> Snapshot {
-  fraction = if @has_crashed() { moment_of_impact } else { @fraction }
-  Snapshot { machine: @run.machine, state: @run.state, fraction }
+  Snapshot { machine: @run.machine, state: @run.state, fraction: @fraction }
+}
+
+// The machine as it was some time before the run's present tick began.
+pub fn Playback.snapshot_before(self, ticks_back: F64) -> Snapshot {
+  whole_ticks = ticks_back.ceil().to_int_clamped(0, @recent_states.size)
+  state = if whole_ticks == 0 {
+    @run.state
+  } else {
+    @recent_states[@recent_states.size - whole_ticks]
+  }
+
+  Snapshot { machine: @run.machine, state, fraction: max(F64(whole_ticks) - ticks_back, 0.0) }
 }

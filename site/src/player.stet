@@ -1,5 +1,6 @@
 // The run that's being shown, and the controls that pace it.
 import ./playback { Playback }
+import ./replay { film_end, replay_start }
 import ./rules/machine { Machine }
 import ./rules/run { Verdict }
 import ./rules/stopwatch { Gap }
@@ -25,6 +26,11 @@ pub var playback: Playback? = none
 pub var pace = Pace.paused
 pub var speed = Speed.normal
 
+pub var wants_less_motion = Window.matches_media("(prefers-reduced-motion: reduce)")
+
+// How far the film of a crash has got.
+pub var seconds_since_crash = 0.0
+
 // A run's gaps stay up after it has stopped, since they're what a builder works from.
 var last_gaps: List<Gap> = []
 
@@ -32,12 +38,15 @@ pub live gaps = @playback.map(shown => shown.stopwatch.gaps()) else @last_gaps
 pub live verdict: Verdict? = @playback?.run.verdict
 pub live has_crashed = @verdict is some(:crashed(_))
 pub live is_moving = @pace != :paused and not @has_crashed
+pub live is_filming = @has_crashed and @seconds_since_crash < film_end
+pub live is_replaying = @is_filming and @seconds_since_crash >= replay_start
 
 pub fn set_speed(chosen: Speed) { @speed = chosen }
 
 pub fn stop() {
   @last_gaps = @gaps
   @playback = none
+  @seconds_since_crash = 0.0
   @pace = :paused
 }
 
@@ -53,12 +62,14 @@ pub fn show_off(machine: Machine) {
   var shown = Playback(machine)
   shown.skip(head_start_turns * machine.beat)
   @playback = shown
-  @pace = if Window.matches_media("(prefers-reduced-motion: reduce)") { :paused } else { :playing }
+  @pace = if @wants_less_motion { :paused } else { :playing }
 }
 
 // Makes sure that there's a run which can go on.
 fn prepare(machine: Machine) {
-  if @playback is none or @has_crashed { @playback = Playback(machine) }
+  if @playback is not none and not @has_crashed { return }
+  @playback = Playback(machine)
+  @seconds_since_crash = 0.0
 }
 
 pub fn play_or_pause(machine: Machine) {
@@ -77,13 +88,17 @@ pub fn skip(machine: Machine) {
   @pace = :skipping
 }
 
+pub fn replay() { @seconds_since_crash = replay_start }
+pub fn end_replay() { @seconds_since_crash = film_end }
+
 task keep_time {
-  run while @is_moving
+  run while @is_moving or @is_filming
 
   var last_frame = await Window.next_frame()
   loop {
     now = await Window.next_frame()
-    pass_time(min(now - last_frame, longest_frame_ms) / 1000.0)
+    seconds = min(now - last_frame, longest_frame_ms) / 1000.0
+    if @has_crashed { @seconds_since_crash += seconds } else { pass_time(seconds) }
     last_frame = now
   }
 }

@@ -2,6 +2,7 @@
 import browser
 
 import ./backdrop { draw_backdrop }
+import ./camera { Camera }
 import ./layout { height, width }
 import ./pen { Pen }
 import ./scene { Scene, draw_foreground }
@@ -20,23 +21,23 @@ pub fn Painter.paint(edit self, scene: Scene) {
   @fit_to_screen()
   if @painted == scene { return }
   pen = @canvas.get_context("2d") else return
-  if @painted?.board != scene.board {
+  if @painted?.board != scene.board or @painted?.camera != scene.camera {
     backdrop_pen = @backdrop.get_context("2d") else return
-    @aim(backdrop_pen)
+    @aim(backdrop_pen, scene.camera)
     draw_backdrop(backdrop_pen, scene.board)
   }
 
   pen.reset_transform()
   pen.draw_image(@backdrop, 0, 0)
-  @aim(pen)
+  @aim(pen, scene.camera)
   draw_foreground(pen, scene)
   @painted = scene
 }
 
 // Sets a pen up to draw in the picture's units.
-fn Painter.aim(self, pen: Pen) {
-  scale = F64(@canvas.width) / width
-  pen.set_transform(scale, 0, 0, scale, 0, 0)
+fn Painter.aim(self, pen: Pen, camera: Camera) {
+  scale = camera.zoom * F64(@canvas.width) / width
+  pen.set_transform(scale, 0, 0, scale, -camera.corner.x * scale, -camera.corner.y * scale)
   pen.line_cap = :round
   pen.line_join = :round
 }

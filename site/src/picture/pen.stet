@@ -16,6 +16,11 @@ pub const alarm = "#ff5c4d"
 
 pub fn stroke_line(pen: Pen, line: [Point], color: Str, width: F64) {
   trace_line(pen, line)
+  stroke_path(pen, color, width)
+}
+
+// Strokes whatever has just been traced.
+pub fn stroke_path(pen: Pen, color: Str, width: F64) {
   pen.stroke_style = color
   pen.line_width = width
   pen.stroke()
@@ -40,9 +45,7 @@ pub fn fill_disc(pen: Pen, center: Point, radius: F64, color: Str) {
 
 pub fn stroke_ring(pen: Pen, center: Point, radius: F64, color: Str, width: F64) {
   trace_circle(pen, center, radius)
-  pen.stroke_style = color
-  pen.line_width = width
-  pen.stroke()
+  stroke_path(pen, color, width)
 }
 
 // A disc that shades from one color at its center to another at its rim.

@@ -5,8 +5,8 @@ import math { pi }
 import ../rules/piece { Chute }
 import ./layout { center_of }
 import ./pen {
-  Pen, brass, cream, dark_brass, fill_disc, fill_glow, groove, shadow, stroke_line, stroke_ring,
-  trace_tile, write,
+  Pen, brass, cream, dark_brass, fill_disc, fill_glow, groove, shadow, stroke_line, stroke_path,
+  stroke_ring, trace_tile, write,
 }
 import ./point { Point }
 import ./way { Way }
@@ -27,18 +27,21 @@ pub fn draw_pieces(pen: Pen, ways: [Way]) {
   for way in ways { draw_details(pen, way) }
 }
 
-// Each coat goes on every line before the next coat does, so that lines which meet open into one
-// another.
+// The lines make one path, so that those which meet open into one another.
 pub fn draw_rails(pen: Pen, lines: [List<Point>]) {
-  pen.line_cap = :butt
-  pen.line_join = :round
+  pen.begin_path()
+  for line in lines {
+    pen.move_to(line[0].x, line[0].y)
+    for point in line[1..] { pen.line_to(point.x, point.y) }
+  }
+
   pen.save()
-  pen.translate(2, 4)
-  for line in lines { stroke_line(pen, line, shadow, gauge + 1.0) }
+  pen.shadow_color = shadow
+  pen.shadow_offset_x = 2.0 * pen.get_transform().a
+  pen.shadow_offset_y = 4.0 * pen.get_transform().a
+  stroke_path(pen, brass, gauge)
   pen.restore()
-  for line in lines { stroke_line(pen, line, brass, gauge) }
-  pen.line_cap = :round
-  for line in lines { stroke_line(pen, line, groove, gauge - 2.0 * wire) }
+  stroke_path(pen, groove, gauge - 2.0 * wire)
 }
 
 // The stretches of a way that are ordinary rail. The slow pieces draw the rest themselves.
@@ -65,9 +68,7 @@ fn draw_tile(pen: Pen, center: Point, color: Str, rim: Str) {
   trace_tile(pen, center, 50.0)
   pen.fill_style = color
   pen.fill()
-  pen.stroke_style = rim
-  pen.line_width = 1.5
-  pen.stroke()
+  stroke_path(pen, rim, 1.5)
 }
 
 // A crossing has the red and white stripes of a level crossing's gates.

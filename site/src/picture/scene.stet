@@ -4,11 +4,13 @@ import browser
 import ../rules/board { Board }
 import ../rules/machine { Machine, State }
 import ../rules/stopwatch { Gap }
+import ./camera { Camera }
 import ./effects { Flash, draw_flash, draw_gap }
 import ./marbles { draw_marbles }
 import ./motion { positions, resting_positions, turn }
 import ./pen { Pen }
 import ./works { draw_rockers, draw_screw }
+import ./wreck { Wreck, draw_wreck }
 
 // A running machine, `fraction` of the way through a tick.
 pub data Snapshot { machine: Machine, state: State, fraction: F64 }
@@ -17,9 +19,11 @@ pub data Snapshot { machine: Machine, state: State, fraction: F64 }
 pub data Scene {
   board: Board,
   marble_count: Int,
-  snapshot: Snapshot?,
-  flashes: List<Flash>,
   gaps: List<Gap>,
+  snapshot: Snapshot? = none,
+  flashes: List<Flash> = [],
+  wreck: Wreck? = none,
+  camera: Camera = Camera {},
 }
 
 // Draws all that goes over the backdrop.
@@ -39,7 +43,9 @@ fn draw_moving_parts(pen: Pen, scene: Scene) {
   if scene.snapshot is some(now) {
     draw_screw(pen, turn(now.machine, now.state, now.fraction))
     draw_rockers(pen, scene.board, now.state, now.fraction)
-    draw_marbles(pen, positions(now.machine, now.state, now.fraction))
+    marbles = positions(now.machine, now.state, now.fraction)
+    draw_marbles(pen, marbles)
+    if scene.wreck is some(wreck) { draw_wreck(pen, wreck, marbles) }
   } else {
     draw_screw(pen, 0.0)
     draw_rockers(pen, scene.board, none, 0.0)
