@@ -87,6 +87,46 @@ nav, .extras { display: flex; align-items: center; gap: 0.15rem }
 
 @media (prefers-reduced-motion: reduce) { .stamp { display: none } }
 
+.pegboard canvas.building { cursor: crosshair; touch-action: none }
+
+/* The tools */
+
+.toolbox { display: flex; flex-wrap: wrap; align-items: center; gap: 0.5rem }
+.tools { display: flex; flex: 1 1 30rem; gap: 0.35rem }
+.history { display: flex; margin-inline-start: auto }
+
+.tool {
+  --tint: var(--cream);
+
+  flex: 1 1 0;
+  flex-direction: column;
+  gap: 0.1rem;
+  max-width: 7rem;
+  min-width: 0;
+  height: 3.4rem;
+  padding: 0;
+  border: 1px solid var(--line);
+  background: var(--panel);
+  font-size: 0.8rem;
+}
+
+.tool svg { width: 1.35rem; height: 1.35rem; color: var(--tint) }
+.tool:hover { border-color: var(--tint) }
+.tool[aria-pressed="true"] { border-color: var(--tint); background: var(--tint); color: var(--wall); font-weight: 650 }
+.tool[aria-pressed="true"] svg { color: inherit }
+.tool-ramp, .tool-rocker { --tint: var(--brass) }
+.tool-zigzag { --tint: #6fdcb8 }
+.tool-spiral { --tint: #c3a6ff }
+.tool-bowl { --tint: #7cc4ff }
+.tool-crossing { --tint: var(--alarm) }
+
+.notes { display: flex; flex-wrap: wrap; justify-content: space-between; gap: 0 1rem; margin-top: -0.3rem; font-size: 0.83rem }
+.notes p { margin: 0 }
+.hint { color: var(--faint) }
+
+.settings { display: grid; grid-template-columns: 3fr 2fr; gap: 0.5rem; margin: 0; padding: 0.75rem 0 0; border: 0; border-top: 1px solid var(--line); border-radius: 0 }
+.settings label { color: var(--faint); font-size: 0.78rem; font-weight: 400 }
+
 /* The run */
 
 .controls { display: grid; grid-template-columns: 1fr auto auto; gap: 0.5rem }
@@ -113,7 +153,7 @@ nav, .extras { display: flex; align-items: center; gap: 0.15rem }
 .verdict p { margin: 0; color: var(--faint); font-size: 0.85rem; line-height: 1.4 }
 .verdict:has(.crashed) { border-color: #8f3a32; background: #2c1718 }
 .verdict:has(.endless) { border-color: #8a6630; background: #272314 }
-.crashed h3 { color: var(--alarm) }
+.crashed h3, .open h3 { color: var(--alarm) }
 .endless h3 { color: var(--brass) }
 
 .wax-seal {

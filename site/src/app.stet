@@ -7,18 +7,24 @@ import ./views/controls { Controls }
 import ./views/figures { Figures }
 import ./views/masthead { Masthead }
 import ./views/pegboard { Pegboard }
+import ./views/settings { Settings }
+import ./views/toolbox { Toolbox }
 import ./views/verdict { Verdict }
 
 view Page() {
   <div class="page dark">
     <Masthead/>
     <main>
-      <section class="bench" aria-label="The machine"><Pegboard/></section>
+      <section class="bench" aria-label="The machine">
+        <Pegboard/>
+        <Toolbox/>
+      </section>
       <aside aria-label="The run">
         <Brief/>
         <Verdict/>
         <Controls/>
         <Figures/>
+        <Settings/>
       </aside>
     </main>
     <toasts.ToastList/>

@@ -34,7 +34,7 @@ pub fn design_on(tab: BrowserTab) -> Design {
 pub fn open_design(design: Design) -> BrowserTab { open_tab("/#{code.encode(design)}") }
 
 // Where a point is on the canvas, given in the picture's units from the center of a cell.
-fn on_canvas(tab: BrowserTab, name: Str, x: F64, y: F64) -> (F64, F64) {
+pub fn on_canvas(tab: BrowserTab, name: Str, x: F64, y: F64) -> (F64, F64) {
   scale = tab.bounding_box(pegboard).width / layout.width
   center = layout.center_of(cell(name))
   ((center.x + x) * scale, (center.y + y) * scale)
@@ -43,4 +43,32 @@ fn on_canvas(tab: BrowserTab, name: Str, x: F64, y: F64) -> (F64, F64) {
 pub fn color_near(tab: BrowserTab, name: Str, x: F64, y: F64) -> TestColor {
   (left, top) = on_canvas(tab, name, x, y)
   tab.color_at(pegboard, left, top)
+}
+
+pub fn point_at_cell(tab: BrowserTab, name: Str) {
+  (left, top) = on_canvas(tab, name, 0.0, 0.0)
+  tab.point_at(pegboard, left, top)
+}
+
+// Presses on the first cell and moves through the others, but doesn't let go.
+pub fn press_through(tab: BrowserTab, names: [Str]) {
+  point_at_cell(tab, names[0])
+  tab.pointer_down()
+  for name in names[1..] { point_at_cell(tab, name) }
+}
+
+pub fn drag_through(tab: BrowserTab, names: [Str]) {
+  press_through(tab, names)
+  tab.pointer_up()
+}
+
+pub fn tap_with(tab: BrowserTab, tool: Str, name: Str) {
+  tab.click(tool)
+  drag_through(tab, [name])
+}
+
+// What the page says about a cell when it's pointed at.
+pub fn readout(tab: BrowserTab, name: Str) -> Text {
+  point_at_cell(tab, name)
+  tab.texts(css(".readout")).join("")
 }

@@ -110,5 +110,5 @@ fn pass_time(seconds: F64) {
     if is_skipping { shown.skip(skipped_ticks_per_frame) } else { _ = shown.play(ticks) }
   }
 
-  if is_skipping and @verdict != some(:undecided) { @pace = :playing }
+  if is_skipping and @verdict is not some(:undecided) { @pace = :playing }
 }

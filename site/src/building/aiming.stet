@@ -22,7 +22,7 @@ pub fn best_exit(board: Board, cell: Cell) -> Direction {
   without.put(cell, none)
   fed = headings_into(without, cell)
   best = open_exits(without, cell).max_by(exit => {
-    (mends_gap(without, cell, exit), cell.neighbor(exit) is some(_), fed.has(exit), exit == :right)
+    (mends_gap(without, cell, exit), cell.neighbor(exit) is not none, fed.has(exit), exit == :right)
   })
 
   best else panic("down is always open")

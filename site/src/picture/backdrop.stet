@@ -9,21 +9,20 @@ import ./layout {
 }
 import ./pen { Pen, fill_disc, write }
 import ./point { Point }
-import ./rails { draw_pieces, draw_rails }
+import ./rails { draw_pieces }
 import ./way { ways_through }
 
 pub fn draw_backdrop(pen: Pen, board: Board) {
   draw_pegboard(pen)
   draw_labels(pen)
-  draw_rails(pen, [tray_line, screw_line])
 
   // Pieces that no marble can reach are faded.
   reached = Set.of(reachable_lanes(board).map(lane => lane.cell))
   ways = all_cells.flat_map(cell => ways_through(board, cell))
   pen.global_alpha = 0.5
-  draw_pieces(pen, ways.filter(way => not reached.has(way.cell)))
+  draw_pieces(pen, ways.filter(way => not reached.has(way.cell)), [])
   pen.global_alpha = 1
-  draw_pieces(pen, ways.filter(way => reached.has(way.cell)))
+  draw_pieces(pen, ways.filter(way => reached.has(way.cell)), [tray_line, screw_line])
 }
 
 fn draw_pegboard(pen: Pen) {

@@ -1,5 +1,5 @@
 // Where everything is in the picture. Its units are scaled to fit the canvas.
-import ../rules/grid { Cell, Direction, cell_at, first_cell, last_cell }
+import ../rules/grid { Cell, Direction, cell_at, columns, first_cell, last_cell, rows }
 import ./point { Point, elbow }
 
 pub const width = 1080.0
@@ -45,8 +45,16 @@ pub fn cell_under(point: Point) -> Cell? {
   cell_at(try place.x.floor().to_int(), try place.y.floor().to_int())
 }
 
+pub fn nearest_cell(point: Point) -> Cell {
+  place = point.minus(board_corner).times(1.0 / cell_size)
+  Cell {
+    column: place.x.floor().to_int_clamped(0, columns - 1),
+    row: place.y.floor().to_int_clamped(0, rows - 1),
+  }
+}
+
 test "a cell is found under its own center" (cell: Cell) {
-  expect cell_under(center_of(cell)) == cell
+  expect cell_under(center_of(cell)) == cell and nearest_cell(center_of(cell)) == cell
 }
 
 expect cell_under(Point { x: 90.0, y: 50.0 }) is none

@@ -21,14 +21,15 @@ table color_of(kind: Chute) -> Str {
   :bowl   => "#7cc4ff"
 }
 
-pub fn draw_pieces(pen: Pen, ways: [Way]) {
+// `fixed_rails` are the machine's own, which the pieces' rails may join.
+pub fn draw_pieces(pen: Pen, ways: [Way], fixed_rails: [List<Point>]) {
   for way in ways { draw_plate(pen, way) }
-  draw_rails(pen, ways.flat_map(rails_of))
+  draw_rails(pen, ways.flat_map(rails_of) + fixed_rails)
   for way in ways { draw_details(pen, way) }
 }
 
 // The lines make one path, so that those which meet open into one another.
-pub fn draw_rails(pen: Pen, lines: [List<Point>]) {
+fn draw_rails(pen: Pen, lines: [List<Point>]) {
   pen.begin_path()
   for line in lines {
     pen.move_to(line[0].x, line[0].y)

@@ -2,11 +2,14 @@
 import browser
 
 import ../rules/board { Board }
+import ../rules/grid { Cell }
 import ../rules/machine { Machine, State }
 import ../rules/stopwatch { Gap }
+import ../rules/track { Fault }
 import ./camera { Camera }
 import ./effects { Flash, draw_flash, draw_gap }
 import ./marbles { draw_marbles }
+import ./marks { draw_cursor, draw_fault }
 import ./motion { positions, resting_positions, turn }
 import ./pen { Pen }
 import ./works { draw_rockers, draw_screw }
@@ -20,6 +23,8 @@ pub data Scene {
   board: Board,
   marble_count: Int,
   gaps: List<Gap>,
+  faults: List<Fault>,
+  cursor: Cell?,
   snapshot: Snapshot? = none,
   flashes: List<Flash> = [],
   wreck: Wreck? = none,
@@ -36,7 +41,9 @@ pub fn draw_foreground(pen: Pen, scene: Scene) {
 
   pen.global_alpha = 1
   for flash in scene.flashes { draw_flash(pen, flash) }
+  if scene.cursor is some(cell) { draw_cursor(pen, cell) }
   draw_moving_parts(pen, scene)
+  for fault in scene.faults { draw_fault(pen, fault) }
 }
 
 fn draw_moving_parts(pen: Pen, scene: Scene) {

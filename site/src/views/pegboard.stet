@@ -1,17 +1,30 @@
 // The canvas.
 import browser
 
+import ../hand
+import ../picture/layout
 import ../picture/painter { Painter }
+import ../picture/point { Point }
 import ../picture/scene { Scene }
 import ../player
 import ../replay
+import ../rules/track { faults }
 import ../workbench
 import ./verdict { WaxSeal }
 
+live faults_on_board = faults(hand.board)
+
 fn scene_to_show() -> Scene {
-  design = workbench.design
-  var scene = Scene { board: design.board, marble_count: design.marble_count, gaps: player.gaps }
+  var scene = Scene {
+    board: hand.board,
+    marble_count: workbench.design.marble_count,
+    gaps: player.gaps,
+    faults: @faults_on_board,
+    cursor: if player.is_replaying { none } else { hand.cursor },
+  }
+
   shown = player.playback else return scene
+  if shown.run.machine.track.board != hand.board { return scene }
   if shown.run.verdict is :crashed(crash) {
     shot = replay.shot_at(player.seconds_since_crash, crash)
     scene.snapshot = shown.snapshot_before(shot.ticks_back)
@@ -33,9 +46,37 @@ fn keep_painting(canvas: HTMLCanvasElement) {
   }
 }
 
+// The event gives pixels on the screen, and the picture may be drawn at any size.
+fn point_of(event: PointerEvent) -> Point {
+  Point { x: event.x, y: event.y }.times(layout.width / event.width)
+}
+
 pub view Pegboard() {
+  // Only the pointer that pressed first is followed, so a second finger can't jerk the track about.
+  var pressing_pointer: Int? = none
+
+  fn is_followed(event: PointerEvent) -> Bool {
+    not hand.is_pressing or @pressing_pointer == event.id
+  }
+
+  fn press(event: PointerEvent) {
+    if event.button != 0 or hand.is_pressing { return }
+    @pressing_pointer = event.id
+    hand.press(point_of(event))
+  }
+
   <div class="pegboard">
-    <canvas role="img" aria-label="The pegboard" on.mount={await keep_painting(element)}></canvas>
+    <canvas
+      role="img"
+      aria-label="The pegboard"
+      class.building={hand.tool != :look}
+      on.mount={await keep_painting(element)}
+      on.pointerdown={press(event)}
+      on.pointermove={if is_followed(event) { hand.move_to(point_of(event)) }}
+      on.pointerup={if is_followed(event) { hand.release() }}
+      on.pointercancel={if is_followed(event) { hand.cancel() }}
+      on.pointerleave={if not event.touch { hand.leave() }}
+    ></canvas>
     if player.is_replaying { <p class="replay-tag">"Slow replay"</p> }
     if player.verdict is some(:endless(_)) { <div class="stamp"><WaxSeal/></div> }
   </div>

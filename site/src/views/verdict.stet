@@ -4,11 +4,13 @@ import icons { Icon }
 import ../player
 import ../rules/machine { Crash }
 import ../rules/run { Seal }
+import ../rules/track { Fault, faults }
+import ../workbench
 
 pub view Verdict() {
   <div class="verdict" role="status">
     match player.verdict {
-      none => <Note title="Ready to run">"The track is closed. Will it run forever?"</Note>
+      none => <Building/>
       some(:undecided) => <Undecided/>
       some(:crashed(crash)) => <Crashed crash={crash}/>
       some(:endless(seal)) => <Endless seal={seal}/>
@@ -17,6 +19,28 @@ pub view Verdict() {
 }
 
 view Note(title: Str, children: view(), ...div) {<div ...><h3>{title}</h3><p>children()</p></div>}
+
+view Building() {
+  live found = faults(workbench.design.board)
+
+  if @found.first() is some(fault) {
+    <Note class="open" title="The track is open">
+      {explain(fault)}
+      if @found.size > 1 { " That's 1 of {@found.size} red marks." }
+    </Note>
+  } else {
+    <Note title="Ready to run">"The track is closed. Will it run forever?"</Note>
+  }
+}
+
+fn explain(fault: Fault) -> Text {
+  match fault {
+    :no_first_piece => "The screw lets marbles out at A1, so start a track there."
+    :loose_end(cell, _) =>
+      "Marbles would fall off at {cell.name()}. Lead them on to the tray, under P10."
+    :head_on(cell) => "The piece at {cell.name()} would send marbles back the way that they came."
+  }
+}
 
 view Undecided() {
   live title = match player.pace {

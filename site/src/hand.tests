@@ -1,0 +1,117 @@
+import test_tabs { open_blank_tab, open_tab, wait }
+
+import ./benches/catalog
+import ./pages {
+  color_near, design_on, drag_through, figures, on_canvas, pegboard, press_through, readout,
+  skip_to_verdict, tap_with, verdict,
+}
+
+with test_tabs
+
+test "one drag splits the track, crosses it and joins it again" {
+  tab = open_tab("/#workshop")
+  drag_through(tab, ["H2", "J2", "J7", "G7", "G10", "H10"])
+  expect readout(tab, "H2") == "H2: Rocker, 1 tick, down then right"
+  expect readout(tab, "H7") == "H7: Crossing, 1 tick, not timed yet"
+  expect readout(tab, "G10") == "G10: Ramp, 1 tick, right"
+
+  // From the rocker, the crossing is 6 ticks away by the old track and 9 by the new. The next
+  // marble is 3 ticks behind, so they meet.
+  skip_to_verdict(tab)
+  expect verdict(tab)[1] == "Two marbles met in the crossing at H7, on tick 55."
+  tap_with(tab, "Zigzag", "J4")
+  expect readout(tab, "H7") == "H7: Crossing, 1 tick, closest gap 0"
+  skip_to_verdict(tab)
+  expect verdict(tab)[0] == "Endless · thrill 166"
+  expect readout(tab, "H7") == "H7: Crossing, 1 tick, closest gap 1"
+}
+
+test "an open track can't be run, and the page says and shows where it's open" {
+  tab = open_tab("/#workshop")
+  tab.click("Eraser")
+  drag_through(tab, ["H3", "H6"])
+  expect readout(tab, "H4") == "H4: empty"
+  expect verdict(tab)
+    == ["The track is open", "Marbles would fall off at H2. Lead them on to the tray, under P10."]
+  expect tab.is_disabled("Run") and tab.is_disabled("One tick")
+  expect tab.is_disabled("Skip to the verdict")
+  wait(50ms)
+  expect color_near(tab, "H2", 7.0, 30.0).r == 255
+  tab.click("Ramp")
+  drag_through(tab, ["H2", "H7"])
+  expect verdict(tab)[0] == "Ready to run"
+}
+
+test "a change takes away the seal, and puts the marbles back" {
+  tab = open_tab("/")
+  skip_to_verdict(tab)
+  tap_with(tab, "Look", "C1")
+  expect verdict(tab)[0] == "Endless · thrill 833"
+  tap_with(tab, "Bowl", "C1")
+  expect verdict(tab)[0] == "Ready to run" and figures(tab) == ["0", "0", "0", "0", "0", "36"]
+}
+
+test "a whole drag is one step to undo, and so is starting over" {
+  tab = open_tab("/#workshop")
+  drag_through(tab, ["A3", "D3", "D6"])
+  drawn = design_on(tab)
+  tab.click("Undo")
+  expect design_on(tab) == catalog.workshop.start and tab.is_disabled("Undo")
+  tab.click("Redo")
+  tab.click("Start over")
+  expect design_on(tab) == catalog.workshop.start and tab.is_disabled("Start over")
+  tab.click("Undo")
+  expect design_on(tab) == drawn
+}
+
+test "a drag that goes back to where it began changes nothing" {
+  tab = open_tab("/#workshop")
+  drag_through(tab, ["B1", "B3", "B1"])
+  expect tab.is_disabled("Undo")
+}
+
+test "a drag is dropped if another bench opens under it" {
+  tab = open_tab("/")
+  tab.click("Workshop")
+  press_through(tab, ["A3", "D3"])
+  tab.back()
+  tab.pointer_up()
+  expect design_on(tab) == catalog.first.start
+}
+
+test "a touch that's interrupted lays nothing, and a second finger is ignored" {
+  tab = open_blank_tab()
+  tab.add_touch_screen()
+  tab.visit("/#workshop")
+  (a3, c3, c8) =
+    (on_canvas(tab, "A3", 0.0, 0.0), on_canvas(tab, "C3", 0.0, 0.0), on_canvas(tab, "C8", 0.0, 0.0))
+  tab.finger_down(pegboard, a3.0, a3.1)
+  tab.finger_move(pegboard, c3.0, c3.1)
+  tab.cancel_touch()
+  expect tab.is_disabled("Undo")
+
+  tab.finger_down(pegboard, a3.0, a3.1)
+  tab.finger_down(pegboard, c8.0, c8.1, finger: 2)
+  tab.finger_up(finger: 2)
+  tab.finger_move(pegboard, c3.0, c3.1)
+  tab.finger_up()
+  expect readout(tab, "B3") == "B3: Ramp, 1 tick, right" and readout(tab, "C8") == "C8: empty"
+}
+
+test "a press during the replay ends it, and changes nothing" {
+  tab = open_tab("/#borrowed-time")
+  skip_to_verdict(tab)
+  wait(2s)
+  tap_with(tab, "Eraser", "E5")
+  expect not tab.is_visible("Slow replay") and verdict(tab)[0] == "Crash!"
+}
+
+test "the beat and the marbles can be set" {
+  tab = open_tab("/#borrowed-time")
+  tab.type("Marbles", "36")
+  skip_to_verdict(tab)
+  expect verdict(tab)[0] == "Endless · thrill 666"
+  tab.type("The screw turns every", "2 ticks")
+  skip_to_verdict(tab)
+  expect verdict(tab)[1] == "Two marbles met in the spiral at G1, on tick 30."
+}
