@@ -40,7 +40,9 @@ h1 svg { width: 1.75rem; height: 1.75rem; color: var(--brass) }
 nav, .extras { display: flex; align-items: center; gap: 0.15rem }
 .extras { margin-inline-start: auto }
 
-.brief h2 { margin: 0 0 0.2rem; font-size: 1.45rem }
+.brief h2 { margin: 0; font: 700 1.55rem var(--font-heading) }
+.brief { display: grid; gap: 0.3rem }
+.brief .best { color: var(--brass) }
 .brief p { margin: 0; color: var(--faint); font-size: 0.88rem; line-height: 1.4 }
 
 @media (width < 60rem) {

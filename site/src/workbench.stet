@@ -7,6 +7,7 @@ import ./benches/catalog
 import ./player
 import ./rules/bench { Bench }
 import ./rules/design { Design }
+import ./shelf
 
 pub var bench = catalog.first
 pub var design = catalog.first.start
@@ -30,10 +31,25 @@ task follow_address {
   open(found else catalog.first)
 }
 
+live saved_design = shelf.design_for(@bench)
+
+// Opening the bench afresh clears the history, so that Undo can't erase the other tab's work.
+task follow_other_tabs {
+  restart on @saved_design
+
+  if @saved_design != @design { open(@bench) }
+}
+
+task keep_best_thrill {
+  restart on player.verdict
+
+  if player.verdict is some(:endless(seal)) { shelf.save_thrill(@bench, seal.thrill()) }
+}
+
 fn open(chosen: Bench) {
   player.clear()
   @bench = chosen
-  @design = chosen.start
+  @design = shelf.design_for(chosen)
   @history.clear()
   if chosen.is_showpiece and @machine is some(machine) { player.show_off(machine) }
 }
@@ -56,5 +72,8 @@ pub fn redo() {
   if @history.redo(edit @design) { after_change() }
 }
 
-// A run and its verdict belong to the design as it was.
-fn after_change() { player.stop() }
+fn after_change() {
+  // A run and its verdict belong to the design as it was.
+  player.stop()
+  shelf.save_design(@bench, @design)
+}

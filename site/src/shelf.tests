@@ -1,0 +1,78 @@
+import test_tabs { open_tab, wait }
+
+import ./benches/catalog
+import ./pages { design_on, readout, skip_to_verdict, tap_with, verdict }
+
+with test_tabs
+
+test "each bench keeps its own design through a reload" {
+  tab = open_tab("/#workshop")
+  tap_with(tab, "Bowl", "B1")
+  tab.type("Marbles", "20")
+  built = design_on(tab)
+  tab.visit("/#loom")
+  expect design_on(tab) == catalog.first.start
+  tab.click("Workshop")
+  tab.reload()
+  expect design_on(tab) == built and built.marble_count == 20
+}
+
+test "a showpiece that has been changed can be brought back" {
+  tab = open_tab("/")
+  tap_with(tab, "Eraser", "C1")
+  tab.reload()
+  expect verdict(tab)[0] == "The track is open"
+  tab.click("Bring back the original")
+  tab.reload()
+  expect design_on(tab) == catalog.first.start and not tab.is_visible("Bring back the original")
+}
+
+test "the best thrill outlasts a worse one, and belongs to its bench" {
+  tab = open_tab("/")
+  expect not tab.is_visible("Best thrill sealed here: 833")
+  skip_to_verdict(tab)
+  tab.type("The screw turns every", "6 ticks")
+  skip_to_verdict(tab)
+  expect verdict(tab)[0] == "Endless · thrill 0"
+  tab.reload()
+  expect tab.is_visible("Best thrill sealed here: 833")
+  tab.click("Workshop")
+  expect not tab.is_visible("Best thrill sealed here: 833")
+}
+
+test "two tabs on one bench build on each other's work" {
+  first = open_tab("/#workshop")
+  second = open_tab("/#workshop")
+  tap_with(first, "Zigzag", "B1")
+  first.click("Run")
+  tap_with(second, "Spiral", "C1")
+  wait(100ms)
+  expect readout(first, "B1") == "B1: Zigzag, 2 ticks, right"
+  expect readout(first, "C1") == "C1: Spiral, 3 ticks, right"
+  expect verdict(first)[0] == "Ready to run" and first.is_disabled("Undo")
+}
+
+test "another tab's work on another bench disturbs nothing" {
+  first = open_tab("/#workshop")
+  tap_with(first, "Zigzag", "B1")
+  first.click("Run")
+  tap_with(open_tab("/#loom"), "Spiral", "C1")
+  wait(100ms)
+  expect verdict(first)[0] == "No crash yet" and first.is_enabled("Undo")
+}
+
+test "building goes on when the browser's storage is full" {
+  tab = open_tab("/#workshop")
+  tab.set_storage_full(true)
+  tap_with(tab, "Zigzag", "B1")
+  tap_with(tab, "Spiral", "C1")
+  wait(100ms)
+  expect readout(tab, "B1") == "B1: Zigzag, 2 ticks, right" and tab.is_enabled("Undo")
+}
+
+test "a damaged design is passed over" {
+  tab = open_tab("/#workshop")
+  tab.store(:local, "marble-run", `{"designs": {"workshop": "3-36-oops"}}`)
+  tab.reload()
+  expect design_on(tab) == catalog.workshop.start
+}
