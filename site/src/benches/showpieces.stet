@@ -26,7 +26,7 @@ pub const loom = Bench {
   },
 }
 
-const staircase = Bench {
+pub const staircase = Bench {
   id: "staircase",
   title: "The Staircase",
   blurb: "The screw is at its fastest, and each rocker peels off half of the marbles that reach it.",

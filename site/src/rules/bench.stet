@@ -1,5 +1,7 @@
-// A machine that the page offers: a showpiece, the workshop's, or one from a link.
+// A machine that the page offers, and what a builder may do to it.
+import ./board { Board }
 import ./design { Design }
+import ./grid { all_cells }
 
 pub data Bench {
   // This is what follows the # in the bench's address.
@@ -10,4 +12,35 @@ pub data Bench {
 
   // A showpiece is already running when it's opened.
   is_showpiece: Bool = false,
+
+  // A challenge is met by a seal with at least this thrill.
+  goal: Int? = none,
+
+  // If this is set, the track and the settings are bolted down. All that a builder can do is to put
+  // slow pieces in place of ramps, and no more than this many.
+  slow_piece_limit: Int? = none,
+}
+
+pub type Objection = bolted_down | out_of_slow_pieces
+
+pub fn Bench.is_bolted(self) -> Bool { @slow_piece_limit is some(_) }
+
+// Why the bench won't take a design, or none if it will.
+pub fn Bench.objection_to(self, design: Design) -> Objection? {
+  limit = @slow_piece_limit else return none
+  if with_only_ramps(design) != with_only_ramps(@start) { return :bolted_down }
+  if count_slow_pieces(design.board) > limit { :out_of_slow_pieces } else { none }
+}
+
+pub fn count_slow_pieces(board: Board) -> Int {
+  all_cells.count(cell => board.at(cell) is some(piece) and piece.ticks() > 1)
+}
+
+pub fn with_only_ramps(design: Design) -> Design {
+  var plain = design
+  for cell in all_cells {
+    if design.board.at(cell) is some(:chute(_, exit)) { plain.board.put(cell, :chute(:ramp, exit)) }
+  }
+
+  plain
 }
