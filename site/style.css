@@ -42,8 +42,30 @@ nav, .extras { display: flex; align-items: center; gap: 0.15rem }
 
 .brief h2 { margin: 0; font: 700 1.55rem var(--font-heading) }
 .brief { display: grid; gap: 0.3rem }
-.brief .best { color: var(--brass) }
 .brief p { margin: 0; color: var(--faint); font-size: 0.88rem; line-height: 1.4 }
+
+.standing { display: flex; flex-wrap: wrap; gap: 0.3rem; margin: 0.15rem 0 0; padding: 0; list-style: none }
+.standing:empty { display: none }
+.standing li { display: flex; align-items: center; margin: 0; padding: 0.1rem 0.6rem; border: 1px solid var(--line); border-radius: 1rem; color: var(--brass); font-size: 0.78rem }
+.standing svg { width: 1em; height: 1em; margin-inline-end: 0.3em }
+.standing .met, .met svg { color: var(--good) }
+.tally { color: var(--brass) }
+
+.next {
+  display: flex;
+  align-items: center;
+  justify-content: space-between;
+  margin: 0;
+  padding: 0.55rem 0.9rem;
+  border: 1px solid #2c8a76;
+  border-radius: 12px;
+  background: #123631;
+  color: var(--cream);
+  text-decoration: none;
+}
+
+a.next:hover { border-color: var(--good) }
+.next small { display: block; color: var(--good) }
 
 @media (width < 60rem) {
   .page { padding-inline: 0.5rem }

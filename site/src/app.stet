@@ -2,7 +2,7 @@
 import widgets/toasts
 import widgets/tooltips
 
-import ./views/brief { Brief }
+import ./views/brief { Brief, NextChallenge }
 import ./views/controls { Controls }
 import ./views/figures { Figures }
 import ./views/masthead { Masthead }
@@ -25,6 +25,7 @@ view Page() {
         <Controls/>
         <Figures/>
         <Settings/>
+        <NextChallenge/>
       </aside>
     </main>
     <toasts.ToastList/>

@@ -22,10 +22,16 @@ pub live is_pressing = @valid_gesture is not none
 // The board with any gesture's work so far.
 pub live board: Board = @valid_gesture?.draft else workbench.design.board
 
+pub live tools = Tool.all.filter(tool => tool.keeps_the_route() or not workbench.bench.is_bolted())
+
 task pick_tool_for_bench {
   restart on workbench.bench.id
 
-  pick(if workbench.bench.is_showpiece { :look } else { :ramp })
+  pick(if workbench.bench.is_showpiece { :look } else { first_building_tool() })
+}
+
+fn first_building_tool() -> Tool {
+  if workbench.bench.is_bolted() { :zigzag } else { :ramp }
 }
 
 pub fn pick(chosen: Tool) {

@@ -14,7 +14,8 @@ live shelf = storage.slot("marble-run", Shelf {})
 
 pub fn design_for(bench: Bench) -> Design {
   saved = @shelf.value.designs.get(bench.id) else return bench.start
-  code.decode(saved) else bench.start
+  design = code.decode(saved) else return bench.start
+  if bench.objection_to(design) is none { design } else { bench.start }
 }
 
 pub fn save_design(bench: Bench, design: Design) {
@@ -29,6 +30,10 @@ pub fn save_design(bench: Bench, design: Design) {
 
 // This is none until a machine has earned a seal on the bench.
 pub fn best_thrill(bench: Bench) -> Int? { @shelf.value.best_thrills.get(bench.id) }
+
+pub fn has_met(bench: Bench) -> Bool {
+  bench.goal is some(goal) and best_thrill(bench) is some(best) and best >= goal
+}
 
 pub fn save_thrill(bench: Bench, thrill: Int) {
   @shelf.change(it => it.best_thrills[bench.id] = max(thrill, it.best_thrills.get(bench.id) else 0))

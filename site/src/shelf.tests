@@ -29,15 +29,15 @@ test "a showpiece that has been changed can be brought back" {
 
 test "the best thrill outlasts a worse one, and belongs to its bench" {
   tab = open_tab("/")
-  expect not tab.is_visible("Best thrill sealed here: 833")
+  expect not tab.is_visible("Best thrill: 833")
   skip_to_verdict(tab)
   tab.type("The screw turns every", "6 ticks")
   skip_to_verdict(tab)
   expect verdict(tab)[0] == "Endless · thrill 0"
   tab.reload()
-  expect tab.is_visible("Best thrill sealed here: 833")
+  expect tab.is_visible("Best thrill: 833")
   tab.click("Workshop")
-  expect not tab.is_visible("Best thrill sealed here: 833")
+  expect not tab.is_visible("Best thrill: 833")
 }
 
 test "two tabs on one bench build on each other's work" {

@@ -5,7 +5,7 @@ import widgets/toasts
 
 import ./benches/catalog
 import ./player
-import ./rules/bench { Bench }
+import ./rules/bench { Bench, Objection }
 import ./rules/design { Design }
 import ./shelf
 
@@ -54,12 +54,18 @@ fn open(chosen: Bench) {
   if chosen.is_showpiece and @machine is some(machine) { player.show_off(machine) }
 }
 
-// Makes a change that can be undone.
+// Makes a change that can be undone, unless the bench objects to it.
 pub fn change(wanted: Design) {
   if wanted == @design { return }
+  if @bench.objection_to(wanted) is some(objection) { return toasts.show(explain(objection)) }
   @history.record(@design)
   @design = wanted
   after_change()
+}
+
+table explain(objection: Objection) -> Str {
+  :bolted_down        => "This track is bolted down. You can only put a slow piece in place of a ramp."
+  :out_of_slow_pieces => "You're out of slow pieces. Tap one with its own tool to take it back."
 }
 
 pub fn start_over() { change(@bench.start) }

@@ -31,7 +31,8 @@ pub const first = showpieces.loom
 // `id` is one of the page's own benches, or the code of a design that someone has shared.
 pub fn find(id: Str) -> Bench? {
   if id.is_empty() { return first }
-  if (showpieces.all + challenges.all + [workshop]).first_where(bench => bench.id == id) is some(bench) {
+  if (showpieces.all + challenges.all + [workshop]).first_where(bench => bench.id == id)
+      is some(bench) {
     return bench
   }
 

@@ -15,6 +15,9 @@ pub table Tool | title: Str | hint: Str {
   eraser       | "Eraser"   | "Tap or drag to take pieces off the board."
 }
 
+// Whether the tool is of use on a track that's bolted down.
+pub fn Tool.keeps_the_route(self) -> Bool { self is :look | :zigzag | :spiral | :bowl }
+
 // The board after a tap on one of its cells.
 pub fn Tool.used_on(self, before: Board, cell: Cell) -> Board {
   var board = before

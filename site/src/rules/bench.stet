@@ -23,7 +23,7 @@ pub data Bench {
 
 pub type Objection = bolted_down | out_of_slow_pieces
 
-pub fn Bench.is_bolted(self) -> Bool { @slow_piece_limit is some(_) }
+pub fn Bench.is_bolted(self) -> Bool { @slow_piece_limit is not none }
 
 // Why the bench won't take a design, or none if it will.
 pub fn Bench.objection_to(self, design: Design) -> Objection? {

@@ -5,8 +5,10 @@ import widgets/menus
 import widgets/toasts
 
 import ../benches/catalog
+import ../benches/challenges
 import ../benches/showpieces
 import ../rules/code
+import ../shelf
 import ../workbench
 
 action share() {
@@ -30,10 +32,30 @@ pub view Masthead() {
           <menus.MenuLink href="#{bench.id}">{bench.title}</menus.MenuLink>
         }
       </menus.Menu>
+      <Challenges/>
       <a class="button ghost" href="#{catalog.workshop.id}">"Workshop"</a>
     </nav>
     <div class="extras">
       <button class="ghost" on.click={share()}><Icon name={icons.link}/>"Share"</button>
     </div>
   </header>
+}
+
+view Challenges() {
+  live met_count = challenges.all.count(bench => shelf.has_met(bench))
+
+  <menus.Menu class="ghost">
+    view label() {
+      "Challenges "
+      <small class="tally">"{@met_count}/{challenges.all.size}"</small>
+      <Icon name={icons.chevron_down}/>
+    }
+    for bench in challenges.all {
+      <menus.MenuLink href="#{bench.id}" class.met={shelf.has_met(bench)}>
+        <Icon name={if shelf.has_met(bench) { icons.circle_check } else { icons.circle }}/>
+        {bench.title}
+        if shelf.has_met(bench) { <span class="sr-only">" (met)"</span> }
+      </menus.MenuLink>
+    }
+  </menus.Menu>
 }

@@ -12,7 +12,11 @@ fn set_marble_count(marble_count: MarbleCount) {
 }
 
 pub view Settings() {
-  <fieldset class="settings" aria-label="The machine's settings">
+  <fieldset
+    class="settings"
+    aria-label="The machine's settings"
+    disabled={workbench.bench.is_bolted()}
+  >
     <label>
       "The screw turns every"
       <select value={workbench.design.beat} on.change={set_beat(value)}>

@@ -11,7 +11,7 @@ import ../workbench
 pub view Toolbox() {
   <div class="toolbox">
     <div class="tools" role="group" aria-label="Tools">
-      for tool in Tool.all {
+      for tool in hand.tools {
         <button
           class="tool tool-{tool.name}"
           aria-pressed={tool == hand.tool}
