@@ -196,3 +196,13 @@ a.next:hover { border-color: var(--good) }
 }
 
 .wax-seal svg { width: 1.9em; height: 1.9em }
+
+/* The help */
+
+dialog.help { width: min(54rem, 100vw - 1.5rem); max-width: none; background: var(--panel); color: var(--cream) }
+.help h2 { margin: 0; font: 700 1.55rem var(--font-heading); outline: none }
+.help h3 { margin: 0.9rem 0 0.2rem; color: var(--brass); font: 700 1.1rem var(--font-heading) }
+.help p { margin: 0; color: var(--faint); font-size: 0.9rem; line-height: 1.5 }
+.help .topics { display: grid; grid-template-columns: repeat(auto-fit, minmax(min(20rem, 100%), 1fr)); gap: 0 2rem }
+.help dl { display: grid; grid-template-columns: repeat(auto-fit, minmax(14rem, 1fr)); gap: 0 2rem; margin-block: 0.4rem 0.8rem; font-size: 0.85rem }
+.help footer { display: flex; justify-content: end; margin-top: 1rem }

@@ -2,9 +2,11 @@
 import widgets/toasts
 import widgets/tooltips
 
+import ./commands
 import ./views/brief { Brief, NextChallenge }
 import ./views/controls { Controls }
 import ./views/figures { Figures }
+import ./views/help { Help }
 import ./views/masthead { Masthead }
 import ./views/pegboard { Pegboard }
 import ./views/settings { Settings }
@@ -12,7 +14,7 @@ import ./views/toolbox { Toolbox }
 import ./views/verdict { Verdict }
 
 view Page() {
-  <div class="page dark">
+  <div class="page dark" on.keydown={commands.press(event)}>
     <Masthead/>
     <main>
       <section class="bench" aria-label="The machine">
@@ -28,6 +30,7 @@ view Page() {
         <NextChallenge/>
       </aside>
     </main>
+    <Help/>
     <toasts.ToastList/>
     <tooltips.Tooltips/>
   </div>

@@ -1,12 +1,12 @@
 // The builder's hand: the tool that it holds, the cell that it's over, and what it's doing there.
 import ./building/gesture { Gesture }
 import ./building/tool { Tool }
-import ./picture/layout { cell_under }
+import ./picture/layout { cell_under, center_of }
 import ./picture/point { Point }
 import ./player
 import ./rules/board { Board }
 import ./rules/design { Design }
-import ./rules/grid { Cell }
+import ./rules/grid { Cell, cell_at, first_cell }
 import ./workbench
 
 pub var tool = Tool.look
@@ -59,3 +59,16 @@ pub fn release() {
 
 pub fn cancel() { @gesture = none }
 pub fn leave() { @cursor = none }
+
+// Moves the cursor from the keyboard. A run of moves with `is_dragging` makes one gesture.
+pub fn nudge(across: Int, down: Int, is_dragging: Bool) {
+  from = @cursor else return move_to(center_of(first_cell))
+  if is_dragging and not @is_pressing { press(center_of(from)) }
+  move_to(center_of(cell_at(from.column + across, from.row + down) else from))
+}
+
+pub fn tap_cursor() {
+  cell = @cursor else return move_to(center_of(first_cell))
+  if not @is_pressing { press(center_of(cell)) }
+  release()
+}

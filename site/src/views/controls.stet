@@ -4,12 +4,15 @@ import icons { Icon }
 import ../player { Speed }
 import ../workbench
 
-pub live can_run = workbench.machine is not none
-pub live can_skip = @can_run and player.verdict is not some(:endless(_))
+live can_run = workbench.machine is not none
+live can_skip = @can_run and not player.has_crashed and player.verdict is not some(:endless(_))
 
 pub fn play_or_pause() { player.play_or_pause(workbench.machine else return) }
 pub fn step() { player.step(workbench.machine else return) }
-pub fn skip() { player.skip(workbench.machine else return) }
+
+pub fn skip() {
+  if @can_skip { player.skip(workbench.machine else return) }
+}
 
 live play_label = if player.is_moving {
   "Pause"

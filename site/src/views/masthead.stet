@@ -10,6 +10,7 @@ import ../benches/showpieces
 import ../rules/code
 import ../shelf
 import ../workbench
+import ./help
 
 action share() {
   skip if running
@@ -36,7 +37,12 @@ pub view Masthead() {
       <a class="button ghost" href="#{catalog.workshop.id}">"Workshop"</a>
     </nav>
     <div class="extras">
-      <button class="ghost" on.click={share()}><Icon name={icons.link}/>"Share"</button>
+      <button class="ghost" on.click={help.show()}>
+        <Icon name={icons.circle_question_mark}/><span>"How it works"</span>
+      </button>
+      <button class="ghost" on.click={share()}>
+        <Icon name={icons.link}/><span>"Share"</span>
+      </button>
     </div>
   </header>
 }

@@ -10,6 +10,7 @@ import ../player
 import ../replay
 import ../rules/track { faults }
 import ../workbench
+import ./controls
 import ./verdict { WaxSeal }
 
 live faults_on_board = faults(hand.board)
@@ -51,6 +52,22 @@ fn point_of(event: PointerEvent) -> Point {
   Point { x: event.x, y: event.y }.times(layout.width / event.width)
 }
 
+fn press_key(event: KeyEvent) {
+  if event.ctrl or event.alt or event.meta { return }
+  match event.key {
+    "ArrowLeft" => hand.nudge(-1, 0, event.shift)
+    "ArrowRight" => hand.nudge(1, 0, event.shift)
+    "ArrowUp" => hand.nudge(0, -1, event.shift)
+    "ArrowDown" => hand.nudge(0, 1, event.shift)
+    "Enter" => hand.tap_cursor()
+    " " => if not event.repeat { controls.play_or_pause() }
+    else => return
+  }
+
+  event.prevent_default()
+  event.stop_propagation()
+}
+
 pub view Pegboard() {
   // Only the pointer that pressed first is followed, so a second finger can't jerk the track about.
   var pressing_pointer: Int? = none
@@ -65,17 +82,27 @@ pub view Pegboard() {
     hand.press(point_of(event))
   }
 
+  fn let_go(event: PointerEvent, is_finished: Bool = true) {
+    if @pressing_pointer != event.id { return }
+    @pressing_pointer = none
+    if is_finished { hand.release() } else { hand.cancel() }
+  }
+
   <div class="pegboard">
     <canvas
-      role="img"
+      role="application"
+      tabindex="0"
       aria-label="The pegboard"
       class.building={hand.tool != :look}
       on.mount={await keep_painting(element)}
       on.pointerdown={press(event)}
       on.pointermove={if is_followed(event) { hand.move_to(point_of(event)) }}
-      on.pointerup={if is_followed(event) { hand.release() }}
-      on.pointercancel={if is_followed(event) { hand.cancel() }}
+      on.pointerup={let_go(event, is_finished: true)}
+      on.pointercancel={let_go(event, is_finished: false)}
       on.pointerleave={if not event.touch { hand.leave() }}
+      on.keydown={press_key(event)}
+      on.keyup={if event.key == "Shift" and @pressing_pointer is none { hand.release() }}
+      on.blur={hand.cancel()}
     ></canvas>
     if player.is_replaying { <p class="replay-tag">"Slow replay"</p> }
     if player.verdict is some(:endless(_)) { <div class="stamp"><WaxSeal/></div> }

@@ -1,0 +1,59 @@
+import test_tabs { css, open_tab, role }
+
+import ./pages { pegboard, press_through, readout, skip_to_verdict, tick, verdict }
+
+with test_tabs
+
+test "the first challenge can be met from the keyboard alone" {
+  tab = open_tab("/#close-the-loop")
+  tab.focus(pegboard)
+  for _ in 0..8 { tab.press("right") }
+  for _ in 0..2 { tab.press("down") }
+  expect tab.texts(css(".readout")) == ["H3: Ramp, 1 tick, left"]
+  tab.key_down("shift")
+  for _ in 0..4 { tab.press("left") }
+  for _ in 0..4 { tab.press("down") }
+  tab.key_up("shift")
+  tab.press("4")
+  tab.press("enter")
+  expect tab.texts(css(".readout")) == ["D7: Spiral, 3 ticks, down"]
+  tab.press("t")
+  expect tick(tab) == 1
+  tab.press("space")
+  expect verdict(tab)[0] == "No crash yet"
+  tab.press("r")
+  expect verdict(tab)[0] == "Paused"
+  tab.press("escape")
+  expect verdict(tab)[0] == "Ready to run"
+  tab.press("ctrl+z")
+  tab.press("ctrl+z")
+  expect verdict(tab)[0] == "The track is open" and tab.is_disabled("Undo")
+}
+
+test "Escape drops a drag" {
+  tab = open_tab("/#workshop")
+  press_through(tab, ["A3", "D3"])
+  expect tab.texts(css(".readout")) == ["D3: Ramp, 1 tick, right"]
+  tab.press("escape")
+  tab.pointer_up()
+  expect readout(tab, "B3") == "B3: empty" and tab.is_disabled("Undo")
+}
+
+test "the keys can't run an open track, or pick a tool that the bench lacks" {
+  tab = open_tab("/#close-the-loop")
+  for key in ["r", "t", "s"] { tab.press(key) }
+  expect verdict(tab)[0] == "The track is open" and tick(tab) == 0
+  tab.visit("/#plait")
+  tab.press("8")
+  expect tab.texts(css(".tool[aria-pressed=true]")) == ["Zigzag"]
+}
+
+test "the help opens and closes, and leaves the run as it was" {
+  tab = open_tab("/")
+  skip_to_verdict(tab)
+  tab.press("?")
+  expect tab.is_visible(role(:dialog, "How it works"))
+  tab.press("escape")
+  expect not tab.is_visible(role(:dialog, "How it works"))
+  expect verdict(tab)[0] == "Endless · thrill 833"
+}

@@ -1,0 +1,62 @@
+// Explains the game.
+import widgets/dialog
+import widgets/shortcuts
+
+import ../commands
+import ../rules/scoring { points_per_near_miss }
+
+var is_open = false
+
+pub fn show() { @is_open = true }
+
+pub view Help() {
+  if @is_open {
+    <dialog.Dialog class="help" aria-label="How it works" on.close={@is_open = false}>
+      <h2 tabindex="-1" autofocus>"How it works"</h2>
+      <Rules/>
+      <Keys/>
+      <footer>
+        <button class="primary" on.click={@is_open = false}>"Back to the marbles"</button>
+      </footer>
+    </dialog.Dialog>
+  }
+}
+
+view Rules() {
+  <div class="topics">
+    <Topic title="Close the track">
+      "The screw lifts one marble a turn, at most, and lets it out at A1. Marbles roll left, right "
+      "or down, and every way has to reach the tray under P10. Drag out of a track to split it with "
+      "a rocker, over one to make a level crossing, and into one to join it."
+    </Topic>
+    <Topic title="Time it">
+      "A zigzag takes 2 ticks, a spiral 3, a bowl 5, and any other piece 1. A piece has room for one "
+      "marble, so two on the same piece on the same tick crash."
+    </Topic>
+    <Topic title="Make it look doomed">
+      "A marble that enters a crossing one tick after another went across its path has a near miss, "
+      "worth {points_per_near_miss} points. The diamond on a crossing shows the fewest ticks that have "
+      "separated two such marbles, so aim for a gold 1."
+    </Topic>
+    <Topic title="Earn the seal">
+      "A run is endless once every marble, every rocker and the screw are exactly as they were on "
+      "some earlier tick. That can take thousands of ticks, so skip ahead if you like. A sealed "
+      "machine's thrill is the points that it scores in 100 ticks, averaged over its loop."
+    </Topic>
+  </div>
+}
+
+view Topic(title: Str, children: view()) {
+  <section><h3>{title}</h3><p>children()</p></section>
+}
+
+view Keys() {
+  <section>
+    <h3>"Keys"</h3>
+    <shortcuts.Sheet commands={commands.all}/>
+    <p>
+      "On the board, the arrows move the cursor and Enter uses the tool. Hold Shift to drag with the "
+      "arrows. Space runs or pauses."
+    </p>
+  </section>
+}
