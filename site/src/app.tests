@@ -53,3 +53,12 @@ test "a crash stops the run, and is replayed once by itself and again on request
   tab.click("Run again")
   expect not tab.is_visible("Slow replay") and verdict(tab)[0] == "No crash yet" and tick(tab) < 5
 }
+
+test "the sound is off until it's asked for, and a run goes on with it" {
+  tab = open_tab("/")
+  expect tab.attribute("Sound", "aria-pressed") == "false"
+  tab.click("Sound")
+  wait(1s)
+  skip_to_verdict(tab)
+  expect tab.attribute("Sound", "aria-pressed") == "true" and tick(tab) >= 600
+}

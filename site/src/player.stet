@@ -1,4 +1,5 @@
 // The run that's being shown, and the controls that pace it.
+import ./chimes
 import ./playback { Playback }
 import ./replay { film_end, replay_start }
 import ./rules/machine { Machine }
@@ -80,7 +81,9 @@ pub fn play_or_pause(machine: Machine) {
 pub fn step(machine: Machine) {
   prepare(machine)
   @pace = :paused
-  if edit @playback is some(shown) { _ = shown.step() }
+  if edit @playback is some(shown) {
+    for cell in shown.step() { chimes.near_miss(cell) }
+  }
 }
 
 pub fn skip(machine: Machine) {
@@ -90,6 +93,12 @@ pub fn skip(machine: Machine) {
 
 pub fn replay() { @seconds_since_crash = replay_start }
 pub fn end_replay() { @seconds_since_crash = film_end }
+
+task announce_verdict {
+  restart on @verdict
+
+  if @has_crashed { chimes.crash() } else if @verdict is some(:endless(_)) { chimes.seal() }
+}
 
 task keep_time {
   run while @is_moving or @is_filming
@@ -107,7 +116,11 @@ fn pass_time(seconds: F64) {
   ticks = seconds * @speed.ticks_per_second
   is_skipping = @pace == :skipping
   if edit @playback is some(shown) {
-    if is_skipping { shown.skip(skipped_ticks_per_frame) } else { _ = shown.play(ticks) }
+    if is_skipping {
+      shown.skip(skipped_ticks_per_frame)
+    } else {
+      for cell in shown.play(ticks) { chimes.near_miss(cell) }
+    }
   }
 
   if is_skipping and @verdict is not some(:undecided) { @pace = :playing }

@@ -69,7 +69,7 @@ fn draw_gear(pen: Pen, center: Point, angle: F64) {
 
 // Each rocker has an arrow that points the way that its next marble will go. Before a run there's
 // no state, and none of them is tipped.
-pub fn draw_rockers(pen: Pen, board: Board, state: State?, fraction: F64) {
+pub fn draw_rockers(pen: Pen, board: Board, state: read State?, fraction: F64) {
   for cell in all_cells {
     :rocker(fork) = board.at(cell) else continue
     tilt = if state is some(now) { tilt_of(now, cell, fraction) } else { 0.0 }

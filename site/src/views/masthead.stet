@@ -7,6 +7,7 @@ import widgets/toasts
 import ../benches/catalog
 import ../benches/challenges
 import ../benches/showpieces
+import ../chimes
 import ../rules/code
 import ../shelf
 import ../workbench
@@ -42,6 +43,15 @@ pub view Masthead() {
       </button>
       <button class="ghost" on.click={share()}>
         <Icon name={icons.link}/><span>"Share"</span>
+      </button>
+      <button
+        class="icon ghost"
+        aria-label="Sound"
+        data-tip="Sound"
+        aria-pressed={chimes.is_on}
+        on.click={chimes.toggle()}
+      >
+        <Icon name={if chimes.is_on { icons.volume_2 } else { icons.volume_off }}/>
       </button>
     </div>
   </header>
