@@ -15,7 +15,7 @@
   --good: #6fdcb8;
 }
 
-body { min-height: 100dvh; background: radial-gradient(120% 90% at 35% 20%, #14292f, var(--wall)) fixed }
+body { min-height: 100dvh; background: radial-gradient(120% 90% at 35% 20%, #14292f, var(--wall)) var(--wall) }
 
 /* The frame */
 
@@ -67,11 +67,6 @@ nav, .extras { display: flex; align-items: center; gap: 0.15rem }
 a.next:hover { border-color: var(--good) }
 .next small { display: block; color: var(--good) }
 
-@media (width < 60rem) {
-  .page { padding-inline: 0.5rem }
-  .page > main { grid-template-columns: minmax(0, 1fr) }
-}
-
 /* The pegboard */
 
 .pegboard {
@@ -83,6 +78,9 @@ a.next:hover { border-color: var(--good) }
 }
 
 .pegboard canvas { display: block; width: 100%; aspect-ratio: 1080 / 730; border-radius: 8px }
+
+.pegboard :is(.zoomable-fit, .zoomable-picture) { width: 100% }
+.pegboard .zoomable-frame { border-radius: 8px }
 
 .replay-tag {
   position: absolute;
@@ -206,3 +204,32 @@ dialog.help { width: min(54rem, 100vw - 1.5rem); max-width: none; background: va
 .help .topics { display: grid; grid-template-columns: repeat(auto-fit, minmax(min(20rem, 100%), 1fr)); gap: 0 2rem }
 .help dl { display: grid; grid-template-columns: repeat(auto-fit, minmax(14rem, 1fr)); gap: 0 2rem; margin-block: 0.4rem 0.8rem; font-size: 0.85rem }
 .help footer { display: flex; justify-content: end; margin-top: 1rem }
+
+/* On a wide screen the cells are large enough, so the zoom buttons show only once they're needed. */
+@media (width >= 60rem) {
+  .zoomable-buttons:has(> :last-child:is(:disabled, [aria-disabled="true"])) { display: none }
+}
+
+/* On a narrow one, everything goes in one column, with the run's buttons close to the board. */
+@media (width < 60rem) {
+  .page { max-width: 46rem; padding-inline: 0.5rem }
+  .page > header { gap: 0 }
+  .page > main { grid-template-columns: minmax(0, 1fr); gap: 0.6rem }
+  h1 { font-size: clamp(1rem, 4.6vw, 1.5rem) }
+  nav { order: 1; flex-wrap: wrap; width: 100%; justify-content: space-between }
+  nav > * { gap: 0.25rem; font-size: 0.85rem }
+  .extras button, nav > * { padding-inline: 0.5rem }
+  .extras span { position: absolute; width: 1px; height: 1px; overflow: hidden; clip-path: inset(50%) }
+
+  .bench, aside { display: contents }
+  .brief { order: -1 }
+  .verdict, .figures, .settings, .next { order: 1 }
+  .verdict { min-height: 5.5rem }
+  .pegboard { padding: 4px; border-radius: 11px }
+  .pegboard .zoomable-buttons { inset: calc(100% + 0.85rem) auto auto 0 }
+  .history { order: -1; flex-basis: 100%; justify-content: end }
+  .tools { gap: 0.2rem }
+  .tool { font-size: min(0.8rem, 2.7vw) }
+  .notes { flex-direction: column; margin-top: 0 }
+  .readout { min-height: 1.5em }
+}

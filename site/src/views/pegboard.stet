@@ -1,5 +1,6 @@
 // The canvas.
 import browser
+import extra/zoomable { Zoom, Zoomable }
 
 import ../hand
 import ../picture/layout
@@ -52,6 +53,11 @@ fn point_of(event: PointerEvent) -> Point {
   Point { x: event.x, y: event.y }.times(layout.width / event.width)
 }
 
+// With the Look tool, a drag or a pinch moves the picture. With any other, it builds.
+fn keep_from_zoom(event: PointerEvent) {
+  if hand.tool != :look { event.stop_propagation() }
+}
+
 fn press_key(event: KeyEvent) {
   if event.ctrl or event.alt or event.meta { return }
   match event.key {
@@ -68,7 +74,7 @@ fn press_key(event: KeyEvent) {
   event.stop_propagation()
 }
 
-pub view Pegboard() {
+view Canvas() {
   // Only the pointer that pressed first is followed, so a second finger can't jerk the track about.
   var pressing_pointer: Int? = none
 
@@ -77,6 +83,7 @@ pub view Pegboard() {
   }
 
   fn press(event: PointerEvent) {
+    keep_from_zoom(event)
     if event.button != 0 or hand.is_pressing { return }
     @pressing_pointer = event.id
     hand.press(point_of(event))
@@ -88,22 +95,36 @@ pub view Pegboard() {
     if is_finished { hand.release() } else { hand.cancel() }
   }
 
+  <canvas
+    role="application"
+    tabindex="0"
+    aria-label="The pegboard"
+    class.building={hand.tool != :look}
+    on.mount={await keep_painting(element)}
+    on.pointerdown={press(event)}
+    on.pointermove={if is_followed(event) { hand.move_to(point_of(event)) }}
+    on.pointerup={let_go(event, is_finished: true)}
+    on.pointercancel={let_go(event, is_finished: false)}
+    on.pointerleave={if not event.touch { hand.leave() }}
+    on.dblclick={keep_from_zoom(event)}
+    on.keydown={press_key(event)}
+    on.keyup={if event.key == "Shift" and @pressing_pointer is none { hand.release() }}
+    on.blur={hand.cancel()}
+  ></canvas>
+}
+
+pub view Pegboard() {
+  var zoom = Zoom.new()
+
+  // A new bench and a crash both have to be seen whole.
+  task show_all {
+    restart on workbench.bench.id, player.is_filming
+
+    @zoom = Zoom.new()
+  }
+
   <div class="pegboard">
-    <canvas
-      role="application"
-      tabindex="0"
-      aria-label="The pegboard"
-      class.building={hand.tool != :look}
-      on.mount={await keep_painting(element)}
-      on.pointerdown={press(event)}
-      on.pointermove={if is_followed(event) { hand.move_to(point_of(event)) }}
-      on.pointerup={let_go(event, is_finished: true)}
-      on.pointercancel={let_go(event, is_finished: false)}
-      on.pointerleave={if not event.touch { hand.leave() }}
-      on.keydown={press_key(event)}
-      on.keyup={if event.key == "Shift" and @pressing_pointer is none { hand.release() }}
-      on.blur={hand.cancel()}
-    ></canvas>
+    <Zoomable label="Zoom" zoom={edit @zoom} most={3.0}><Canvas/></Zoomable>
     if player.is_replaying { <p class="replay-tag">"Slow replay"</p> }
     if player.verdict is some(:endless(_)) { <div class="stamp"><WaxSeal/></div> }
   </div>

@@ -1,6 +1,6 @@
-import test_tabs { BrowserTab, TestColor, wait }
+import test_tabs { BrowserTab, TestColor, css, open_blank_tab, open_tab, wait }
 
-import ../pages { color_near, figures, open_design, tick }
+import ../pages { color_near, figures, on_canvas, open_design, pegboard, tick }
 import ../rules/design { Design }
 import ../rules/samples { crossed_board }
 
@@ -52,4 +52,34 @@ test "a crossing's diamond is gold for a gap of 1, gray for more, and red for a 
     expect (color.r, color.g, color.b) == expected
     tab.close()
   }
+}
+
+test "on a phone the page fits, and a tap finds its cell on a zoomed board" {
+  tab = open_blank_tab()
+  tab.add_touch_screen()
+  tab.resize(360, 740)
+  tab.visit("/#workshop")
+  expect not tab.overflows_horizontally(css("html"))
+  whole = tab.bounding_box(pegboard).width
+  tab.tap("Zoom in")
+  wait(1s)
+  expect tab.bounding_box(pegboard).width > 1.9 * whole
+  tab.tap("Bowl")
+  (x, y) = on_canvas(tab, "H6", 0.0, 0.0)
+  tab.finger_down(pegboard, x, y)
+  tab.finger_up()
+  expect tab.texts(css(".readout")) == ["H6: Bowl, 5 ticks, down"]
+}
+
+test "a double click with a tool builds twice, and doesn't zoom" {
+  tab = open_tab("/#workshop")
+  whole = tab.bounding_box(pegboard).width
+  tab.double_click(pegboard)
+  wait(1s)
+  expect tab.bounding_box(pegboard).width == whole and tab.is_enabled("Undo")
+  expect not tab.is_visible("Zoom out")
+  tab.click("Look")
+  tab.double_click(pegboard)
+  wait(1s)
+  expect tab.bounding_box(pegboard).width > whole and tab.is_visible("Zoom out")
 }
