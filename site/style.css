@@ -164,7 +164,7 @@ a.next:hover { border-color: var(--good) }
   display: flex;
   align-items: center;
   gap: 0.8rem;
-  min-height: 7.4rem;
+  min-height: 8.4rem;
   padding: 0.7rem 0.9rem;
   border: 1px solid var(--line);
   border-radius: 12px;

@@ -34,7 +34,8 @@ test "the showpiece earns its seal, and runs on" {
   skip_to_verdict(tab)
   expect verdict(tab) == [
     "Endless · thrill 833",
-    "Tick 600 was exactly like tick 120. The loop is 480 ticks long, with 400 near misses.",
+    "Tick 600 was exactly like tick 120. The loop is 480 ticks long, with 400 near misses. "
+      + "Thrill is its points per 100 ticks.",
   ]
   wait(1s)
   expect tick(tab) > 600 and tab.is_disabled("Skip to the verdict")

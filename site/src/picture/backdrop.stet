@@ -13,21 +13,23 @@ import ./rails { draw_pieces }
 import ./way { ways_through }
 
 pub fn draw_backdrop(pen: Pen, board: Board) {
-  draw_pegboard(pen)
-  draw_labels(pen)
-
-  // Pieces that no marble can reach are faded.
   reached = Set.of(reachable_lanes(board).map(lane => lane.cell))
   ways = all_cells.flat_map(cell => ways_through(board, cell))
-  pen.global_alpha = 0.5
+  pen.fill_style = "#10252c"
+  pen.fill_rect(0, 0, width, height)
+  draw_pegboard(pen)
+  draw_holes(pen)
   draw_pieces(pen, ways.filter(way => not reached.has(way.cell)), [])
+
+  // Pieces that no marble can reach are faded, by a veil of the board's own colors.
+  pen.global_alpha = 0.5
+  draw_pegboard(pen)
   pen.global_alpha = 1
+  draw_labels(pen)
   draw_pieces(pen, ways.filter(way => reached.has(way.cell)), [tray_line, screw_line])
 }
 
 fn draw_pegboard(pen: Pen) {
-  pen.fill_style = "#10252c"
-  pen.fill_rect(0, 0, width, height)
   light = pen.create_radial_gradient(width * 0.5, 180, 60, width * 0.5, 260, width * 0.62)
   light.add_color_stop(0, "#2a535d")
   light.add_color_stop(1, "#19383f")
@@ -41,10 +43,13 @@ fn draw_pegboard(pen: Pen) {
     8.0,
   )
   pen.fill()
+}
+
+fn draw_holes(pen: Pen) {
   for cell in all_cells {
     hole = center_of(cell)
-    fill_disc(pen, hole.plus(Point { x: 0.0, y: 1.2 }), 4.2, "rgb(255 255 255 / 0.13)")
-    fill_disc(pen, hole, 4.0, "#0b1b20")
+    fill_disc(pen, hole.plus(Point { x: 0.0, y: 1.2 }), 4.2, "rgb(255 255 255 / 0.26)")
+    fill_disc(pen, hole, 4.0, "black")
   }
 }
 

@@ -4,6 +4,7 @@ import icons { Icon }
 import ../player
 import ../rules/machine { Crash }
 import ../rules/run { Seal }
+import ../rules/scoring { points_per_near_miss }
 import ../rules/track { Fault, faults }
 import ../workbench
 
@@ -50,7 +51,8 @@ view Undecided() {
   }
 
   <Note title={@title}>
-    "It earns its seal when every marble is back where it once was, all at the same moment."
+    "A near miss at a crossing scores {points_per_near_miss} points. The seal comes when the whole "
+    "machine repeats, with every color back in its place."
   </Note>
 }
 
@@ -68,7 +70,8 @@ view Endless(seal: Seal) {
   <Note class="endless" title="Endless · thrill {seal.thrill().with_commas()}">
     "Tick {(seal.from + seal.period).with_commas()} was exactly like tick {seal.from.with_commas()}. "
     "The loop is {seal.period.with_commas()} ticks long, with "
-    "{seal.near_misses.with_noun("near miss", "near misses")}."
+    "{seal.near_misses.with_noun("near miss", "near misses")}. "
+    "Thrill is its points per 100 ticks."
   </Note>
 }
 
