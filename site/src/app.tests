@@ -1,6 +1,14 @@
+import random
 import test_tabs { open_tab, wait }
 
+import ./benches/showpieces
 import ./pages { figures, skip_to_verdict, tick, verdict }
+import ./rules/bench { with_only_ramps }
+import ./rules/code
+import ./rules/design { Design }
+import ./rules/grid { all_cells }
+import ./rules/model
+import ./rules/piece { Chute }
 
 with test_tabs
 
@@ -62,4 +70,71 @@ test "the sound is off until it's asked for, and a run goes on with it" {
   wait(1s)
   skip_to_verdict(tab)
   expect tab.attribute("Sound", "aria-pressed") == "true" and tick(tab) >= 600
+}
+
+// The page runs as JavaScript, while the rules' own tests run as native code. So this takes the
+// page through a spread of machines, and checks what it says against the plain model.
+test "the page's verdicts agree with the plain model" {
+  set_time_limit(2m)
+  var rng = random.new(7), crashes = 0, seals = 0
+  tab = open_tab("/")
+  for _ in 0..16 {
+    design = random_design(edit rng)
+    story = model.tell(design.board, design.beat, design.marble_count, 99_999)
+    tab.visit("/#{code.encode(design)}")
+    if tab.is_visible("Skip to the verdict") and tab.is_enabled("Skip to the verdict") {
+      skip_to_verdict(tab)
+    }
+
+    match story.ending {
+      :crash(at) => {
+        expect verdict(tab)[0] == "Crash!" and tick(tab) == at
+        expect figures(tab)[2] == (10 * story.totals[at]).with_commas()
+        crashes += 1
+      }
+      :repeat(from, period) => {
+        thrill = 1000 * (story.totals[from + period] - story.totals[from]) / period
+        expect verdict(tab)[0] == "Endless · thrill {thrill.with_commas()}"
+        expect verdict(tab)[1].contains("The loop is {period.with_commas()} ticks long")
+        seals += 1
+      }
+      :unknown => panic("the model found no verdict")
+    }
+  }
+
+  expect crashes >= 4 and seals >= 4
+}
+
+// The Loom's route, with other timing and settings.
+fn random_design(edit rng: random.Rng) -> Design {
+  var design = with_only_ramps(showpieces.loom.start)
+  design.beat = 3 + rng.below(3)
+  design.marble_count = 30 + rng.below(7)
+  for cell in all_cells {
+    if design.board.at(cell) is some(:chute(_, exit)) and rng.below(20) == 0 {
+      design.board.put(cell, :chute(Chute.all[rng.below(3)], exit))
+    }
+  }
+
+  design
+}
+
+test "random clicks and keys break nothing" {
+  set_time_limit(2m)
+  for address in ["/", "/#close-the-loop"] {
+    tab = open_tab(address)
+    tab.set_frame_rate(10)
+    tab.run_random_steps(40)
+    tab.close()
+  }
+}
+
+test "a long skip can be paused, and ends with the right loop" {
+  tab = open_tab("/#three-streams")
+  tab.click("Skip to the verdict")
+  wait(100ms)
+  tab.click("Pause")
+  expect verdict(tab)[0] == "Paused" and 1000 < tick(tab) < 17_952
+  skip_to_verdict(tab)
+  expect verdict(tab)[1].contains("The loop is 17,952 ticks long, with 2,992 near misses.")
 }
