@@ -5,7 +5,7 @@ import ./machine { Machine, Spot, State }
 pub const points_per_near_miss = 10
 
 // Whether a marble at `follower` is in a crossing, across the path that one at `leader` took.
-pub fn is_near_miss(machine: Machine, leader: Spot, follower: Spot) -> Bool {
+fn is_near_miss(machine: Machine, leader: Spot, follower: Spot) -> Bool {
   leader is :track(gone, _)
     and follower is :track(come, _)
     and gone.cell == come.cell
@@ -18,6 +18,9 @@ pub fn is_near_miss(machine: Machine, leader: Spot, follower: Spot) -> Bool {
 pub fn near_misses(machine: Machine, before: State, after: State) -> List<Cell> {
   claim every cell in result { machine.track.board.at(cell) is some(:crossing) }
   claim if after.has_crash() { result.is_empty() }
+  claim after.has_crash() or result.size == after.marbles.count(follower => {
+    before.marbles.any(leader => is_near_miss(machine, leader, follower))
+  })
 
   if after.crash() is not none { return [] }
   var cells = List<Cell>()

@@ -1,6 +1,7 @@
 import test_tabs { BrowserTab, TestColor, css, open_blank_tab, open_tab, wait }
 
 import ../pages { color_near, figures, on_canvas, open_design, pegboard, tick }
+import ../rules/code
 import ../rules/design { Design }
 import ../rules/samples { crossed_board }
 
@@ -23,6 +24,36 @@ test "a marble is drawn in the cell that it has reached" {
     and not is_bright(color_near(tab, "B3", 0.0, 0.0))
   step_to(tab, 95)
   expect is_bright(color_near(tab, "B3", 0.0, 0.0)) and is_bright(color_near(tab, "B2", 0.0, 0.0))
+}
+
+test "a rocker's arrow points the way that its next marble will go" {
+  tab = open_design(Design { board: crossed_board(:ramp) })
+  tab.click("Pause")
+
+  // On tick 95, a marble has just gone down.
+  step_to(tab, 95)
+  expect is_bright(color_near(tab, "B1", 13.0, 0.0))
+    and not is_bright(color_near(tab, "B1", 0.0, 13.0))
+  tab.click("Stop")
+  wait(50ms)
+  expect is_bright(color_near(tab, "B1", 0.0, 13.0))
+    and not is_bright(color_near(tab, "B1", 13.0, 0.0))
+}
+
+test "the replay draws the marbles coming together, and leaves them touching" {
+  // With less motion the camera stays put. The two marbles meet at B3, from above and from the
+  // right.
+  tab = open_blank_tab()
+  tab.set_reduced_motion(true)
+  tab.visit("/#{code.encode(Design { board: crossed_board(:ramp), beat: 2 })}")
+  tab.click("Replay the crash")
+  wait(3600ms)
+  expect is_bright(color_near(tab, "B2", 0.0, 0.0))
+    and not is_bright(color_near(tab, "B3", 0.0, -18.0))
+  wait(3s)
+  expect is_bright(color_near(tab, "B3", 0.0, -18.0))
+    and is_bright(color_near(tab, "B3", 18.0, 0.0))
+  expect not is_bright(color_near(tab, "B2", 0.0, -8.0))
 }
 
 test "a near miss lights its crossing, and adds 10 points" {
