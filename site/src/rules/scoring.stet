@@ -18,9 +18,10 @@ fn is_near_miss(machine: Machine, leader: Spot, follower: Spot) -> Bool {
 pub fn near_misses(machine: Machine, before: State, after: State) -> List<Cell> {
   claim every cell in result { machine.track.board.at(cell) is some(:crossing) }
   claim if after.has_crash() { result.is_empty() }
-  claim after.has_crash() or result.size == after.marbles.count(follower => {
-    before.marbles.any(leader => is_near_miss(machine, leader, follower))
-  })
+  claim after.has_crash()
+    or result.size == after.marbles.count(follower => {
+      before.marbles.any(leader => is_near_miss(machine, leader, follower))
+    })
 
   if after.crash() is not none { return [] }
   var cells = List<Cell>()
