@@ -1,6 +1,6 @@
 import test_tabs { css, open_tab, role }
 
-import ./pages { pegboard, press_through, readout, skip_to_verdict, tick, verdict }
+import ./pages { pegboard, press_through, readout, skip_to_verdict, tap_with, tick, verdict }
 
 with test_tabs
 
@@ -56,4 +56,16 @@ test "the help opens and closes, and leaves the run as it was" {
   tab.press("escape")
   expect not tab.is_visible(role(:dialog, "How it works"))
   expect verdict(tab)[0] == "Endless · thrill 833"
+}
+
+test "a drag from the keyboard ends with Shift, even after a click with the Look tool" {
+  tab = open_tab("/#workshop")
+  tap_with(tab, "Look", "A3")
+  tab.press("2")
+  tab.focus(pegboard)
+  for _ in 0..3 { tab.press("down") }
+  tab.key_down("shift")
+  tab.press("right")
+  tab.key_up("shift")
+  expect tab.is_enabled("Undo")
 }

@@ -6,7 +6,7 @@ import ./aiming { best_exit, leads_somewhere, open_exits }
 
 pub table Tool | title: Str | hint: Str {
   look         | "Look"     | "Point at a piece to read about it, or double-click to zoom. Pick another tool to build."
-  ramp         | "Ramp"     | "Drag to lay track. Drag out of a track to split it, over one to cross, or into one to join."
+  ramp         | "Ramp"     | "Drag sideways or down to lay track. Drag out of a track to split it, over one to cross, or into one to join."
   zigzag       | "Zigzag"   | "Tap a ramp to hold marbles there for 2 ticks. Tap again for the ramp."
   spiral       | "Spiral"   | "Tap a ramp to hold marbles there for 3 ticks. Tap again for the ramp."
   bowl         | "Bowl"     | "Tap a ramp to hold marbles there for 5 ticks. Tap again for the ramp."

@@ -85,8 +85,10 @@ view Canvas() {
   fn press(event: PointerEvent) {
     keep_from_zoom(event)
     if event.button != 0 or hand.is_pressing { return }
-    @pressing_pointer = event.id
     hand.press(point_of(event))
+
+    // A press that starts no gesture may go to the zoom, and then its end is never heard here.
+    @pressing_pointer = if hand.is_pressing { event.id } else { none }
   }
 
   fn let_go(event: PointerEvent, is_finished: Bool = true) {
