@@ -42,6 +42,17 @@ test "an open track can't be run, and the page says and shows where it's open" {
   expect verdict(tab)[0] == "Ready to run"
 }
 
+test "the page explains each kind of fault, and counts them" {
+  tab = open_tab("/#free-hand")
+  expect verdict(tab)[1] == "The screw lets marbles out at A1, so start a track there."
+  tap_with(tab, "Rocker", "A1")
+  expect verdict(tab)[1].ends_with("under P10. That's 1 of 2 red marks.")
+  tab.click("Ramp")
+  drag_through(tab, ["C1", "A1"])
+  drag_through(tab, ["A2", "A10", "P10"])
+  expect verdict(tab)[1] == "The piece at B1 would send marbles back the way that they came."
+}
+
 test "a change takes away the seal, and puts the marbles back" {
   tab = open_tab("/")
   skip_to_verdict(tab)

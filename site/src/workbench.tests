@@ -1,7 +1,7 @@
 import test_tabs { open_blank_tab, open_tab, wait }
 
 import ./benches/showpieces
-import ./pages { design_on, skip_to_verdict, tick, title, verdict }
+import ./pages { design_on, readout, skip_to_verdict, tick, title, verdict }
 
 with test_tabs
 
@@ -42,4 +42,11 @@ test "a shared link opens the same machine in another browser" {
 test "a link that has been cut short says so" {
   tab = open_tab("/#3-36-bbbb")
   expect tab.is_visible("That link doesn't hold a whole machine.") and title(tab) == "The Loom"
+}
+
+test "one bench's gaps aren't shown on the next" {
+  tab = open_tab("/")
+  expect readout(tab, "F4") == "F4: Crossing, 1 tick, closest gap 1"
+  tab.visit("/#loom-unwound")
+  expect readout(tab, "F4") == "F4: Crossing, 1 tick, not timed yet"
 }

@@ -56,6 +56,22 @@ test "the replay draws the marbles coming together, and leaves them touching" {
   expect not is_bright(color_near(tab, "B2", 0.0, -8.0))
 }
 
+test "the replay closes in on the crash, and dims the rest of the board" {
+  tab = open_design(Design { board: crossed_board(:ramp), beat: 2 })
+  tab.set_frame_rate(10)
+  tab.click("Replay the crash")
+  wait(5200ms)
+
+  // Enlarged 2.2 times, the upper of the two marbles covers this bare part of the board.
+  expect is_bright(color_near(tab, "F6", -17.0, -29.0))
+  wait(2s)
+  expect not is_bright(color_near(tab, "F6", -17.0, -29.0))
+  dimmed = color_near(tab, "M3", 20.0, 20.0)
+  tab.click("Stop")
+  wait(200ms)
+  expect dimmed.g < color_near(tab, "M3", 20.0, 20.0).g - 15
+}
+
 test "a near miss lights its crossing, and adds 10 points" {
   // The near misses come on ticks 42, 48 and so on, which makes 9 by tick 90.
   tab = open_design(Design { board: crossed_board(:ramp) })
