@@ -15,7 +15,10 @@
   --good: #6fdcb8;
 }
 
-body { min-height: 100dvh; background: radial-gradient(120% 90% at 35% 20%, #14292f, var(--wall)) var(--wall) }
+body {
+  min-height: 100dvh;
+  background: radial-gradient(120% 90% at 35% 20%, #14292f, var(--wall)) var(--wall);
+}
 
 /* The frame */
 
@@ -30,8 +33,21 @@ body { min-height: 100dvh; background: radial-gradient(120% 90% at 35% 20%, #142
   color: var(--cream);
 }
 
-.page > header { display: flex; flex-wrap: wrap; align-items: center; gap: 0.25rem 1.25rem; padding-block: 0.65rem }
-.page > main { display: grid; grid-template-columns: minmax(0, 1fr) 19.5rem; gap: 1.25rem; align-items: start }
+.page > header {
+  display: flex;
+  flex-wrap: wrap;
+  align-items: center;
+  gap: 0.25rem 1.25rem;
+  padding-block: 0.65rem;
+}
+
+.page > main {
+  display: grid;
+  grid-template-columns: minmax(0, 1fr) 19.5rem;
+  gap: 1.25rem;
+  align-items: start;
+}
+
 .bench, aside { display: grid; grid-template-columns: minmax(0, 1fr); gap: 0.75rem }
 
 h1 { display: flex; align-items: center; gap: 0.5rem; margin: 0; font-size: 1.5rem }
@@ -44,9 +60,28 @@ nav, .extras { display: flex; align-items: center; gap: 0.15rem }
 .brief { display: grid; gap: 0.3rem }
 .brief p { margin: 0; color: var(--faint); font-size: 0.88rem; line-height: 1.4 }
 
-.standing { display: flex; flex-wrap: wrap; gap: 0.3rem; margin: 0.15rem 0 0; padding: 0; list-style: none }
+.standing {
+  display: flex;
+  flex-wrap: wrap;
+  gap: 0.3rem;
+  margin: 0.15rem 0 0;
+  padding: 0;
+  list-style: none;
+}
+
 .standing:empty { display: none }
-.standing li { display: flex; align-items: center; margin: 0; padding: 0.1rem 0.6rem; border: 1px solid var(--line); border-radius: 1rem; color: var(--brass); font-size: 0.78rem }
+
+.standing li {
+  display: flex;
+  align-items: center;
+  margin: 0;
+  padding: 0.1rem 0.6rem;
+  border: 1px solid var(--line);
+  border-radius: 1rem;
+  color: var(--brass);
+  font-size: 0.78rem;
+}
+
 .standing svg { width: 1em; height: 1em; margin-inline-end: 0.3em }
 .standing .met, .met svg { color: var(--good) }
 .tally { color: var(--brass) }
@@ -98,7 +133,16 @@ a.next:hover { border-color: var(--good) }
 }
 
 /* The seal comes down on the board as it's earned, and then gets out of the way. */
-.stamp { position: absolute; inset: 0; display: grid; place-items: center; overflow: hidden; pointer-events: none }
+
+.stamp {
+  position: absolute;
+  inset: 0;
+  display: grid;
+  place-items: center;
+  overflow: hidden;
+  pointer-events: none;
+}
+
 .stamp .wax-seal { font-size: min(4rem, 9vw); opacity: 0; animation: stamp 2.4s }
 
 @keyframes stamp {
@@ -134,7 +178,14 @@ a.next:hover { border-color: var(--good) }
 
 .tool svg { width: 1.35rem; height: 1.35rem; color: var(--tint) }
 .tool:hover { border-color: var(--tint) }
-.tool[aria-pressed="true"] { border-color: var(--tint); background: var(--tint); color: var(--wall); font-weight: 650 }
+
+.tool[aria-pressed="true"] {
+  border-color: var(--tint);
+  background: var(--tint);
+  color: var(--wall);
+  font-weight: 650;
+}
+
 .tool[aria-pressed="true"] svg { color: inherit }
 .tool-ramp, .tool-rocker { --tint: var(--brass) }
 .tool-zigzag { --tint: #6fdcb8 }
@@ -142,11 +193,29 @@ a.next:hover { border-color: var(--good) }
 .tool-bowl { --tint: #7cc4ff }
 .tool-crossing { --tint: var(--alarm) }
 
-.notes { display: flex; flex-wrap: wrap; justify-content: space-between; gap: 0 1rem; margin-top: -0.3rem; font-size: 0.83rem }
+.notes {
+  display: flex;
+  flex-wrap: wrap;
+  justify-content: space-between;
+  gap: 0 1rem;
+  margin-top: -0.3rem;
+  font-size: 0.83rem;
+}
+
 .notes p { margin: 0 }
 .hint { color: var(--faint) }
 
-.settings { display: grid; grid-template-columns: 3fr 2fr; gap: 0.5rem; margin: 0; padding: 0.75rem 0 0; border: 0; border-top: 1px solid var(--line); border-radius: 0 }
+.settings {
+  display: grid;
+  grid-template-columns: 3fr 2fr;
+  gap: 0.5rem;
+  margin: 0;
+  padding: 0.75rem 0 0;
+  border: 0;
+  border-top: 1px solid var(--line);
+  border-radius: 0;
+}
+
 .settings label { color: var(--faint); font-size: 0.78rem; font-weight: 400 }
 
 /* The run */
@@ -155,7 +224,14 @@ a.next:hover { border-color: var(--good) }
 .controls .whole-row { grid-column: 1 / -1; width: 100% }
 .controls .segmented button { flex: 1 }
 
-.figures { display: grid; grid-template-columns: repeat(3, 1fr); gap: 0.5rem; margin: 0; text-align: center }
+.figures {
+  display: grid;
+  grid-template-columns: repeat(3, 1fr);
+  gap: 0.5rem;
+  margin: 0;
+  text-align: center;
+}
+
 .figures dt { color: var(--faint); font-size: 0.78rem }
 .figures dd { margin: 0; font-size: 1.3rem; font-weight: 650; font-variant-numeric: tabular-nums }
 .whereabouts dd { font-size: 1rem; font-weight: 500 }
@@ -197,12 +273,31 @@ a.next:hover { border-color: var(--good) }
 
 /* The help */
 
-dialog.help { width: min(54rem, 100vw - 1.5rem); max-width: none; background: var(--panel); color: var(--cream) }
+dialog.help {
+  width: min(54rem, 100vw - 1.5rem);
+  max-width: none;
+  background: var(--panel);
+  color: var(--cream);
+}
+
 .help h2 { margin: 0; font: 700 1.55rem var(--font-heading); outline: none }
 .help h3 { margin: 0.9rem 0 0.2rem; color: var(--brass); font: 700 1.1rem var(--font-heading) }
 .help p { margin: 0; color: var(--faint); font-size: 0.9rem; line-height: 1.5 }
-.help .topics { display: grid; grid-template-columns: repeat(auto-fit, minmax(min(20rem, 100%), 1fr)); gap: 0 2rem }
-.help dl { display: grid; grid-template-columns: repeat(auto-fit, minmax(14rem, 1fr)); gap: 0 2rem; margin-block: 0.4rem 0.8rem; font-size: 0.85rem }
+
+.help .topics {
+  display: grid;
+  grid-template-columns: repeat(auto-fit, minmax(min(20rem, 100%), 1fr));
+  gap: 0 2rem;
+}
+
+.help dl {
+  display: grid;
+  grid-template-columns: repeat(auto-fit, minmax(14rem, 1fr));
+  gap: 0 2rem;
+  margin-block: 0.4rem 0.8rem;
+  font-size: 0.85rem;
+}
+
 .help footer { display: flex; justify-content: end; margin-top: 1rem }
 
 /* On a wide screen the cells are large enough, so the zoom buttons show only once they're needed. */
@@ -219,7 +314,14 @@ dialog.help { width: min(54rem, 100vw - 1.5rem); max-width: none; background: va
   nav { order: 1; flex-wrap: wrap; width: 100%; justify-content: space-between }
   nav > * { gap: 0.25rem; font-size: 0.85rem }
   .extras button, nav > * { padding-inline: 0.5rem }
-  .extras span { position: absolute; width: 1px; height: 1px; overflow: hidden; clip-path: inset(50%) }
+
+  .extras span {
+    position: absolute;
+    width: 1px;
+    height: 1px;
+    overflow: hidden;
+    clip-path: inset(50%);
+  }
 
   .bench, aside { display: contents }
   .brief { order: -1 }
