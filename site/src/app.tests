@@ -50,6 +50,7 @@ test "the showpiece earns its seal, and runs on" {
 }
 
 test "a crash stops the run, and is replayed once by itself and again on request" {
+  set_time_limit(2m)
   tab = open_tab("/#borrowed-time")
   skip_to_verdict(tab)
   expect not tab.is_visible("Slow replay")

@@ -18,7 +18,7 @@ pub fn draw_flash(pen: Pen, flash: Flash) {
   fill_glow(pen, center, 44.0, "rgb(255 226 130 / 0.8)", "rgb(255 212 94 / 0)")
   draw_sparks(pen, center, 16.0 + 26.0 * flash.age.sqrt(), 8.0, cream)
   pen.global_alpha = min(1.0, 2.0 * (1.0 - flash.age))
-  label = center.plus(Point { x: 34.0, y: -26.0 - 16.0 * flash.age })
+  label = center.plus(Point { x: -36.0, y: -26.0 - 16.0 * flash.age })
   write(pen, "+{points_per_near_miss}", label.plus(Point { x: 1.0, y: 1.5 }), 17, groove)
   write(pen, "+{points_per_near_miss}", label, 17, gold)
   pen.global_alpha = 1
