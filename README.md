@@ -98,5 +98,6 @@ It uses Stet's look, icons, menus, dialog, toasts, tooltips, shortcuts, extra/un
 extra/zoomable. It leaves out widgets/tabs, since a dozen benches need menus and each has its own
 address, and extra/data_table, since it has no table.
 
-In Stet 56, a page got `verdict == some(:undecided)` wrong, for an optional variant whose other
-cases hold records. So the page's code writes such a test with `is`.
+In Stet 56, JavaScript gets some comparisons such as `piece == some(:crossing)` wrong, though native
+code gets them right. So the page's code writes them with `is`. `stet test --js` runs the rules'
+tests as JavaScript, which is worth doing after a change to them.

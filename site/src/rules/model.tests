@@ -100,7 +100,7 @@ fn piece_under(roller: Roller, board: Board) -> Piece? {
 
 fn count_near_misses(board: Board, before: [Roller], after: [Roller]) -> Int {
   after.count(come => {
-    piece_under(come, board) == some(:crossing) and before.any(gone => {
+    piece_under(come, board) is some(:crossing) and before.any(gone => {
       gone.column == come.column and gone.row == come.row and gone.heading != come.heading
     })
   })
