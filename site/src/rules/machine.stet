@@ -175,14 +175,19 @@ pub spec fn State.has_crash(self) -> Bool {
 
 pub data Crash { cell: Cell, first: Int, second: Int }
 
+// Whether the crash names two different marbles, and the cell that both are in.
+pub spec fn Crash.is_in(self, state: State) -> Bool {
+  0 <= @first < @second < state.marbles.size
+    and state.marbles[@first] is :track(one, _)
+    and state.marbles[@second] is :track(other, _)
+    and one.cell == @cell
+    and other.cell == @cell
+}
+
 // Finds two marbles that have crashed, if any have.
 pub fn State.crash(self) -> Crash? {
   claim (result is not none) == @has_crash()
-  claim if result is some(crash) {
-    0 <= crash.first < crash.second < @marbles.size
-      and @marbles[crash.first].cell() == crash.cell
-      and @marbles[crash.second].cell() == crash.cell
-  }
+  claim if result is some(crash) { crash.is_in(self) }
 
   for second, spot in @marbles {
     cell = spot.cell() else continue

@@ -62,9 +62,10 @@ pub type Run {
   claim @near_misses == near_misses_by(@machine, @tick)
   claim every mark in @landmarks { 0 <= mark.tick <= @tick and mark.is_of(@machine) }
 
-  // A run stops at its first crash, and says so.
+  // A run stops at its first crash, and says where it was and which two marbles had it.
   claim every tick in 0..@tick { not state_at(@machine, tick).has_crash() }
   claim (@verdict is :crashed(_)) == @state.has_crash()
+  claim if @verdict is :crashed(crash) { crash.is_in(@state) }
   claim @verdict is :crashed(_) or (are_all_apart(@state) and has_room_in_line(@state))
 
   // A run is called endless only after it has seen its complete state repeat.
