@@ -1,16 +1,9 @@
 // A run of a machine, from its first tick until it crashes or earns its seal, and on from there.
 import ./grid { Cell }
 import ./laws { are_all_apart, has_room_in_line, marbles_touch_only_in_a_crash }
+import ./loops { a_loop_has_one_length, a_loop_never_crashes, repeats, state_at, the_loop_goes_on }
 import ./machine { Crash, Machine, State }
 import ./scoring { near_misses, points_per_near_miss }
-
-// The state after some number of ticks, worked out from the start. The claims are stated by this.
-pub spec fn state_at(machine: Machine, tick: Int) -> State {
-  claim machine.holds(result)
-  decreases max(tick, 0)
-
-  if tick <= 0 { machine.start() } else { machine.next(state_at(machine, tick - 1)) }
-}
 
 // How many near misses there have been by some tick.
 pub spec fn near_misses_by(machine: Machine, tick: Int) -> Int {
@@ -39,7 +32,7 @@ spec fn Landmark.is_of(self, machine: Machine) -> Bool {
 
 pub spec fn Seal.is_earned_by(self, machine: Machine) -> Bool {
   @from >= 0
-    and state_at(machine, @from) == state_at(machine, @from + @period)
+    and repeats(machine, @from, @period)
     and @near_misses == near_misses_by(machine, @from + @period) - near_misses_by(machine, @from)
     and every tick in 0..=@from + @period { not state_at(machine, tick).has_crash() }
 }
@@ -48,6 +41,14 @@ pub spec fn Seal.is_earned_by(self, machine: Machine) -> Bool {
 // landmark is kept whenever the run has grown by a quarter, and a loop is noticed one period after
 // the first landmark that's in it.
 const least_ticks_between_landmarks = 8
+
+// How many ticks late a seal may be, for a loop that begins on some tick.
+spec fn allowed_delay(tick: Int) -> Int { max(8, tick / 4) }
+
+// Whether the state at tick `from` stays away until after tick `to`.
+spec fn stays_away(machine: Machine, from: Int, to: Int) -> Bool {
+  every tick in from + 1..=to { state_at(machine, tick) != state_at(machine, from) }
+}
 
 pub type Run {
   pub readonly machine: Machine,
@@ -71,6 +72,23 @@ pub type Run {
   // A run is called endless only after it has seen its complete state repeat.
   claim if @verdict is :endless(seal) {
     seal.is_earned_by(@machine) and seal.from + seal.period <= @tick
+  }
+
+  // A seal's loop is one time round, and not several.
+  claim if @verdict is :endless(seal) {
+    stays_away(@machine, seal.from, seal.from + seal.period - 1)
+  }
+
+  // Until there's a verdict, no landmark has come back, and one soon follows every tick.
+  claim if @verdict is :undecided {
+    every mark in @landmarks { stays_away(@machine, mark.tick, @tick) }
+  }
+
+  claim if @verdict is :undecided {
+    every tick in 0..=@tick {
+      @tick < tick + allowed_delay(tick)
+        or any mark in @landmarks { tick <= mark.tick <= tick + allowed_delay(tick) }
+    }
   }
 
 pub fn Run.new(take machine: Machine) -> Run {
@@ -123,23 +141,35 @@ fn is_landmark_due(landmarks: [Landmark], tick: Int) -> Bool {
   tick - latest >= max(least_ticks_between_landmarks, latest / 4)
 }
 
+// Every repeat is noticed. If the state at tick `from` comes back `period` ticks later, with no
+// crash before then, a run has its seal soon after.
+pub proof fn a_repeat_earns_a_seal(run: Run, from: Int, period: Int) {
+  require from >= 0 and period > 0 and repeats(run.machine, from, period)
+  require every tick in 0..=from + period { not state_at(run.machine, tick).has_crash() }
+  claim run.verdict is not :crashed(_)
+  claim run.tick < from + period + allowed_delay(from) or run.verdict is :endless(_)
+
+  a_loop_never_crashes(run.machine, from, period, run.tick)
+  prove every mark in run.landmarks {
+    if mark.tick >= from { repeats(run.machine, mark.tick, period) }
+  } by {
+    the_loop_goes_on(run.machine, from, period, mark.tick)
+  }
+}
+
+// No loop of the machine is shorter than the one on its seal, wherever it's measured from.
+pub proof fn a_seal_gives_the_shortest_loop(run: Run, seal: Seal, from: Int, period: Int) {
+  require run.verdict is :endless(given) and given == seal
+  require from >= 0 and period > 0 and repeats(run.machine, from, period)
+  claim seal.period <= period
+
+  a_loop_has_one_length(run.machine, seal.from, seal.period, from, period)
+}
+
 // A machine that has earned a seal has no crash at any tick, however late.
 pub proof fn a_seal_lasts_forever(machine: Machine, seal: Seal, tick: Int) {
   require seal.is_earned_by(machine) and tick >= 0
   claim not state_at(machine, tick).has_crash()
-  decreases tick
 
-  if tick > seal.from + seal.period {
-    the_loop_goes_on(machine, seal, tick - seal.period)
-    a_seal_lasts_forever(machine, seal, tick - seal.period)
-  }
-}
-
-// Once a state has come back, so does every state after it.
-proof fn the_loop_goes_on(machine: Machine, seal: Seal, tick: Int) {
-  require seal.is_earned_by(machine) and tick >= seal.from
-  claim state_at(machine, tick + seal.period) == state_at(machine, tick)
-  decreases tick - seal.from
-
-  if tick > seal.from { the_loop_goes_on(machine, seal, tick - 1) }
+  a_loop_never_crashes(machine, seal.from, seal.period, tick)
 }
