@@ -42,8 +42,13 @@ These were decided here.
   tray. Pieces that no marble can reach are ignored.
 - A zigzag takes 2 ticks, a spiral 3, a bowl 5, and any other piece 1. Every piece has room for one
   marble, so rule 3 holds for them all.
-- A machine has 12 to 36 marbles, and its screw turns every 2 to 6 ticks. Marbles wait for the screw
-  in the tray, each in its own place in line, which doesn't count as touching.
+- A rocker sends marbles its two ways in turn, and starts each run on its first.
+- A machine has 12 to 36 marbles, and its screw turns every 2 to 6 ticks.
+- The screw has 10 pockets, so a marble rolls out into A1 just 10 turns after it's accepted.
+- A marble takes 14 ticks to roll down the tray, and the screw can accept it from the tick after.
+  Marbles wait there in the order that they came, which doesn't count as touching. If the tray is
+  empty as a turn ends, or its front marble is still rolling, that pocket goes up empty. That's what
+  undoes Borrowed Time. A run starts with every marble in line, and none rolling.
 - The complete state is where each marble is, how each rocker is tipped, and how far the screw has
   turned. Marbles have their own colors, so two that have traded places aren't a repeat. That can
   make a loop very long, and a run has no time limit.

@@ -53,6 +53,7 @@ test "the help opens and closes, and leaves the run as it was" {
   skip_to_verdict(tab)
   tab.press("?")
   expect tab.is_visible(role(:dialog, "How it works"))
+  expect tab.has_text(css(".topics"), "The tray takes 14 ticks, and the screw 10 turns.")
   tab.press("escape")
   expect not tab.is_visible(role(:dialog, "How it works"))
   expect verdict(tab)[0] == "Endless · thrill 833"

@@ -143,12 +143,27 @@ fn step_up(spot: Spot) -> Spot {
 
 pub fn is_in_tray(spot: Spot) -> Bool { spot is :tray(_, _) }
 
+spec fn Machine.is_tipping(self, cell: Cell, marbles: [Spot]) -> Bool {
+  @track.board.at(cell) is some(:rocker(_))
+    and any spot in marbles { spot is :track(lane, _) and lane.cell == cell }
+}
+
 // A marble tips a rocker the other way as it leaves.
 fn Machine.tip_rockers(self, state: State) -> List<Bool> {
   proved require @holds(state)
+  claim result.size == cell_count
+  claim every cell: Cell {
+    (result[cell.index()] != state.tipped[cell.index()]) == @is_tipping(cell, state.marbles)
+  }
 
   var tipped = state.tipped
-  for spot in state.marbles {
+  for done, spot in state.marbles {
+    invariant tipped.size == cell_count
+    invariant every cell: Cell {
+      (tipped[cell.index()] != state.tipped[cell.index()])
+        == @is_tipping(cell, state.marbles[..done])
+    }
+
     if spot is :track(lane, _) and @piece_at(lane.cell) is :rocker(_) {
       tipped[lane.cell.index()] = not state.tipped[lane.cell.index()]
     }
@@ -169,7 +184,11 @@ pub fn are_on_one_piece(a: Spot, b: Spot) -> Bool {
 // A piece has room for one marble, so two on the same piece have crashed.
 pub spec fn State.has_crash(self) -> Bool {
   any second in 0..@marbles.size {
-    any first in 0..second { are_on_one_piece(@marbles[first], @marbles[second]) }
+    any first in 0..second {
+      @marbles[first] is :track(one, _)
+        and @marbles[second] is :track(other, _)
+        and one.cell == other.cell
+    }
   }
 }
 

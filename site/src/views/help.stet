@@ -3,6 +3,7 @@ import widgets/dialog
 import widgets/shortcuts
 
 import ../commands
+import ../rules/machine { pocket_count, tray_ticks }
 import ../rules/scoring { points_per_near_miss }
 
 var is_open = false
@@ -31,7 +32,8 @@ view Rules() {
     </Topic>
     <Topic title="Time it">
       "A zigzag takes 2 ticks, a spiral 3, a bowl 5, and any other piece 1. A piece has room for one "
-      "marble, so two on the same piece on the same tick crash."
+      "marble, so two on the same piece on the same tick crash. The tray takes {tray_ticks} ticks, and "
+      "the screw {pocket_count} turns. If no marble is ready, the screw turns empty."
     </Topic>
     <Topic title="Make it look doomed">
       "A marble that enters a crossing one tick after another went across its path has a near miss, "
