@@ -15,11 +15,15 @@ pub spec fn near_misses_by(machine: Machine, tick: Int) -> Int {
 }
 
 // The loop that a machine has fallen into: the state at tick `from` came back `period` ticks later.
-pub data Seal { from: Int, period: Int, near_misses: Int } where period > 0
+pub data Seal { from: Int, period: Int, near_misses: Int } where period > 0 and near_misses >= 0
 
 // What an endless machine scores in 100 ticks of its loop, rounded down. A loop's own total would
 // favor long loops over frightening ones.
-pub fn Seal.thrill(self) -> Int { @near_misses * points_per_near_miss * 100 / @period }
+pub fn Seal.thrill(self) -> Int {
+  claim result * @period <= 100 * 10 * @near_misses < (result + 1) * @period
+
+  @near_misses * points_per_near_miss * 100 / @period
+}
 
 pub type Verdict = undecided | crashed(Crash) | endless(Seal)
 
@@ -98,12 +102,17 @@ pub fn Run.new(take machine: Machine) -> Run {
   Run { machine, state, tick: 0, near_misses: 0, verdict: :undecided, landmarks: [] }
 }
 
-pub fn Run.points(self) -> Int { @near_misses * points_per_near_miss }
+pub fn Run.points(self) -> Int {
+  claim result == 10 * near_misses_by(@machine, @tick)
+
+  @near_misses * points_per_near_miss
+}
 
 // Runs one tick, unless there has been a crash, and returns the crossings that had a near miss.
 pub fn Run.advance(edit self) -> List<Cell> {
   claim @machine == old @machine
   claim @tick == old @tick + if old @verdict is :crashed(_) { 0 } else { 1 }
+  claim if @tick > old @tick { result == near_misses(@machine, old @state, @state) }
 
   // A verdict is final. So a machine that has earned its seal never goes on to crash.
   claim old @verdict == :undecided or @verdict == old @verdict
