@@ -1,7 +1,10 @@
 import test_tabs { open_tab, wait }
 
 import ./benches/catalog
-import ./pages { design_on, readout, skip_to_verdict, tap_with, verdict }
+import ./pages { design_on, open_design, readout, skip_to_verdict, tap_with, verdict }
+import ./rules/code
+import ./rules/design { Design }
+import ./rules/samples { cell, plain_board }
 
 with test_tabs
 
@@ -38,6 +41,16 @@ test "the best thrill outlasts a worse one, and belongs to its bench" {
   expect tab.is_visible("Best thrill: 833")
   tab.click("Workshop")
   expect not tab.is_visible("Best thrill: 833")
+}
+
+test "two benches in a row that open with the same seal are each given its thrill" {
+  // This one earns its seal in the head start that a shared machine is given.
+  var design = Design { board: plain_board(), beat: 6, marble_count: 12 }
+  tab = open_design(design)
+  expect verdict(tab)[0] == "Endless · thrill 0" and tab.is_visible("Best thrill: 0")
+  design.board.put(cell("H3"), :crossing)
+  tab.visit("/#{code.encode(design)}")
+  expect verdict(tab)[0] == "Endless · thrill 0" and tab.is_visible("Best thrill: 0")
 }
 
 test "two tabs on one bench build on each other's work" {

@@ -41,7 +41,7 @@ task follow_other_tabs {
 }
 
 task keep_best_thrill {
-  restart on player.verdict
+  restart on player.verdict, @bench.id
 
   if player.verdict is some(:endless(seal)) { shelf.save_thrill(@bench, seal.thrill()) }
 }
