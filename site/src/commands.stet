@@ -30,8 +30,8 @@ var listener = Listener()
 
 pub fn press(event: KeyEvent) {
   match @listener.press(event, @all) else return {
-    :play_or_pause => if not event.repeat { controls.play_or_pause() }
-    :step => controls.step()
+    :play_or_pause => if not event.repeat { player.play_or_pause() }
+    :step => player.step()
     :skip => controls.skip()
     :back_out => if not event.in_text_field { back_out() }
     :undo => workbench.undo()

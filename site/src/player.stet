@@ -1,10 +1,12 @@
-// The run that's being shown, and the controls that pace it.
+// The machine that's being shown, and the controls that pace its run.
+import ./benches/catalog
 import ./chimes
-import ./playback { Playback }
 import ./replay { film_end, replay_start }
-import ./rules/machine { Machine }
+import ./rules/bench { Bench, Objection }
+import ./rules/design { Design }
 import ./rules/run { Verdict }
 import ./rules/stopwatch { Gap }
+import ./stage { Stage }
 
 pub table Speed | label: Str | ticks_per_second: F64 {
   slow          | "Slow"     | 2.0
@@ -22,8 +24,7 @@ const head_start_turns = 30
 // A hidden tab gets no frames, so a long gap counts as a short one.
 const longest_frame_ms = 100.0
 
-// This is none while a machine is being built.
-pub var playback: Playback? = none
+pub var stage = Stage(catalog.first)
 pub var pace = Pace.paused
 pub var speed = Speed.normal
 
@@ -35,8 +36,9 @@ pub var seconds_since_crash = 0.0
 // A run's gaps stay up after it has stopped, since they're what a builder works from.
 var last_gaps: List<Gap> = []
 
-pub live gaps = @playback.map(shown => shown.stopwatch.gaps()) else @last_gaps
-pub live verdict: Verdict? = @playback?.run.verdict
+pub live gaps = @stage.playback.map(shown => shown.stopwatch.gaps()) else @last_gaps
+pub live verdict: Verdict? = @stage.playback?.run.verdict
+pub live seal = @stage.seal()
 pub live has_crashed = @verdict is some(:crashed(_))
 pub live is_moving = @pace != :paused and not @has_crashed
 pub live is_filming = @has_crashed and @seconds_since_crash < film_end
@@ -44,52 +46,61 @@ pub live is_replaying = @is_filming and @seconds_since_crash >= replay_start
 
 pub fn set_speed(chosen: Speed) { @speed = chosen }
 
-pub fn stop() {
-  @last_gaps = @gaps
-  @playback = none
-  @seconds_since_crash = 0.0
-  @pace = :paused
+// Opens a bench with a design on it, and forgets what was measured on the last one.
+pub fn open(bench: Bench, design: Design) {
+  @stage = Stage(bench)
+  _ = @stage.change(design)
+  come_to_rest([])
+  if bench.is_showpiece { show_off() }
 }
 
-// Stops, and forgets what was measured.
-pub fn clear() {
-  stop()
-  @last_gaps = []
+// Puts another design on the board, which ends the run, unless the bench objects to it.
+pub fn change(wanted: Design) -> Objection? {
+  measured = @gaps
+  if @stage.change(wanted) is some(objection) { return objection }
+  come_to_rest(measured)
+  none
+}
+
+pub fn stop() {
+  come_to_rest(@gaps)
+  @stage.stop()
+}
+
+fn come_to_rest(take gaps: List<Gap>) {
+  @last_gaps = gaps
+  @seconds_since_crash = 0.0
+  @pace = :paused
 }
 
 // Starts a run with the marbles already spread over the track. It waits to be played if the person
 // has asked for less motion.
-pub fn show_off(machine: Machine) {
-  var shown = Playback(machine)
-  shown.skip(head_start_turns * machine.beat)
-  @playback = shown
+fn show_off() {
+  if not @stage.start() { return }
+  @stage.skip(head_start_turns * @stage.design.beat)
   @pace = if @wants_less_motion { :paused } else { :playing }
 }
 
-// Makes sure that there's a run which can go on.
-fn prepare(machine: Machine) {
-  if @playback is not none and not @has_crashed { return }
-  @playback = Playback(machine)
-  @seconds_since_crash = 0.0
-}
-
-pub fn play_or_pause(machine: Machine) {
-  @pace = if @is_moving { :paused } else { :playing }
-  prepare(machine)
-}
-
-pub fn step(machine: Machine) {
-  prepare(machine)
-  @pace = :paused
-  if edit @playback is some(shown) {
-    for cell in shown.step() { chimes.near_miss(cell) }
+// Makes sure that there's a run which can go on, and sets its pace. An open track has no run.
+fn proceed(pace: Pace) {
+  if @stage.playback is none or @has_crashed {
+    if not @stage.start() { return }
+    @seconds_since_crash = 0.0
   }
+
+  @pace = pace
 }
 
-pub fn skip(machine: Machine) {
-  prepare(machine)
-  @pace = :skipping
+pub fn play_or_pause() {
+  proceed(if @is_moving { :paused } else { :playing })
 }
+
+pub fn step() {
+  proceed(:paused)
+  for cell in @stage.step() { chimes.near_miss(cell) }
+}
+
+pub fn skip() { proceed(:skipping) }
 
 pub fn replay() { @seconds_since_crash = replay_start }
 pub fn end_replay() { @seconds_since_crash = film_end }
@@ -97,7 +108,7 @@ pub fn end_replay() { @seconds_since_crash = film_end }
 task announce_verdict {
   restart on @verdict
 
-  if @has_crashed { chimes.crash() } else if @verdict is some(:endless(_)) { chimes.seal() }
+  if @has_crashed { chimes.crash() } else if @seal is not none { chimes.seal() }
 }
 
 task keep_time {
@@ -113,15 +124,10 @@ task keep_time {
 }
 
 fn pass_time(seconds: F64) {
-  ticks = seconds * @speed.ticks_per_second
-  is_skipping = @pace == :skipping
-  if edit @playback is some(shown) {
-    if is_skipping {
-      shown.skip(skipped_ticks_per_frame)
-    } else {
-      for cell in shown.play(ticks) { chimes.near_miss(cell) }
-    }
+  if @pace == :skipping {
+    @stage.skip(skipped_ticks_per_frame)
+    if @verdict is not some(:undecided) { @pace = :playing }
+  } else {
+    for cell in @stage.play(seconds * @speed.ticks_per_second) { chimes.near_miss(cell) }
   }
-
-  if is_skipping and @verdict is not some(:undecided) { @pace = :playing }
 }

@@ -9,10 +9,10 @@ import ./rules/bench { Bench, Objection }
 import ./rules/design { Design }
 import ./shelf
 
-pub var bench = catalog.first
-pub var design = catalog.first.start
 var history = History<Design>.new()
 
+pub live bench = player.stage.bench
+pub live design = player.stage.design
 pub live machine = @design.machine()
 pub live is_changed = @design != @bench.start
 pub live can_undo = @history.can_undo()
@@ -41,45 +41,46 @@ task follow_other_tabs {
 }
 
 task keep_best_thrill {
-  restart on player.verdict, @bench.id
+  restart on player.seal, @bench.id
 
-  if player.verdict is some(:endless(seal)) { shelf.save_thrill(@bench, seal.thrill()) }
+  if player.seal is some(seal) { shelf.save_thrill(@bench, seal.thrill()) }
 }
 
 fn open(chosen: Bench) {
-  player.clear()
-  @bench = chosen
-  @design = shelf.design_for(chosen)
+  player.open(chosen, shelf.design_for(chosen))
   @history.clear()
-  if chosen.is_showpiece and @machine is some(machine) { player.show_off(machine) }
 }
 
 // Makes a change that can be undone, unless the bench objects to it.
 pub fn change(wanted: Design) {
-  if wanted == @design { return }
-  if @bench.objection_to(wanted) is some(objection) { return toasts.show(explain(objection)) }
-  @history.record(@design)
-  @design = wanted
-  after_change()
-}
-
-table explain(objection: Objection) -> Str {
-  :bolted_down        => "This track is bolted down. You can only put a slow piece in place of a ramp."
-  :out_of_slow_pieces => "You're out of slow pieces. Tap one with its own tool to take it back."
+  before = @design
+  if wanted != before and put_on_board(wanted) { @history.record(before) }
 }
 
 pub fn start_over() { change(@bench.start) }
 
 pub fn undo() {
-  if @history.undo(edit @design) { after_change() }
+  var earlier = copy @design
+  if @history.undo(edit earlier) { _ = put_on_board(earlier) }
 }
 
 pub fn redo() {
-  if @history.redo(edit @design) { after_change() }
+  var later = copy @design
+  if @history.redo(edit later) { _ = put_on_board(later) }
 }
 
-fn after_change() {
-  // A run and its verdict belong to the design as it was.
-  player.stop()
-  shelf.save_design(@bench, @design)
+// Returns false, and says why, if the bench objects.
+fn put_on_board(wanted: Design) -> Bool {
+  if player.change(wanted) is some(objection) {
+    toasts.show(explain(objection))
+    return false
+  }
+
+  shelf.save_design(@bench, wanted)
+  true
+}
+
+table explain(objection: Objection) -> Str {
+  :bolted_down        => "This track is bolted down. You can only put a slow piece in place of a ramp."
+  :out_of_slow_pieces => "You're out of slow pieces. Tap one with its own tool to take it back."
 }

@@ -1,7 +1,7 @@
 import test_tabs { open_blank_tab, open_tab, wait }
 
 import ./benches/showpieces
-import ./pages { design_on, readout, skip_to_verdict, tick, title, verdict }
+import ./pages { design_on, figures, readout, skip_to_verdict, tap_with, tick, title, verdict }
 
 with test_tabs
 
@@ -49,4 +49,24 @@ test "one bench's gaps aren't shown on the next" {
   expect readout(tab, "F4") == "F4: Crossing, 1 tick, closest gap 1"
   tab.visit("/#loom-unwound")
   expect readout(tab, "F4") == "F4: Crossing, 1 tick, not timed yet"
+}
+
+test "Undo, Redo and starting over each end the run, and take away its seal" {
+  tab = open_tab("/#workshop")
+  tap_with(tab, "Zigzag", "B1")
+  for button in ["Undo", "Redo", "Start over"] {
+    skip_to_verdict(tab)
+    expect verdict(tab)[0] == "Endless · thrill 0"
+    tab.click(button)
+    expect verdict(tab)[0] == "Ready to run" and figures(tab) == ["0", "0", "0", "0", "0", "36"]
+    expect tab.is_visible("Run")
+  }
+}
+
+test "a change that's refused leaves the run going, and nothing to undo" {
+  tab = open_tab("/#plait")
+  skip_to_verdict(tab)
+  tap_with(tab, "Spiral", "F3")
+  expect verdict(tab)[0] == "Endless · thrill 333" and tab.is_visible("Pause")
+  expect tab.is_disabled("Undo")
 }

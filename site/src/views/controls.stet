@@ -5,20 +5,17 @@ import ../player { Speed }
 import ../workbench
 
 live can_run = workbench.machine is not none
-live can_skip = @can_run and not player.has_crashed and player.verdict is not some(:endless(_))
-
-pub fn play_or_pause() { player.play_or_pause(workbench.machine else return) }
-pub fn step() { player.step(workbench.machine else return) }
+live can_skip = @can_run and not player.has_crashed and player.seal is none
 
 pub fn skip() {
-  if @can_skip { player.skip(workbench.machine else return) }
+  if @can_skip { player.skip() }
 }
 
 live play_label = if player.is_moving {
   "Pause"
 } else if player.has_crashed {
   "Run again"
-} else if player.playback is not none {
+} else if player.stage.playback is not none {
   "Resume"
 } else {
   "Run"
@@ -26,7 +23,7 @@ live play_label = if player.is_moving {
 
 pub view Controls() {
   <div class="controls">
-    <button class="primary play" disabled={not @can_run} on.click={play_or_pause()}>
+    <button class="primary play" disabled={not @can_run} on.click={player.play_or_pause()}>
       <Icon name={if player.is_moving { icons.pause } else { icons.play }}/>
       {@play_label}
     </button>
@@ -35,7 +32,7 @@ pub view Controls() {
       aria-label="One tick"
       data-tip="One tick"
       disabled={not @can_run}
-      on.click={step()}
+      on.click={player.step()}
     >
       <Icon name={icons.step_forward}/>
     </button>
@@ -43,7 +40,7 @@ pub view Controls() {
       class="icon"
       aria-label="Stop"
       data-tip="Stop, and put the marbles back"
-      disabled={player.playback is none}
+      disabled={player.stage.playback is none}
       on.click={player.stop()}
     >
       <Icon name={icons.square}/>

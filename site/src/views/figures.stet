@@ -3,11 +3,11 @@ import ../player
 import ../rules/machine { is_in_tray }
 import ../workbench
 
-live tick = player.playback?.run.tick else 0
-live near_misses = player.playback?.run.near_misses else 0
-live points = player.playback.map(shown => shown.run.points()) else 0
+live tick = player.stage.playback?.run.tick else 0
+live near_misses = player.stage.playback?.run.near_misses else 0
+live points = player.stage.playback.map(shown => shown.run.points()) else 0
 
-live marbles = player.playback?.run.state.marbles
+live marbles = player.stage.playback?.run.state.marbles
 live in_screw = @marbles.map(spots => spots.count(spot => spot is :screw(_))) else 0
 live on_track = @marbles.map(spots => spots.count(spot => spot is :track(_, _))) else 0
 live in_tray = @marbles.map(spots => spots.count(is_in_tray)) else workbench.design.marble_count

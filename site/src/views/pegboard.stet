@@ -11,7 +11,6 @@ import ../player
 import ../replay
 import ../rules/track { faults }
 import ../workbench
-import ./controls
 import ./verdict { WaxSeal }
 
 live faults_on_board = faults(hand.board)
@@ -25,7 +24,7 @@ fn scene_to_show() -> Scene {
     cursor: if player.is_replaying { none } else { hand.cursor },
   }
 
-  shown = player.playback else return scene
+  shown = player.stage.playback else return scene
   if shown.run.machine.track.board != hand.board { return scene }
   if shown.run.verdict is :crashed(crash) {
     shot = replay.shot_at(player.seconds_since_crash, crash)
@@ -66,7 +65,7 @@ fn press_key(event: KeyEvent) {
     "ArrowUp" => hand.nudge(0, -1, event.shift)
     "ArrowDown" => hand.nudge(0, 1, event.shift)
     "Enter" => hand.tap_cursor()
-    " " => if not event.repeat { controls.play_or_pause() }
+    " " => if not event.repeat { player.play_or_pause() }
     else => return
   }
 
@@ -128,6 +127,6 @@ pub view Pegboard() {
   <div class="pegboard">
     <Zoomable label="Zoom" zoom={edit @zoom} most={3.0}><Canvas/></Zoomable>
     if player.is_replaying { <p class="replay-tag">"Slow replay"</p> }
-    if player.verdict is some(:endless(_)) { <div class="stamp"><WaxSeal/></div> }
+    if player.seal is not none { <div class="stamp"><WaxSeal/></div> }
   </div>
 }

@@ -57,7 +57,7 @@ view Undecided() {
 }
 
 view Crashed(crash: Crash) {
-  shown = player.playback else return
+  shown = player.stage.playback else return
   piece = shown.run.machine.piece_at(crash.cell).title().lower_ascii()
 
   <Note class="crashed" title="Crash!">

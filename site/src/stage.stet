@@ -1,0 +1,83 @@
+// A bench, the design on its pegboard, and the run that's shown there. They're kept in one value so
+// that no handler can leave a run, or its seal, beside a design that it doesn't belong to.
+import ./playback { Playback }
+import ./rules/bench { Bench, Objection }
+import ./rules/design { Design }
+import ./rules/grid { Cell }
+import ./rules/run { Seal }
+
+pub type Stage {
+  pub readonly bench: Bench,
+  pub readonly design: Design,
+
+  // This is none while a machine is being built.
+  pub readonly playback: Playback? = none,
+}
+  claim if @playback is some(shown) { @design.describes(shown.run.machine) }
+  claim @design == @bench.start or @bench.objection_to(@design) is none
+
+  // Any change to a machine ends its run.
+  claim every method { @design == old @design or @playback is none }
+  claim every method { identical(@bench, old @bench) }
+
+pub fn Stage.new(take bench: Bench) -> Stage {
+  claim identical(result.bench, bench) and result.design == bench.start and result.playback is none
+
+  Stage { design: bench.start, bench }
+}
+
+// Puts another design on the board, unless the bench objects to it.
+pub fn Stage.change(edit self, wanted: Design) -> Objection? {
+  claim result == @bench.objection_to(wanted)
+  claim if result is none {
+    @design == wanted and @playback is none
+  } else {
+    identical(self, old self)
+  }
+
+  if @bench.objection_to(wanted) is some(objection) { return objection }
+  @playback = none
+  @design = wanted
+  none
+}
+
+// Begins a run from its first tick. It returns false, and does nothing, if the track is open.
+pub fn Stage.start(edit self) -> Bool {
+  claim @design == old @design and result == (@design.machine() is not none)
+  claim if result { @playback is some(shown) and shown.run.tick == 0 }
+
+  machine = @design.machine() else return false
+  @playback = Playback(machine)
+  true
+}
+
+pub fn Stage.stop(edit self) {
+  claim @design == old @design and @playback is none
+
+  @playback = none
+}
+
+// These three pass time as a Playback's do, if there's a run.
+pub fn Stage.play(edit self, ticks: F64) -> List<Cell> {
+  if edit @playback is some(shown) { shown.play(ticks) } else { [] }
+}
+
+pub fn Stage.step(edit self) -> List<Cell> {
+  if edit @playback is some(shown) { shown.step() } else { [] }
+}
+
+pub fn Stage.skip(edit self, tick_limit: Int) {
+  if edit @playback is some(shown) { shown.skip(tick_limit) }
+}
+
+// The seal that the design on the board has earned in this run, if it has.
+pub fn Stage.seal(self) -> Seal? {
+  claim (result is not none) == (@playback is some(shown) and shown.run.verdict is :endless(_))
+  claim if result is some(seal) {
+    @playback is some(shown)
+      and @design.describes(shown.run.machine)
+      and seal.is_earned_by(shown.run.machine)
+  }
+
+  if @playback is some(shown) and shown.run.verdict is :endless(seal) { seal } else { none }
+}
