@@ -83,6 +83,16 @@ test "building goes on when the browser's storage is full" {
   expect readout(tab, "B1") == "B1: Zigzag, 2 ticks, right" and tab.is_enabled("Undo")
 }
 
+test "what an earlier version of the page saved is still read" {
+  tab = open_tab("/#workshop")
+  design = Design { board: plain_board(), beat: 5 }
+  saved =
+    `{"designs": {"workshop": "` + code.encode(design) + `"}, "best_thrills": {"workshop": 250}}`
+  tab.store(:local, "marble-run", saved)
+  tab.reload()
+  expect design_on(tab) == design and tab.is_visible("Best thrill: 250")
+}
+
 test "a damaged design is passed over" {
   tab = open_tab("/#workshop")
   tab.store(:local, "marble-run", `{"designs": {"workshop": "3-36-oops"}}`)

@@ -43,7 +43,7 @@ task follow_other_tabs {
 task keep_best_thrill {
   restart on player.seal, @bench.id
 
-  if player.seal is some(seal) { shelf.save_thrill(@bench, seal.thrill()) }
+  if player.seal is not none { shelf.save_thrill(player.stage) }
 }
 
 fn open(chosen: Bench) {
@@ -76,7 +76,7 @@ fn put_on_board(wanted: Design) -> Bool {
     return false
   }
 
-  shelf.save_design(@bench, wanted)
+  shelf.save_design(player.stage)
   true
 }
 
