@@ -1,5 +1,5 @@
 import random
-import test_tabs { open_tab, wait }
+import test_tabs { open_blank_tab, open_tab, wait }
 
 import ./benches/showpieces
 import ./pages { figures, skip_to_verdict, tick, verdict }
@@ -9,6 +9,7 @@ import ./rules/design { Design }
 import ./rules/grid { all_cells }
 import ./rules/model
 import ./rules/piece { Chute }
+import ./rules/samples { plain_board }
 
 with test_tabs
 
@@ -34,6 +35,15 @@ test "single ticks load the screw at one marble a turn" {
   tab = open_tab("/#workshop")
   for _ in 0..7 { tab.click("One tick") }
   expect figures(tab) == ["7", "0", "0", "2", "0", "34"]
+}
+
+test "the figures account for every marble, in the screw, on the track or in the tray" {
+  // By tick 90 the screw has accepted 30 marbles, and let out the 20 that it had by tick 60. Of
+  // those, the 11 that came out by tick 63 have finished the track's 25 ticks, and are back.
+  tab = open_blank_tab()
+  tab.set_reduced_motion(true)
+  tab.visit("/#{code.encode(Design { board: plain_board() })}")
+  expect figures(tab) == ["90", "0", "0", "10", "9", "17"]
 }
 
 // Its loop begins on tick 110, and the first landmark after that is on tick 120.

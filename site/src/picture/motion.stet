@@ -18,6 +18,8 @@ pub const moment_of_impact = 0.25
 
 // Each marble's center, in order.
 pub fn positions(machine: Machine, state: State, fraction: F64) -> List<Point> {
+  claim result.size == state.marbles.size
+
   boarded = if machine.boarding(state) is none { 0.0 } else { fraction }
   state.marbles.map(spot => match spot {
     :tray(place, ticks_to_roll) => in_tray(F64(place) - boarded, F64(ticks_to_roll) - fraction)
@@ -31,6 +33,8 @@ pub fn positions(machine: Machine, state: State, fraction: F64) -> List<Point> {
 
 // Where the marbles wait before a run.
 pub fn resting_positions(marble_count: Int) -> List<Point> {
+  claim result.size == marble_count
+
   List.filled_by(marble_count, place => in_tray(F64(place), 0.0))
 }
 

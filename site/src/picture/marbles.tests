@@ -1,0 +1,103 @@
+import math { pi }
+import test_tabs { BrowserTab, TestColor, open_blank_tab, wait }
+
+import ../benches/showpieces
+import ../pages { figures, pegboard }
+import ../rules/code
+import ../rules/design { Design }
+import ../rules/samples { crossed_board, machine_for, run_until }
+import ./layout
+import ./motion { moment_of_impact, positions, resting_positions }
+
+with test_tabs
+
+// The screen is a sharp one, so that a pixel is close to the point that's asked for. With less
+// motion, a run waits on tick 90 and the camera stays put.
+fn open_still(design: Design) -> BrowserTab {
+  tab = open_blank_tab()
+  tab.resize(1280, 800, pixel_ratio: 2.5)
+  tab.set_frame_rate(10)
+  tab.set_reduced_motion(true)
+  tab.visit("/#{code.encode(design)}")
+  tab
+}
+
+fn colors_at(tab: BrowserTab, points: [Point]) -> List<TestColor> {
+  wait(200ms)
+  scale = tab.bounding_box(pegboard).width / layout.width
+  points.map(point => tab.color_at(pegboard, point.x * scale, point.y * scale))
+}
+
+// A marble is pale near its highlight, so this looks a little way from there.
+fn marbles_at(tab: BrowserTab, centers: [Point]) -> List<TestColor> {
+  colors_at(tab, centers.map(center => center.plus(Point { x: 2.5, y: 2.5 })))
+}
+
+fn difference(a: TestColor, b: TestColor) -> Int {
+  (a.r - b.r).abs() + (a.g - b.g).abs() + (a.b - b.b).abs()
+}
+
+// A marble's shading moves by part of a pixel as it rolls, so this goes by hue alone.
+fn has_same_hue(a: TestColor, b: TestColor) -> Bool {
+  apart = (angle_of(a) - angle_of(b)).abs()
+  min(apart, 360.0 - apart) < 2.0
+}
+
+fn angle_of(color: TestColor) -> F64 {
+  (3.0.sqrt() * F64(color.g - color.b)).atan2(F64(2 * color.r - color.g - color.b)) * 180.0 / pi
+}
+
+// The tray's groove is dark, and a marble is bright and strongly colored.
+fn is_marble(color: TestColor) -> Bool {
+  brightest = max(color.r, max(color.g, color.b))
+  brightest > 150 and brightest - min(color.r, min(color.g, color.b)) > 80
+}
+
+fn stop_and_look(tab: BrowserTab) -> List<TestColor> {
+  tab.click("Stop")
+  marbles_at(tab, resting_positions(36))
+}
+
+test "the tray shows just the machine's marbles, and no two in one color" {
+  set_time_limit(2m)
+  for marble_count in [12, 35, 36] {
+    tab = open_still(Design { ..showpieces.loom.start, marble_count })
+    colors = stop_and_look(tab)
+    for place, color in colors { expect is_marble(color) == (place < marble_count) }
+    for place, color in colors[..marble_count] {
+      for other in colors[..place] { expect difference(color, other) >= 16 }
+    }
+
+    tab.close()
+  }
+}
+
+test "a run draws all 36 marbles where they are, each still in its own color" {
+  set_time_limit(2m)
+  tab = open_still(showpieces.loom.start)
+  tab.click("One tick")
+
+  // By now the marbles have overtaken each other, and some are in each part of the machine.
+  expect figures(tab)[0] == "91" and not figures(tab).has("0")
+  run = run_until(machine_for(showpieces.loom.start.board), 91)
+  colors = marbles_at(tab, positions(run.machine, run.state, 0.5))
+  for marble, own in stop_and_look(tab) {
+    expect is_marble(colors[marble]) and has_same_hue(colors[marble], own)
+  }
+}
+
+test "a crash leaves the two marbles that had it in the crossing, with a ring round each" {
+  set_time_limit(2m)
+  tab = open_still(Design { board: crossed_board(:ramp), beat: 2 })
+  wait(8s)
+
+  // The second marble came from the right, and the third from above.
+  run = run_until(machine_for(crossed_board(:ramp), beat: 2), 99)
+  points = positions(run.machine, run.state, moment_of_impact)
+  beside = points.map(point => point.plus(Point { x: 11.7, y: -11.7 }))
+  rings = colors_at(tab, beside).map(color => (color.r, color.g, color.b) == (255, 92, 77))
+  expect rings == List.filled_by(36, marble => marble == 1 or marble == 2)
+  colors = marbles_at(tab, points)
+  resting = stop_and_look(tab)
+  for marble in [1, 2] { expect has_same_hue(colors[marble], resting[marble]) }
+}
