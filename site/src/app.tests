@@ -2,7 +2,7 @@ import random
 import test_tabs { open_blank_tab, open_tab, wait }
 
 import ./benches/showpieces
-import ./pages { figures, skip_to_verdict, tick, verdict }
+import ./pages { figures, skip_to_verdict, tick, verdict, wax_seals }
 import ./rules/bench { with_only_ramps }
 import ./rules/code
 import ./rules/design { Design }
@@ -49,7 +49,9 @@ test "the figures account for every marble, in the screw, on the track or in the
 // Its loop begins on tick 110, and the first landmark after that is on tick 120.
 test "the showpiece earns its seal, and runs on" {
   tab = open_tab("/")
+  expect wax_seals(tab) == (0, 0)
   skip_to_verdict(tab)
+  expect wax_seals(tab) == (1, 1)
   expect verdict(tab) == [
     "Endless · thrill 833",
     "Tick 600 was exactly like tick 120. The loop is 480 ticks long, with 400 near misses. "
@@ -63,10 +65,11 @@ test "a crash stops the run, and is replayed once by itself and again on request
   set_time_limit(2m)
   tab = open_tab("/#borrowed-time")
   skip_to_verdict(tab)
-  expect not tab.is_visible("Slow replay")
+  expect not tab.is_visible("Slow replay") and wax_seals(tab) == (0, 0)
   wait(1500ms)
-  expect tab.is_visible("Slow replay")
+  expect tab.is_visible("Slow replay") and wax_seals(tab) == (0, 0)
   wait(6s)
+  expect wax_seals(tab) == (0, 0)
   expect not tab.is_visible("Slow replay") and figures(tab)[..3] == ["195", "73", "730"]
   tab.click("Replay the crash")
   expect tab.is_visible("Slow replay")

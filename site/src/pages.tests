@@ -10,6 +10,11 @@ pub const pegboard = css("canvas")
 
 pub fn verdict(tab: BrowserTab) -> List<Text> { tab.texts(css(".verdict h3, .verdict p")) }
 
+// How many wax seals are stamped on the board, and how many are beside the verdict.
+pub fn wax_seals(tab: BrowserTab) -> (Int, Int) {
+  (tab.count(css(".pegboard .wax-seal")), tab.count(css(".verdict .wax-seal")))
+}
+
 // The tick, the near misses and the points, and then the marbles in the screw, track and tray.
 pub fn figures(tab: BrowserTab) -> List<Text> { tab.texts(css(".figures dd")) }
 

@@ -1,4 +1,4 @@
-import test_tabs { open_tab, wait }
+import test_tabs { becomes_true, css, open_tab, wait }
 
 import ./benches/catalog
 import ./pages { design_on, open_design, readout, skip_to_verdict, tap_with, verdict }
@@ -72,6 +72,15 @@ test "another tab's work on another bench disturbs nothing" {
   tap_with(open_tab("/#loom"), "Spiral", "C1")
   wait(100ms)
   expect verdict(first)[0] == "No crash yet" and first.is_enabled("Undo")
+}
+
+test "tabs that skip to their verdicts at once each keep their own bench's thrill" {
+  tabs = [open_tab("/#plait"), open_tab("/#staircase"), open_tab("/#borrowed-time")]
+  for tab in tabs { tab.click("Skip to the verdict") }
+  expect becomes_true(10s, () => tabs.all(tab => not tab.is_visible("Skipping ahead…")))
+  for tab in tabs { tab.reload() }
+  expect tabs.map(tab => tab.texts(css(".standing li")).last() else "")
+    == ["Best thrill: 333", "Best thrill: 875", ""]
 }
 
 test "building goes on when the browser's storage is full" {
