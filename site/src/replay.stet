@@ -25,7 +25,7 @@ pub fn shot_at(seconds: F64, crash: Crash) -> Shot {
   is_approaching = replay_start <= seconds < second_impact
   ticks_to_impact = if is_approaching { (second_impact - seconds) * ticks_per_second } else { 0.0 }
   since_impact = if seconds < replay_start { seconds } else { seconds - second_impact }
-  burst = if is_approaching { none } else { some(min(since_impact / burst_seconds, 1.0)) }
+  burst: F64? = if is_approaching { none } else { min(since_impact / burst_seconds, 1.0) }
   Shot {
     ticks_back: ticks_to_impact - moment_of_impact,
     camera: Camera.closing_on(center_of(crash.cell), closeness_at(seconds)),

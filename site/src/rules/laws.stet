@@ -30,7 +30,7 @@ pub proof fn a_turn_accepts_a_waiting_marble(machine: Machine, state: State) {
 }
 
 pub proof fn two_in_a_crossing_crash(machine: Machine, state: State, cell: Cell, a: Int, b: Int) {
-  require machine.track.board.at(cell) == some(:crossing)
+  require machine.track.board.at(cell) is some(:crossing)
   require 0 <= a < state.marbles.size and 0 <= b < state.marbles.size and a != b
   require state.marbles[a].cell() == cell and state.marbles[b].cell() == cell
   claim state.crash() is not none

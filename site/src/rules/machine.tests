@@ -1,3 +1,4 @@
+import ./grid { Direction, all_cells }
 import ./piece { Chute }
 import ./samples { cell, crossed_board, machine_for, plain_board }
 
@@ -56,4 +57,40 @@ test "a marble that catches up with one on a slow piece crashes" {
   for tick in 0..99 {
     expect state_after(machine_for(board, beat: 3), tick).crash() is none
   }
+}
+
+// A seal rests on `==`, which the proofs take on trust. So this matters most as JavaScript, which
+// is how site/test/javascript.sh runs it.
+test "two states are equal only if every part of them is" {
+  state = state_after(machine_for(crossed_board(:ramp)), 70)
+  expect state == state_after(machine_for(crossed_board(:ramp)), 70)
+  expect state != State { ..state, phase: state.phase + 1 }
+  for index in 0..all_cells.size {
+    var other = copy state
+    other.tipped[index] = not other.tipped[index]
+    expect other != state
+  }
+
+  for marble in 0..36 {
+    var swapped = copy state
+    swapped.marbles.swap(marble, (marble + 1) % 36)
+    expect swapped != state
+    for index, spot in similar_spots() {
+      for other_index, other_spot in similar_spots() {
+        var one = copy state, other = copy state
+        one.marbles[marble] = spot
+        other.marbles[marble] = other_spot
+        expect (one == other) == (index == other_index)
+      }
+    }
+  }
+}
+
+// Each of these differs from some other in just one part.
+fn similar_spots() -> List<Spot> {
+  lanes = [("A1", Direction.left), ("A1", :right), ("A1", :down), ("B1", :left), ("A2", :left)].map(
+    ((name, heading)) => Lane { cell: cell(name), heading }
+  )
+  [Spot.tray(0, 0), :tray(0, 1), :tray(1, 0), :screw(0), :screw(1), :track(lanes[0], 1)]
+    + lanes.map(lane => Spot.track(lane, 0))
 }

@@ -57,6 +57,15 @@ pub fn Piece.title(self) -> Str {
 
 claim every fork: Fork { fork.first != fork.second }
 
+// Undo, saving and the bolted benches all compare boards, which are lists of these.
+test "a cell's content equals only itself" {
+  var contents: List<Piece?> = [none]
+  for piece in all_pieces { contents.push(piece) }
+  for index, content in contents {
+    for other_index, other in contents { expect (content == other) == (index == other_index) }
+  }
+}
+
 test "every piece is listed once" (piece: Piece) {
   expect all_pieces.count(other => other == piece) == 1
 }

@@ -45,8 +45,7 @@ test "a sketch puts each piece in its cell" {
     +  v< 5<
     """)
   pieces = all_cells.map(cell => board.at(cell))
-  expect pieces[..4] == [some(:chute(:ramp, :right)), none, some(:chute(:spiral, :down)), none]
-  expect pieces[columns..columns + 3]
-    == [some(:crossing), some(:rocker(:down_left)), some(:chute(:bowl, :left))]
+  expect pieces[..4] == [:chute(:ramp, :right), none, :chute(:spiral, :down), none]
+  expect pieces[columns..columns + 3] == [:crossing, :rocker(:down_left), :chute(:bowl, :left)]
   expect pieces.count(piece => piece is not none) == 5
 }
