@@ -20,6 +20,18 @@ test "each bench keeps its own design through a reload" {
   expect design_on(tab) == built and built.marble_count == 20
 }
 
+test "what Undo and Redo leave on the board is saved too" {
+  tab = open_tab("/#workshop")
+  tap_with(tab, "Zigzag", "B1")
+  tap_with(tab, "Spiral", "C1")
+  for button in ["Undo", "Undo", "Redo"] {
+    tab.click(button)
+    other = open_tab("/#workshop")
+    expect design_on(other) == design_on(tab)
+    other.close()
+  }
+}
+
 test "a showpiece that has been changed can be brought back" {
   tab = open_tab("/")
   tap_with(tab, "Eraser", "C1")

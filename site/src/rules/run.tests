@@ -1,3 +1,4 @@
+import ../benches/showpieces
 import ./machine { Beat, MarbleCount }
 import ./model
 import ./samples { Tile, cell, crossed_board, machine_for, plain_board, run_until, tiled_board }
@@ -49,6 +50,19 @@ test "a sealed machine runs on, and keeps its seal" {
   (verdict, points) = (run.verdict, run.points())
   for _ in 0..600 { _ = run.advance() }
   expect run.verdict == verdict and run.points() == points + 1000
+}
+
+test "Borrowed Time crashes because its screw turns empty, which two more marbles would prevent" {
+  for (marble_count, is_short) in [(34, true), (36, false)] {
+    var run = Run(machine_for(showpieces.all[2].start.board, marble_count: marble_count))
+    var has_turned_empty = false
+    while run.verdict is :undecided {
+      _ = run.advance()
+      if run.tick % 3 == 0 and not run.state.marbles.has(:screw(0)) { has_turned_empty = true }
+    }
+
+    expect has_turned_empty == is_short and (run.verdict is :crashed(_)) == is_short
+  }
 }
 
 test "a run agrees with the plain model" (tiles: [Tile; 16], beat: Beat, marbles: MarbleCount) {

@@ -37,6 +37,15 @@ test "a seal that's short of the goal doesn't meet it" {
   expect tally(tab) == ["0/8"]
 }
 
+test "a goal is met by its own thrill, and not by one less" {
+  tab = open_tab("/#plait")
+  for (best, expected) in [("665", "0/8"), ("666", "1/8")] {
+    tab.store(:local, "marble-run", `{"best_thrills": {"plait": ` + best + `}}`)
+    tab.reload()
+    expect tally(tab) == [expected]
+  }
+}
+
 test "a seal on one bench isn't credited to the next" {
   tab = open_tab("/")
   skip_to_verdict(tab)

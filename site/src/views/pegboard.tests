@@ -1,6 +1,6 @@
 import test_tabs { BrowserTab, TestColor, css, open_blank_tab, open_tab, wait }
 
-import ../pages { color_near, figures, on_canvas, open_design, pegboard, tick }
+import ../pages { color_near, figures, on_canvas, open_design, pegboard, press_through, tick }
 import ../rules/code
 import ../rules/design { Design }
 import ../rules/samples { crossed_board }
@@ -24,6 +24,32 @@ test "a marble is drawn in the cell that it has reached" {
     and not is_bright(color_near(tab, "B3", 0.0, 0.0))
   step_to(tab, 95)
   expect is_bright(color_near(tab, "B3", 0.0, 0.0)) and is_bright(color_near(tab, "B2", 0.0, 0.0))
+}
+
+test "a drag hides the run until it's dropped, since the marbles aren't on the track that it shows" {
+  tab = open_design(Design { board: crossed_board(:ramp) })
+  tab.click("Pause")
+  step_to(tab, 95)
+  tab.click("Eraser")
+  press_through(tab, ["C1"])
+  wait(50ms)
+  expect not is_bright(color_near(tab, "B2", 0.0, 0.0))
+  tab.press("escape")
+  wait(50ms)
+  expect is_bright(color_near(tab, "B2", 0.0, 0.0)) and tick(tab) == 95
+}
+
+test "the screw is drawn turning, once in each beat" {
+  tab = open_tab("/#workshop")
+
+  // No marble gets this high in the first few ticks. The points are beside the shaft.
+  var looks = List<List<Bool>>()
+  for wanted in 1..=4 {
+    step_to(tab, wanted)
+    looks.push(List.filled_by(8, step => is_bright(color_near(tab, "A3", -66.0, 8.0 * F64(step)))))
+  }
+
+  expect looks[0] != looks[1] and looks[1] != looks[2] and looks[3] == looks[0]
 }
 
 test "a rocker's arrow points the way that its next marble will go" {
