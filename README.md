@@ -8,10 +8,10 @@ earns its seal.
 It's a web page, written in Stet and drawn on a 2D canvas. Stet's pages are experimental, and this
 one has only been tried in Chromium.
 
-    stet run --watch    # serves it at http://127.0.0.1:8080
-    stet test           # needs Node 22.15 or later, and Chromium
+    stet run --watch      # serves it at http://127.0.0.1:8080
+    stet test --scripts   # needs Node 22.15 or later, Chromium and Python 3
     stet prove
-    stet release        # writes the site to site/dist
+    stet release          # writes the site to site/dist
 
 ## Using it
 
@@ -53,36 +53,72 @@ These were decided here.
   turned. Marbles have their own colors, so two that have traded places aren't a repeat. That can
   make a loop very long, and a run has no time limit.
 - The seal may come a little after the very first repeat, since only some earlier states are kept.
+  It's late by at most 8 ticks, or a quarter of the ticks before the loop began if that's more.
 - A near miss is a marble entering a crossing one tick after another went across its path. It's
   worth 10 points, unless there's a crash on that tick. A sealed machine's *thrill* is its points
   per 100 ticks of its loop, rounded down.
-- Any change to a machine ends its run.
+- Any change to a machine ends its run, and so do Undo and Redo. A drag isn't a change until it's
+  let go.
+- A bench's best thrill is the highest that a seal has earned there, whichever design earned it.
+- On a bolted bench, the only change is to put a limited number of slow pieces in place of ramps.
 
 ## What's proved
 
-These hold for every closed track, beat and number of marbles. The claims are in site/src/rules/, in
-machine.stet, laws.stet, scoring.stet and run.stet.
+These hold for every closed track, beat and number of marbles.
+
+**The marbles** (machine, laws, timing and flow, in site/src/rules/)
 
 - A run always has all of its marbles, and each is in the tray, in the screw or on a piece. None
   runs off a loose end.
 - The screw accepts a marble only as a turn ends, once a beat, and never two. It does accept one if
   one is waiting at the front of the tray.
-- Two marbles on one piece, such as a crossing, are always a crash, and nothing else is. A run stops
-  at its first crash. Until then, no two marbles share a piece, a pocket of the screw or a place in
-  the tray.
+- Two marbles on one piece, such as a crossing, are always a crash, and nothing else is. Until then,
+  no two marbles share a piece, a pocket of the screw or a place in the tray.
+- The screw takes 10 turns, the tray 14 ticks, and each piece its own time. A marble leaves a piece
+  the way that it points, and a rocker tips just when a marble goes through.
+- No marble is stranded. Each move to another piece brings it nearer to the tray, and the line there
+  keeps its order and always has a marble at its front, unless it's empty.
+
+**The verdict** (run, loops and scoring)
+
+- A run stops at its first crash, and its verdict names two marbles that met, and their cell.
 - A seal is given only once the run has reached the same complete state twice, with no crash.
 - **A sealed machine never crashes, at any later tick,** and it keeps its seal.
-- A run counts every near miss once, and a seal counts just those in its loop. The definition of a
-  near miss, and the sums for points and thrill, are only tested.
+- **Every repeat is noticed.** A run that repeats before any crash has its seal, no later than the
+  rules allow, and the seal gives the shortest loop.
+- A run counts every near miss once, and a seal counts just those in its loop. A near miss, the
+  points and the thrill are as the rules define them.
+
+**The page** (stage, savings and picture/)
+
+- **The run that the page holds is always that of the design on the board,** and any change ends it.
+  No design but a bench's own gets onto its board without passing the bench's limits.
+- Saving a thrill keeps the better of the bench's best and the seal that its design has just earned.
+  It does nothing without a seal, changes no other bench's best, and lowers none.
+- Each marble is given a position, one marble is drawn for each position, and their hues are at
+  least 9° apart.
+
+### Where the proofs stop
+
+- They say what a run holds after each tick, and not how long a verdict takes. It isn't proved that
+  every machine repeats or crashes in a time that anyone would wait.
+- Only the step of the marbles is proved not to panic. Other indexes and sums, such as the count of
+  ticks, are checked at run time where the compiler can't prove them.
+- They don't cover what a view shows or what color reaches the canvas, or that the page calls for a
+  tick or a save when it should.
+- The browser's storage is trusted. A best thrill that's edited there by hand is believed.
+- They're about the source, and take the compiler's JavaScript on trust. See the last section.
 
 ## What's only tested
 
-- That marbles take the right ways and the right times, that a repeat is noticed, and that a seal
-  gives the shortest loop. Runs are compared with a plain model on generated machines, and so are
-  the page's verdicts on 16 more.
 - That a closed track is never refused, and that each fault is explained.
-- The tools, the crossings' gaps, links, saving, and that each challenge can be met.
-- The page's controls and figures, and the picture. That includes that marbles aren't drawn
+- The tools, Undo's history, the crossings' gaps, links, saved designs, what a bolted bench's limits
+  allow, and that each challenge can be met.
+- The page's controls and figures. After each step of a long visit, the verdict, the wax seals and
+  the best thrill are compared with a plain model. Runs are compared with that model too, on
+  generated machines, and so are the page's verdicts on 16 more.
+- The picture. The canvas is read back to see that all 36 marbles are there, at rest and on one tick
+  of a run, each in its own color, and that a crash rings the right two. Marbles aren't drawn
   overlapping, except as they crash.
 
 No test listens to the sounds, or watches the seal's animation.
@@ -95,7 +131,8 @@ No test listens to the sounds, or watches the seal's animation.
 | building/ | What each tool and gesture does to a board |
 | benches/ | The showpieces and challenges, as sketches in text |
 | picture/ | Turns a `Scene` into a drawing on the canvas |
-| workbench, hand, player, shelf | The page's state: the design, the tool in use, the run, and what's saved |
+| stage, savings | A design together with its run, and what's saved, with their proofs |
+| player, workbench, hand, shelf | The page's state: the stage and its pace, Undo, the tool in use, and storage |
 | playback, replay, chimes, commands | A run between ticks, the film of a crash, the sounds and the keys |
 | views/ | The markup |
 
@@ -103,6 +140,12 @@ It uses Stet's look, icons, menus, dialog, toasts, tooltips, shortcuts, extra/un
 extra/zoomable. It leaves out widgets/tabs, since a dozen benches need menus and each has its own
 address, and extra/data_table, since it has no table.
 
+## Comparisons in JavaScript
+
 In Stet 56, JavaScript gets some comparisons such as `piece == some(:crossing)` wrong, though native
-code gets them right. So the page's code writes them with `is`. `stet test --js` runs the rules'
-tests as JavaScript, which is worth doing after a change to them.
+code gets them right. So write `piece is some(:crossing)`. The gate runs two scripts in site/test/:
+
+- comparisons.py refuses the ways of writing one that are known to go wrong. It reads the source as
+  text, so it could miss a new way.
+- javascript.sh runs the tests of the rules, the tools and the challenges as JavaScript. One of them
+  changes each part of a state in turn, and checks that `==` notices, since a seal rests on that.
