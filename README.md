@@ -104,8 +104,8 @@ These hold for every closed track, beat and number of marbles.
   every machine repeats or crashes in a time that anyone would wait.
 - Only the step of the marbles is proved not to panic. Other indexes and sums, such as the count of
   ticks, are checked at run time where the compiler can't prove them.
-- They don't cover what a view shows or what color reaches the canvas, or that the page calls for a
-  tick or a save when it should.
+- They don't cover what a view shows or what reaches the canvas, or that the page calls for a tick
+  or a save when it should.
 - The browser's storage is trusted. A best thrill that's edited there by hand is believed.
 - They're about the source, and take the compiler's JavaScript on trust. See the last section.
 

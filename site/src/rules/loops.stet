@@ -50,8 +50,10 @@ pub proof fn a_loop_has_one_length(
   decreases max(other_from - from, 0)
 
   if from >= other_from {
+    // This state is in the other loop already.
     the_loop_goes_on(machine, other_from, other_period, from)
   } else {
+    // The same state comes again one period later, which is nearer to the other loop's start.
     the_loop_goes_on(machine, from, period, from + period)
     the_loop_goes_on(machine, from, period, from + other_period)
     a_loop_has_one_length(machine, from + period, period, other_from, other_period)

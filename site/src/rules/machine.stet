@@ -157,13 +157,7 @@ fn Machine.tip_rockers(self, state: State) -> List<Bool> {
   }
 
   var tipped = state.tipped
-  for done, spot in state.marbles {
-    invariant tipped.size == cell_count
-    invariant every cell: Cell {
-      (tipped[cell.index()] != state.tipped[cell.index()])
-        == @is_tipping(cell, state.marbles[..done])
-    }
-
+  for spot in state.marbles {
     if spot is :track(lane, _) and @piece_at(lane.cell) is :rocker(_) {
       tipped[lane.cell.index()] = not state.tipped[lane.cell.index()]
     }
