@@ -1,6 +1,10 @@
-import test_tabs { css, open_tab, role }
+import test_tabs { css, open_tab, role, wait }
 
-import ./pages { pegboard, press_through, readout, skip_to_verdict, tap_with, tick, verdict }
+import ./pages {
+  open_design, pegboard, press_through, readout, skip_to_verdict, tap_with, tick, verdict,
+}
+import ./rules/design { Design }
+import ./rules/samples { crossed_board }
 
 with test_tabs
 
@@ -69,4 +73,16 @@ test "a drag from the keyboard ends with Shift, even after a click with the Look
   tab.press("right")
   tab.key_up("shift")
   expect tab.is_enabled("Undo")
+}
+
+test "holding T steps as far as a crash, and no further" {
+  // This machine crashes on tick 29.
+  tab = open_design(Design { board: crossed_board(:ramp), beat: 2 })
+  tab.click("Stop")
+  tab.key_down("t")
+  for _ in 0..31 { tab.key_repeat("t") }
+  tab.key_up("t")
+  expect verdict(tab)[0] == "Crash!" and tick(tab) == 29
+  wait(1s)
+  expect tab.is_visible("Slow replay")
 }
