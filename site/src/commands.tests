@@ -86,3 +86,28 @@ test "holding T steps as far as a crash, and no further" {
   wait(1s)
   expect tab.is_visible("Slow replay")
 }
+
+// This tries every letter and digit, and every button by the run, so that it covers new ones too.
+test "a crash or a seal stays until someone asks to stop or to run again" {
+  set_time_limit(2m)
+  for (bench, headline) in [("borrowed-time", "Crash!"), ("loom", "Endless · thrill 833")] {
+    tab = open_tab("/#{bench}")
+    tab.set_frame_rate(10)
+    skip_to_verdict(tab)
+    for key in "abcdefghijklmnopqrstuvwxyz0123456789".chars {
+      if key == 'r' and headline == "Crash!" { continue }
+      tab.press("{key}")
+      expect (key, verdict(tab)[0]) == (key, headline)
+    }
+
+    for place in 1..=tab.count(css(".controls > button")) {
+      button = css(".controls > button:nth-child({place})")
+      name = tab.name_of(button)
+      if name == "Stop" or name == "Run again" or tab.is_disabled(button) { continue }
+      tab.click(button)
+      expect (name, verdict(tab)[0]) == (name, headline)
+    }
+
+    tab.close()
+  }
+}
