@@ -57,6 +57,7 @@ These were decided here.
 - A near miss is a marble entering a crossing one tick after another went across its path. It's
   worth 10 points, unless there's a crash on that tick. A sealed machine's *thrill* is its points
   per 100 ticks of its loop, rounded down.
+- A crash stays on the board until Stop, Run again or a change. One tick goes no further.
 - Any change to a machine ends its run, and so do Undo and Redo. A drag isn't a change until it's
   let go.
 - A bench's best thrill is the highest that a seal has earned there, whichever design earned it.

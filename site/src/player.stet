@@ -81,17 +81,15 @@ fn show_off() {
   @pace = if @wants_less_motion { :paused } else { :playing }
 }
 
-// Makes sure that there's a run which can go on, and sets its pace. An open track has no run.
+// Makes sure that there's a run, and sets its pace. An open track has no run.
 fn proceed(pace: Pace) {
-  if @stage.playback is none or @has_crashed {
-    if not @stage.start() { return }
-    @seconds_since_crash = 0.0
-  }
-
+  if @stage.playback is none and not @stage.start() { return }
   @pace = pace
 }
 
+// After a crash, this runs the machine again.
 pub fn play_or_pause() {
+  if @has_crashed { stop() }
   proceed(if @is_moving { :paused } else { :playing })
 }
 

@@ -66,8 +66,8 @@ fn Visit.take_step(edit self, tab: BrowserTab, step: Step) {
       @progress = :not_begun
     }
     :one_tick => {
-      tab.click("One tick")
-      if @progress != :decided or thrill_of(@design) is none { @progress = :begun }
+      tab.press_in("Share", "t")
+      if @progress == :not_begun { @progress = :begun }
     }
     :skip => if @progress != :decided {
       skip_to_verdict(tab)

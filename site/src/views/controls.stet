@@ -5,7 +5,8 @@ import ../player { Speed }
 import ../workbench
 
 live can_run = workbench.machine is not none
-live can_skip = @can_run and not player.has_crashed and player.seal is none
+live can_step = @can_run and not player.has_crashed
+live can_skip = @can_step and player.seal is none
 
 pub fn skip() {
   if @can_skip { player.skip() }
@@ -31,7 +32,7 @@ pub view Controls() {
       class="icon"
       aria-label="One tick"
       data-tip="One tick"
-      disabled={not @can_run}
+      disabled={not @can_step}
       on.click={player.step()}
     >
       <Icon name={icons.step_forward}/>
