@@ -1,7 +1,8 @@
 import test_tabs { css, open_tab, role, wait }
 
 import ./pages {
-  open_design, pegboard, press_through, readout, skip_to_verdict, tap_with, tick, verdict,
+  open_design, pegboard, point_at_cell, press_through, readout, skip_to_verdict, tap_with, tick,
+  verdict,
 }
 import ./rules/design { Design }
 import ./rules/samples { crossed_board }
@@ -110,4 +111,17 @@ test "a crash or a seal stays until someone asks to stop or to run again" {
 
     tab.close()
   }
+}
+
+test "a drag from the keyboard goes on from its own cell when the mouse leaves the board" {
+  tab = open_tab("/#workshop")
+  tab.click("Eraser")
+  point_at_cell(tab, "H1")
+  tab.focus(pegboard)
+  tab.key_down("shift")
+  tab.press("down")
+  tab.hover("Share")
+  tab.press("down")
+  tab.key_up("shift")
+  expect readout(tab, "A1") == "A1: Ramp, 1 tick, right" and readout(tab, "H3") == "H3: empty"
 }
