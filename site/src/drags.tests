@@ -1,0 +1,97 @@
+// Makes random drags with the mouse and with the keys, and checks what each leaves on the board.
+import random
+import test_tabs { BrowserTab, open_tab }
+
+import ./benches/catalog
+import ./building/gesture { Gesture }
+import ./building/tool { Tool }
+import ./pages { design_on, pegboard, point_at_cell }
+import ./picture/layout { center_of }
+import ./rules/board { Board }
+import ./rules/grid { Cell, all_cells, cell_at }
+
+with test_tabs
+
+table Arrow | across: Int | downward: Int {
+  left      | -1          | 0
+  right     | 1           | 0
+  up        | 0           | -1
+  down      | 0           | 1
+}
+
+data Drag { tool: Tool, start: Cell, arrows: List<Arrow> }
+
+fn random_drag(edit rng: random.Rng) -> Drag {
+  Drag {
+    tool: if rng.below(2) == 0 { :ramp } else { :eraser },
+    start: Cell { column: 4 + rng.below(8), row: 4 + rng.below(2) },
+    arrows: List.filled_by(1 + rng.below(4), _ => Arrow.all[rng.below(4)]),
+  }
+}
+
+// The cells that the drag goes to, after its first.
+fn Drag.path(self) -> List<Cell> {
+  var path = List<Cell>()
+  for arrow in @arrows {
+    from = path.last() else @start
+    if cell_at(from.column + arrow.across, from.row + arrow.downward) is some(to) { path.push(to) }
+  }
+
+  path
+}
+
+fn Drag.outcome(self, board: Board) -> Board {
+  var gesture = Gesture(@tool, board, @start)
+  for cell in @path() { gesture.move_to(center_of(cell)) }
+  gesture.outcome()
+}
+
+// The mouse wanders on and off the board meanwhile, and clicks on it.
+fn Drag.make_with_keys(self, tab: BrowserTab, edit rng: random.Rng) {
+  tab.key_down("shift")
+  for arrow in @arrows {
+    tab.press(arrow.name)
+    point_at_cell(tab, all_cells[rng.below(all_cells.size)].name())
+    if rng.below(2) == 0 {
+      tab.hover("Share")
+    } else {
+      tab.pointer_down()
+      tab.pointer_up()
+    }
+  }
+
+  tab.key_up("shift")
+}
+
+// The board's keys are pressed meanwhile.
+fn Drag.make_with_mouse(self, tab: BrowserTab, edit rng: random.Rng) {
+  keys = ["left", "right", "up", "down", "shift+left", "shift+down", "enter"]
+  tab.pointer_down()
+  for cell in @path() {
+    tab.press(keys[rng.below(keys.size)])
+    point_at_cell(tab, cell.name())
+  }
+
+  tab.pointer_up()
+}
+
+test "a drag does just what its own path asks, whatever another device does meanwhile" {
+  set_time_limit(2m)
+  var rng = random.new(1), board = catalog.first.start.board
+  tab = open_tab("/")
+  tab.click("Stop")
+  for round in 0..24 {
+    drag = random_drag(edit rng)
+    tab.click(drag.tool.title)
+    point_at_cell(tab, drag.start.name())
+    tab.focus(pegboard)
+    if round % 2 == 0 {
+      drag.make_with_keys(tab, edit rng)
+    } else {
+      drag.make_with_mouse(tab, edit rng)
+    }
+
+    board = drag.outcome(board)
+    expect design_on(tab).board == board
+  }
+}
