@@ -76,9 +76,10 @@ fn Drag.make_with_mouse(self, tab: BrowserTab, edit rng: random.Rng) {
 }
 
 test "a drag does just what its own path asks, whatever another device does meanwhile" {
-  set_time_limit(2m)
+  set_time_limit(4m)
   var rng = random.new(1), board = catalog.first.start.board
   tab = open_tab("/")
+  tab.set_frame_rate(4)
   tab.click("Stop")
   for round in 0..24 {
     drag = random_drag(edit rng)

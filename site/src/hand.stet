@@ -9,9 +9,15 @@ import ./rules/design { Design }
 import ./rules/grid { Cell, cell_at, first_cell }
 import ./workbench
 
+// The mouse, and each finger, is a pointer of its own.
+pub type Device = keyboard | pointer(id: Int)
+
 pub var tool = Tool.look
 pub var cursor: Cell? = none
 var gesture: Gesture? = none
+
+// The device that began the gesture.
+var holder = Device.keyboard
 
 // A gesture counts only while the board is still the one that it began on. An undo, another bench
 // or another tab may have changed that.
@@ -39,36 +45,52 @@ pub fn pick(chosen: Tool) {
   @tool = chosen
 }
 
-pub fn press(point: Point) {
+// A gesture follows only its own device, so that another can't jerk the track about.
+fn is_ignored(device: Device) -> Bool { @is_pressing and device != @holder }
+
+pub fn press(device: Device, point: Point) {
+  if @is_pressing { return }
+
   // The replay's camera has moved the cells, so a press there only ends it.
   if player.is_replaying { return player.end_replay() }
   @cursor = cell_under(point)
+  @holder = device
   if @cursor is some(cell) and @tool != :look { @gesture = Gesture(@tool, @board, cell) }
 }
 
-pub fn move_to(point: Point) {
+pub fn move_to(device: Device, point: Point) {
+  if is_ignored(device) { return }
   @cursor = cell_under(point)
-  if edit @gesture is some(going) { going.move_to(point) }
+  if device == @holder and edit @gesture is some(going) { going.move_to(point) }
 }
 
-pub fn release() {
+pub fn release(device: Device) {
+  if is_ignored(device) { return }
   outcome = @valid_gesture.map(finished => finished.outcome())
   cancel()
   if outcome is some(board) { workbench.change(Design { ..workbench.design, board }) }
 }
 
+// The browser has taken the device away, as it does a finger when a call comes in.
+pub fn interrupt(device: Device) {
+  if not is_ignored(device) { cancel() }
+}
+
+pub fn leave(device: Device) {
+  if not is_ignored(device) { @cursor = none }
+}
+
 pub fn cancel() { @gesture = none }
-pub fn leave() { @cursor = none }
 
 // Moves the cursor from the keyboard. A run of moves with `is_dragging` makes one gesture.
 pub fn nudge(across: Int, down: Int, is_dragging: Bool) {
-  from = @cursor else return move_to(center_of(first_cell))
-  if is_dragging and not @is_pressing { press(center_of(from)) }
-  move_to(center_of(cell_at(from.column + across, from.row + down) else from))
+  from = @cursor else return move_to(:keyboard, center_of(first_cell))
+  if is_dragging { press(:keyboard, center_of(from)) }
+  move_to(:keyboard, center_of(cell_at(from.column + across, from.row + down) else from))
 }
 
 pub fn tap_cursor() {
-  cell = @cursor else return move_to(center_of(first_cell))
-  if not @is_pressing { press(center_of(cell)) }
-  release()
+  cell = @cursor else return move_to(:keyboard, center_of(first_cell))
+  press(:keyboard, center_of(cell))
+  release(:keyboard)
 }

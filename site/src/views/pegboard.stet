@@ -57,6 +57,11 @@ fn keep_from_zoom(event: PointerEvent) {
   if hand.tool != :look { event.stop_propagation() }
 }
 
+fn press(event: PointerEvent) {
+  keep_from_zoom(event)
+  if event.button == 0 { hand.press(:pointer(event.id), point_of(event)) }
+}
+
 fn press_key(event: KeyEvent) {
   if event.ctrl or event.alt or event.meta { return }
   match event.key {
@@ -74,28 +79,6 @@ fn press_key(event: KeyEvent) {
 }
 
 view Canvas() {
-  // Only the pointer that pressed first is followed, so a second finger can't jerk the track about.
-  var pressing_pointer: Int? = none
-
-  fn is_followed(event: PointerEvent) -> Bool {
-    not hand.is_pressing or @pressing_pointer == event.id
-  }
-
-  fn press(event: PointerEvent) {
-    keep_from_zoom(event)
-    if event.button != 0 or hand.is_pressing { return }
-    hand.press(point_of(event))
-
-    // A press that starts no gesture may go to the zoom, and then its end is never heard here.
-    @pressing_pointer = if hand.is_pressing { event.id } else { none }
-  }
-
-  fn let_go(event: PointerEvent, is_finished: Bool = true) {
-    if @pressing_pointer != event.id { return }
-    @pressing_pointer = none
-    if is_finished { hand.release() } else { hand.cancel() }
-  }
-
   <canvas
     role="application"
     tabindex="0"
@@ -103,13 +86,13 @@ view Canvas() {
     class.building={hand.tool != :look}
     on.mount={await keep_painting(element)}
     on.pointerdown={press(event)}
-    on.pointermove={if is_followed(event) { hand.move_to(point_of(event)) }}
-    on.pointerup={let_go(event, is_finished: true)}
-    on.pointercancel={let_go(event, is_finished: false)}
-    on.pointerleave={if not event.touch { hand.leave() }}
+    on.pointermove={hand.move_to(:pointer(event.id), point_of(event))}
+    on.pointerup={hand.release(:pointer(event.id))}
+    on.pointercancel={hand.interrupt(:pointer(event.id))}
+    on.pointerleave={if not event.touch { hand.leave(:pointer(event.id)) }}
     on.dblclick={keep_from_zoom(event)}
     on.keydown={press_key(event)}
-    on.keyup={if event.key == "Shift" and @pressing_pointer is none { hand.release() }}
+    on.keyup={if event.key == "Shift" { hand.release(:keyboard) }}
     on.blur={hand.cancel()}
   ></canvas>
 }
