@@ -44,6 +44,16 @@ test "Escape drops a drag" {
   expect readout(tab, "B3") == "B3: empty" and tab.is_disabled("Undo")
 }
 
+test "Escape drops a drag from the keyboard too, though Shift is down" {
+  tab = open_tab("/#workshop")
+  tab.focus(pegboard)
+  for key in ["8", "right"] { tab.press(key) }
+  tab.key_down("shift")
+  for key in ["right", "escape"] { tab.press(key) }
+  tab.key_up("shift")
+  expect readout(tab, "B1") == "B1: Ramp, 1 tick, right" and tab.is_disabled("Undo")
+}
+
 test "the keys can't run an open track, or pick a tool that the bench lacks" {
   tab = open_tab("/#close-the-loop")
   for key in ["r", "t", "s"] { tab.press(key) }
