@@ -19,13 +19,15 @@ table Arrow | across: Int | downward: Int {
   down      | 0           | 1
 }
 
-data Drag { tool: Tool, start: Cell, arrows: List<Arrow> }
+// A drag that `is_dropped` has Escape pressed before it's let go.
+data Drag { tool: Tool, start: Cell, arrows: List<Arrow>, is_dropped: Bool }
 
 fn random_drag(edit rng: random.Rng) -> Drag {
   Drag {
     tool: if rng.below(2) == 0 { :ramp } else { :eraser },
     start: Cell { column: 4 + rng.below(8), row: 4 + rng.below(2) },
     arrows: List.filled_by(1 + rng.below(4), _ => Arrow.all[rng.below(4)]),
+    is_dropped: rng.below(4) == 0,
   }
 }
 
@@ -41,6 +43,7 @@ fn Drag.path(self) -> List<Cell> {
 }
 
 fn Drag.outcome(self, board: Board) -> Board {
+  if @is_dropped { return board }
   var gesture = Gesture(@tool, board, @start)
   for cell in @path() { gesture.move_to(center_of(cell)) }
   gesture.outcome()
@@ -60,6 +63,7 @@ fn Drag.make_with_keys(self, tab: BrowserTab, edit rng: random.Rng) {
     }
   }
 
+  if @is_dropped { tab.press("escape") }
   tab.key_up("shift")
 }
 
@@ -72,6 +76,7 @@ fn Drag.make_with_mouse(self, tab: BrowserTab, edit rng: random.Rng) {
     point_at_cell(tab, cell.name())
   }
 
+  if @is_dropped { tab.press(["escape", "shift+escape"][rng.below(2)]) }
   tab.pointer_up()
 }
 
