@@ -84,7 +84,6 @@ test "a drag does just what its own path asks, whatever another device does mean
   set_time_limit(4m)
   var rng = random.new(1), board = catalog.first.start.board
   tab = open_tab("/")
-  tab.set_frame_rate(4)
   tab.click("Stop")
   for round in 0..24 {
     drag = random_drag(edit rng)

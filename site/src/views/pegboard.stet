@@ -71,6 +71,9 @@ fn press_key(event: KeyEvent) {
     "ArrowDown" => hand.nudge(0, 1, event.shift)
     "Enter" => hand.tap_cursor()
     " " => if not event.repeat { player.play_or_pause() }
+
+    // The page's own shortcut doesn't hear Escape while Shift is down.
+    "Escape" if hand.is_pressing => hand.cancel()
     else => return
   }
 
