@@ -135,3 +135,13 @@ test "a drag from the keyboard goes on from its own cell when the mouse leaves t
   tab.key_up("shift")
   expect readout(tab, "A1") == "A1: Ramp, 1 tick, right" and readout(tab, "H3") == "H3: empty"
 }
+
+test "a drag from the keyboard against the board's edge doesn't turn the ramp that's there" {
+  tab = open_tab("/#workshop")
+  tab.focus(pegboard)
+  tab.press("right")
+  tab.key_down("shift")
+  tab.press("up")
+  tab.key_up("shift")
+  expect verdict(tab)[0] == "Ready to run" and tab.is_disabled("Undo")
+}
