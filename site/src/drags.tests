@@ -9,6 +9,7 @@ import ./pages { design_on, pegboard, point_at_cell }
 import ./picture/layout { center_of }
 import ./rules/board { Board }
 import ./rules/grid { Cell, all_cells, cell_at }
+import ./rules/samples { cell }
 
 with test_tabs
 
@@ -23,9 +24,11 @@ table Arrow | across: Int | downward: Int {
 data Drag { tool: Tool, start: Cell, arrows: List<Arrow>, is_dropped: Bool }
 
 fn random_drag(edit rng: random.Rng) -> Drag {
+  corners = ["A1", "P1", "A10", "P10"].map(name => cell(name))
+  starts = if rng.below(2) == 0 { corners } else { all_cells }
   Drag {
     tool: if rng.below(2) == 0 { :ramp } else { :eraser },
-    start: Cell { column: 4 + rng.below(8), row: 4 + rng.below(2) },
+    start: starts[rng.below(starts.size)],
     arrows: List.filled_by(1 + rng.below(4), _ => Arrow.all[rng.below(4)]),
     is_dropped: rng.below(4) == 0,
   }
@@ -43,9 +46,9 @@ fn Drag.path(self) -> List<Cell> {
 }
 
 fn Drag.outcome(self, board: Board) -> Board {
-  if @is_dropped { return board }
+  if @is_dropped or @path().is_empty() { return board }
   var gesture = Gesture(@tool, board, @start)
-  for cell in @path() { gesture.move_to(center_of(cell)) }
+  for place in @path() { gesture.move_to(center_of(place)) }
   gesture.outcome()
 }
 
@@ -71,9 +74,9 @@ fn Drag.make_with_keys(self, tab: BrowserTab, edit rng: random.Rng) {
 fn Drag.make_with_mouse(self, tab: BrowserTab, edit rng: random.Rng) {
   keys = ["left", "right", "up", "down", "shift+left", "shift+down", "enter"]
   tab.pointer_down()
-  for cell in @path() {
+  for place in @path() {
     tab.press(keys[rng.below(keys.size)])
-    point_at_cell(tab, cell.name())
+    point_at_cell(tab, place.name())
   }
 
   if @is_dropped { tab.press(["escape", "shift+escape"][rng.below(2)]) }
@@ -90,7 +93,9 @@ test "a drag does just what its own path asks, whatever another device does mean
     tab.click(drag.tool.title)
     point_at_cell(tab, drag.start.name())
     tab.focus(pegboard)
-    if round % 2 == 0 {
+
+    // A mouse that goes nowhere makes a tap, and not a drag.
+    if round % 2 == 0 or drag.path().is_empty() {
       drag.make_with_keys(tab, edit rng)
     } else {
       drag.make_with_mouse(tab, edit rng)
