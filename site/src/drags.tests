@@ -55,8 +55,11 @@ fn Drag.outcome(self, board: Board) -> Board {
 // The mouse wanders on and off the board meanwhile, and clicks on it.
 fn Drag.make_with_keys(self, tab: BrowserTab, edit rng: random.Rng) {
   tab.key_down("shift")
-  for arrow in @arrows {
+  for index, arrow in @arrows {
     tab.press(arrow.name)
+
+    // Until an arrow has gone somewhere there's no drag, and the mouse is free to take the cursor.
+    if Drag { ..self, arrows: @arrows[..=index] }.path().is_empty() { continue }
     point_at_cell(tab, all_cells[rng.below(all_cells.size)].name())
     if rng.below(2) == 0 {
       tab.hover("Share")

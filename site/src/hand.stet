@@ -85,8 +85,9 @@ pub fn cancel() { @gesture = none }
 // Moves the cursor from the keyboard. A run of moves with `is_dragging` makes one gesture.
 pub fn nudge(across: Int, down: Int, is_dragging: Bool) {
   from = @cursor else return move_to(:keyboard, center_of(first_cell))
+  to = cell_at(from.column + across, from.row + down) else return
   if is_dragging { press(:keyboard, center_of(from)) }
-  move_to(:keyboard, center_of(cell_at(from.column + across, from.row + down) else from))
+  move_to(:keyboard, center_of(to))
 }
 
 pub fn tap_cursor() {
