@@ -1,9 +1,12 @@
 import test_tabs { BrowserTab, TestColor, css, open_blank_tab, open_tab, wait }
 
-import ../pages { color_near, figures, on_canvas, open_design, pegboard, press_through, tick }
+import ../benches/showpieces
+import ../pages {
+  color_near, design_on, figures, on_canvas, open_design, pegboard, press_through, tick,
+}
 import ../rules/code
 import ../rules/design { Design }
-import ../rules/samples { crossed_board }
+import ../rules/samples { cell, crossed_board }
 
 with test_tabs
 
@@ -155,4 +158,25 @@ test "a double click with a tool builds twice, and doesn't zoom" {
   tab.double_click(pegboard)
   wait(1s)
   expect tab.bounding_box(pegboard).width > whole and tab.is_visible("Zoom out")
+}
+
+test "a crash during a drag on a zoomed board doesn't send the eraser across it" {
+  tab = open_tab("/#borrowed-time")
+  tab.set_frame_rate(10)
+  tab.double_click(pegboard)
+  wait(1s)
+  tab.click("Eraser")
+  press_through(tab, ["E7"])
+  (x, y) = on_canvas(tab, "E7", 0.0, 0.0)
+  pressed = tab.bounding_box(pegboard)
+  tab.press("s")
+  wait(500ms)
+
+  // The mouse moves by one pixel on the screen.
+  now = tab.bounding_box(pegboard)
+  tab.point_at(pegboard, pressed.x + x + 1.0 - now.x, pressed.y + y - now.y)
+  tab.pointer_up()
+  var expected = showpieces.all[2].start
+  expected.board.put(cell("E7"), none)
+  expect design_on(tab) == expected
 }
