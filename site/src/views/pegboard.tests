@@ -180,3 +180,28 @@ test "a crash during a drag on a zoomed board doesn't send the eraser across it"
   expected.board.put(cell("E7"), none)
   expect design_on(tab) == expected
 }
+
+test "the cell that's held stays under the pointer, all through a crash and its replay" (
+  is_zoomed: Bool,
+) {
+  set_time_limit(2m)
+  tab = open_tab("/#borrowed-time")
+  tab.set_frame_rate(4)
+  if is_zoomed { tab.double_click(pegboard) }
+  wait(1s)
+  tab.click("Bowl")
+  press_through(tab, ["I6"])
+  pressed = tab.bounding_box(pegboard)
+  tab.press("s")
+  var has_replayed = false
+  for _ in 0..21 {
+    wait(1s)
+    if tab.is_visible("Slow replay") { has_replayed = true }
+    expect tab.bounding_box(pegboard) == pressed
+
+    // This is the cursor's outline, which shows even where the film has dimmed the board.
+    expect color_near(tab, "I6", 0.0, 29.0).b > 110
+  }
+
+  expect has_replayed and not tab.is_visible("Slow replay")
+}
