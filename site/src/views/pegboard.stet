@@ -15,13 +15,16 @@ import ./verdict { WaxSeal }
 
 live faults_on_board = faults(hand.board)
 
+// A crash may come in the middle of a drag, and then the cells have to stay under the pointer.
+live follows_film = player.is_filming and not hand.is_pressing
+
 fn scene_to_show() -> Scene {
   var scene = Scene {
     board: hand.board,
     marble_count: workbench.design.marble_count,
     gaps: player.gaps,
     faults: @faults_on_board,
-    cursor: if player.is_replaying { none } else { hand.cursor },
+    cursor: if player.is_replaying and @follows_film { none } else { hand.cursor },
   }
 
   shown = player.stage.playback else return scene
@@ -30,7 +33,7 @@ fn scene_to_show() -> Scene {
     shot = replay.shot_at(player.seconds_since_crash, crash)
     scene.snapshot = shown.snapshot_before(shot.ticks_back)
     scene.wreck = shot.wreck
-    if not player.wants_less_motion { scene.camera = shot.camera }
+    if @follows_film and not player.wants_less_motion { scene.camera = shot.camera }
   } else {
     scene.snapshot = shown.snapshot()
     scene.flashes = shown.flashes()
@@ -103,9 +106,14 @@ view Canvas() {
 pub view Pegboard() {
   var zoom = Zoom.new()
 
-  // A new bench and a crash both have to be seen whole.
-  task show_all {
-    restart on workbench.bench.id, player.is_filming
+  task show_whole_bench {
+    restart on workbench.bench.id
+
+    @zoom = Zoom.new()
+  }
+
+  task show_whole_crash {
+    run while @follows_film
 
     @zoom = Zoom.new()
   }

@@ -160,6 +160,20 @@ test "a double click with a tool builds twice, and doesn't zoom" {
   expect tab.bounding_box(pegboard).width > whole and tab.is_visible("Zoom out")
 }
 
+test "a crash and a new bench are each shown whole" {
+  tab = open_tab("/#borrowed-time")
+  whole = tab.bounding_box(pegboard)
+  for is_crash in [true, false] {
+    tab.double_click(pegboard)
+    wait(500ms)
+    expect tab.bounding_box(pegboard) != whole
+    if is_crash { tab.press("s") } else { tab.visit("/#workshop") }
+    wait(500ms)
+    expect tab.bounding_box(pegboard) == whole
+    tab.press("escape")
+  }
+}
+
 test "a crash during a drag on a zoomed board doesn't send the eraser across it" {
   tab = open_tab("/#borrowed-time")
   tab.set_frame_rate(10)
@@ -181,10 +195,9 @@ test "a crash during a drag on a zoomed board doesn't send the eraser across it"
   expect design_on(tab) == expected
 }
 
-test "the cell that's held stays under the pointer, all through a crash and its replay" (
-  is_zoomed: Bool,
-) {
+test "the cell that's held stays under the pointer, all through a crash and its replay" {
   set_time_limit(2m)
+  is_zoomed = each(false, true)
   tab = open_tab("/#borrowed-time")
   tab.set_frame_rate(4)
   if is_zoomed { tab.double_click(pegboard) }
