@@ -120,3 +120,11 @@ test "a damaged design is passed over" {
   tab.reload()
   expect design_on(tab) == catalog.workshop.start
 }
+
+test "a link that's padded with zeros doesn't fill the browser's storage" {
+  // This one earns its seal in its head start, so opening it is enough to save something.
+  design = Design { board: plain_board(), beat: 6, marble_count: 12 }
+  tab = open_tab("/#" + "0".repeat(100_000) + code.encode(design))
+  expect tab.is_visible("Best thrill: 0")
+  expect (tab.stored(:local, "marble-run") else "").size < 300
+}
