@@ -36,11 +36,13 @@ pub fn find(id: Str) -> Bench? {
     return bench
   }
 
+  // A number can be spelled in many ways, and at any length, so the link's own text isn't kept.
+  start = try code.decode(id)
   Bench {
-    id,
+    id: code.encode(start),
     title: "A Shared Machine",
     blurb: "This one came in a link. Changing it leaves your workshop as it was.",
     is_showpiece: true,
-    start: try code.decode(id),
+    start,
   }
 }
