@@ -1,4 +1,4 @@
-import test_tabs { open_blank_tab, open_tab, wait }
+import test_tabs { open_blank_tab, open_tab, role, wait }
 
 import ./benches/showpieces
 import ./pages { design_on, figures, readout, skip_to_verdict, tap_with, tick, title, verdict }
@@ -69,4 +69,15 @@ test "a change that's refused leaves the run going, and nothing to undo" {
   tap_with(tab, "Spiral", "F3")
   expect verdict(tab)[0] == "Endless · thrill 333" and tab.is_visible("Pause")
   expect tab.is_disabled("Undo")
+}
+
+test "choosing the showpiece that the page opened on leaves its Undo alone" {
+  tab = open_tab("/")
+  tap_with(tab, "Zigzag", "C1")
+  tab.click("Start over")
+  tab.click("Showpieces")
+  tab.click(role(:menuitem, "The Loom"))
+  expect tab.is_enabled("Undo")
+  tab.click("Undo")
+  expect readout(tab, "C1") == "C1: Zigzag, 2 ticks, right"
 }
