@@ -2,6 +2,7 @@ import test_tabs { open_blank_tab, open_tab, role, wait }
 
 import ./benches/showpieces
 import ./pages { design_on, figures, readout, skip_to_verdict, tap_with, tick, title, verdict }
+import ./rules/code
 
 with test_tabs
 
@@ -80,4 +81,22 @@ test "choosing the showpiece that the page opened on leaves its Undo alone" {
   expect tab.is_enabled("Undo")
   tab.click("Undo")
   expect readout(tab, "C1") == "C1: Zigzag, 2 ticks, right"
+}
+
+test "going to another address of the same bench keeps its run and its Undo" {
+  shared = code.encode(showpieces.staircase.start)
+  for addresses in [
+    ["", "loom", "3-36-cut-short", ""],
+    [shared, "0{shared}", "+{shared}", shared],
+  ] {
+    tab = open_tab("/#{addresses[0]}")
+    tap_with(tab, "Crossing", "P1")
+    tab.click("One tick")
+    for address in addresses[1..] {
+      tab.visit("/#{address}")
+      expect verdict(tab)[0] == "Paused" and tick(tab) == 1 and tab.is_enabled("Undo")
+    }
+
+    tab.close()
+  }
 }
