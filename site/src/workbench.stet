@@ -19,16 +19,21 @@ pub live can_undo = @history.can_undo()
 pub live can_redo = @history.can_redo()
 
 live id_in_address = router.fragment()
+live bench_in_address = catalog.find(@id_in_address) else catalog.first
 
+// A bench can have several addresses, and going from one to another doesn't open it afresh.
 task follow_address {
+  restart on @bench_in_address.id
+
+  open(@bench_in_address)
+}
+
+task report_broken_link {
   restart on @id_in_address
 
-  found = catalog.find(@id_in_address)
-  if found is none {
+  if catalog.find(@id_in_address) is none {
     toasts.show("That link doesn't hold a whole machine.", kind: :error)
   }
-
-  open(found else catalog.first)
 }
 
 live saved_design = shelf.design_for(@bench)
