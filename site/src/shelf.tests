@@ -77,6 +77,18 @@ test "two tabs on one bench build on each other's work" {
   expect verdict(first)[0] == "Ready to run" and first.is_disabled("Undo")
 }
 
+test "a tab that missed another's work doesn't save over it" {
+  tab = open_tab("/#workshop")
+  newer = Design { board: plain_board(), beat: 5 }
+  saved = `{"designs": {"workshop": "` + code.encode(newer) + `"}}`
+  tab.store(:local, "marble-run", saved, is_heard: false)
+  tap_with(tab, "Zigzag", "B1")
+  expect design_on(tab) == newer
+  expect tab.is_visible("Another tab had changed this machine, so your last change wasn't made.")
+  tab.reload()
+  expect design_on(tab) == newer
+}
+
 test "another tab's work on another bench disturbs nothing" {
   first = open_tab("/#workshop")
   tap_with(first, "Zigzag", "B1")
