@@ -25,7 +25,24 @@ pub fn Savings.design_for(self, bench: Bench) -> Design {
   if bench.objection_to(design) is none { design } else { bench.start }
 }
 
-pub fn Savings.keep_design(edit self, stage: Stage) {
+// `before` is the design that the stage's was made from.
+pub fn Savings.keep_design(edit self, stage: Stage, before: Design) {
+  spec id = stage.bench.id
+
+  // Nothing is saved over work that the builder hasn't seen, on this bench or on any other.
+  claim if (old self).design_for(stage.bench) != before { identical(self, old self) }
+  claim every other: Text {
+    other == id or @designs.get(other) == (old @designs).get(other)
+  }
+
+  claim if (old self).design_for(stage.bench) == before {
+    if stage.design == stage.bench.start {
+      not @designs.has(id)
+    } else {
+      @designs.get(id) == code.encode(stage.design)
+    }
+  }
+
   if stage.design == stage.bench.start {
     _ = @designs.swap_remove(stage.bench.id)
   } else {

@@ -12,5 +12,8 @@ pub fn design_for(bench: Bench) -> Design { @shelf.value.design_for(bench) }
 pub fn best_thrill(bench: Bench) -> Int? { @shelf.value.best_thrill(bench) }
 pub fn has_met(bench: Bench) -> Bool { @shelf.value.has_met(bench) }
 
-pub fn save_design(stage: Stage) { @shelf.change(it => it.keep_design(stage)) }
+pub fn save_design(stage: Stage, before: Design) {
+  @shelf.change(it => it.keep_design(stage, before))
+}
+
 pub fn save_thrill(stage: Stage) { @shelf.change(it => it.keep_thrill(stage)) }

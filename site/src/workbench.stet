@@ -76,12 +76,13 @@ pub fn redo() {
 
 // Returns false, and says why, if the bench objects.
 fn put_on_board(wanted: Design) -> Bool {
+  before = copy @design
   if player.change(wanted) is some(objection) {
     toasts.show(explain(objection))
     return false
   }
 
-  shelf.save_design(player.stage)
+  shelf.save_design(player.stage, before)
   true
 }
 
