@@ -43,6 +43,7 @@ pub fn Savings.keep_design(edit self, stage: Stage, before: Design) {
     }
   }
 
+  if @design_for(stage.bench) != before { return }
   if stage.design == stage.bench.start {
     _ = @designs.swap_remove(stage.bench.id)
   } else {

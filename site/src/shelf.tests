@@ -116,6 +116,20 @@ test "building goes on when the browser's storage is full" {
   expect readout(tab, "B1") == "B1: Zigzag, 2 ticks, right" and tab.is_enabled("Undo")
 }
 
+test "what was built while the storage was full is saved once there's room" {
+  tab = open_tab("/#workshop")
+  tab.set_storage_full(true)
+  tap_with(tab, "Zigzag", "B1")
+  tap_with(tab, "Spiral", "C1")
+  skip_to_verdict(tab)
+  tab.set_storage_full(false)
+  tap_with(tab, "Zigzag", "D1")
+  expect not tab.has_text(css("body"), "Another tab")
+  tab.reload()
+  expect ["B1", "C1", "D1"].map(name => readout(tab, name))
+    == ["B1: Zigzag, 2 ticks, right", "C1: Spiral, 3 ticks, right", "D1: Zigzag, 2 ticks, right"]
+}
+
 test "what an earlier version of the page saved is still read" {
   tab = open_tab("/#workshop")
   design = Design { board: plain_board(), beat: 5 }

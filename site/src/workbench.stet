@@ -83,6 +83,12 @@ fn put_on_board(wanted: Design) -> Bool {
   }
 
   shelf.save_design(player.stage, before)
+
+  // This tab hadn't heard of another's save. It has now, so `follow_other_tabs` will open that.
+  if @saved_design != @design {
+    toasts.show("Another tab had changed this machine, so your last change wasn't made.")
+  }
+
   true
 }
 
