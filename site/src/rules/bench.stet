@@ -1,7 +1,8 @@
 // A machine that the page offers, and what a builder may do to it.
 import ./board { Board }
 import ./design { Design }
-import ./grid { all_cells }
+import ./grid { Cell, all_cells }
+import ./piece { Piece }
 
 pub data Bench {
   // This is what follows the # in the bench's address.
@@ -25,8 +26,23 @@ pub type Objection = bolted_down | out_of_slow_pieces
 
 pub fn Bench.is_bolted(self) -> Bool { @slow_piece_limit is not none }
 
+// Whether two cells are alike, apart from how long they hold a marble.
+spec fn is_same_route(a: Piece?, b: Piece?) -> Bool {
+  a == b or (a is some(:chute(_, one)) and b is some(:chute(_, other)) and one == other)
+}
+
 // Why the bench won't take a design, or none if it will.
 pub fn Bench.objection_to(self, design: Design) -> Objection? {
+  claim if @slow_piece_limit is none { result is none }
+  claim if @slow_piece_limit is some(limit) and result is none {
+    design.beat == @start.beat
+      and design.marble_count == @start.marble_count
+      and every cell: Cell { is_same_route(design.board.at(cell), @start.board.at(cell)) }
+      and all_cells.count(
+        cell => design.board.at(cell) is some(:chute(:zigzag | :spiral | :bowl, _))
+      ) <= limit
+  }
+
   limit = @slow_piece_limit else return none
   if with_only_ramps(design) != with_only_ramps(@start) { return :bolted_down }
   if count_slow_pieces(design.board) > limit { :out_of_slow_pieces } else { none }
@@ -37,6 +53,9 @@ pub fn count_slow_pieces(board: Board) -> Int {
 }
 
 pub fn with_only_ramps(design: Design) -> Design {
+  claim result.beat == design.beat and result.marble_count == design.marble_count
+  claim every cell: Cell { is_same_route(result.board.at(cell), design.board.at(cell)) }
+
   var plain = design
   for cell in all_cells {
     if design.board.at(cell) is some(:chute(_, exit)) { plain.board.put(cell, :chute(:ramp, exit)) }
