@@ -9,6 +9,7 @@ import ./stage { Stage }
 // Both maps go by a bench's id. A design is kept as its code.
 pub type Savings { designs: Map<Text, Text> = Map(), best_thrills: Map<Text, Int> = Map() }
   claim every method except [keep_thrill] { @best_thrills == old @best_thrills }
+  claim every method except [keep_design] { @designs == old @designs }
 
 pub Savings is Json
 

@@ -11,6 +11,9 @@ const shades = [0.81, 0.74, 0.67]
 
 pub fn draw_marbles(pen: Pen, centers: [Point]) {
   claim draw_marble.calls.size == centers.size
+  claim every marble, center in centers {
+    draw_marble(center: center, hue: hue_of(marble, centers.size)) called
+  }
 
   for center in centers {
     fill_disc(pen, center.plus(Point { x: 2.5, y: 4.0 }), marble_radius, shadow)

@@ -57,7 +57,8 @@ pub spec fn Machine.has_spot(self, spot: Spot) -> Bool {
 
 // All the marbles start in the tray, in order.
 pub fn Machine.start(self) -> State {
-  claim @holds(result)
+  claim @holds(result) and result.phase == 0
+  claim every marble, spot in result.marbles { spot == :tray(marble, 0) }
 
   State {
     marbles: List.filled_by(@marble_count, place => Spot.tray(place, 0)),
