@@ -3,8 +3,9 @@
 
 The fault needs a variant that has both bare cases and cases that hold values, such as Piece. An
 optional one is compared wrongly with a `some` that's made from a bare case in the same function,
-whether that's written in place or kept in a local. The proofs and the native tests can't see this.
-So the page's code never writes `some(…)` as a value, and keeps no such optional in a typed local.
+whether that's written in place, or kept in a local or a record's field. The proofs and the native
+tests can't see this. So the page's code never writes `some(…)` as a value, keeps no such optional
+in a typed local or a field, and assigns no such bare case to a local.
 """
 import re
 import sys
@@ -22,15 +23,21 @@ def without_comments_or_text(source):
 
 
 def mixed_variants(source):
+    """Yields the name of each variant that has both kinds of case, with its bare cases."""
     for name, body in re.findall(r"^(?:pub )?type (\w+) =(.*(?:\n +\|.*)*)", source, re.M):
-        holds_values = {"(" in case for case in body.split("|") if case.strip()}
-        if holds_values == {True, False}:
-            yield name
+        cases = [case.strip() for case in body.split("|") if case.strip()]
+        bare = [case for case in cases if "(" not in case]
+        if 0 < len(bare) < len(cases):
+            yield name, bare
 
 
 def is_risky(line, variants):
-    if any(re.search(rf"(^ +|\bvar |, )\w+: {name}\? = ", line) for name in variants):
-        return True
+    for name, bare in variants.items():
+        local = rf"(^ +|\bvar |, )\w+: {name}\? = "
+        field = rf"^(pub )?(type|data) .*: {name}\?|^  (pub )?(readonly )?\w+: {name}\?,"
+        assignment = rf"(^ +|[{{>] )[a-z][\w.]* = (:|{name}\.)({'|'.join(bare)})\b"
+        if any(re.search(form, line) for form in [local, field, assignment]):
+            return True
 
     # What's left is code, once an arm's pattern and each pattern after an `is` have been taken out.
     pattern = r"some\((?:[^()]|\((?:[^()]|\([^()]*\))*\))*\)"
@@ -40,7 +47,9 @@ def is_risky(line, variants):
 
 
 def check_the_check():
-    assert list(mixed_variants("type A = a | b\npub type B =\n  | a(Int)\n  | b\n")) == ["B"]
+    found = mixed_variants("type A = a | b\npub type B =\n  | a(Int)\n  | b\n")
+    assert dict(found) == {"B": ["b"]}
+    variants = {"Piece": ["crossing"]}
     for line in [
         "  if piece == some(:crossing) { go() }",
         "  some(Piece.crossing) != piece",
@@ -50,8 +59,12 @@ def check_the_check():
         '  "{piece == some(:crossing)}"',
         "  wanted: Piece? = :crossing",
         "  var count = 0, wanted: Piece? = none",
+        "  wanted = :crossing",
+        "  if is_level { wanted = Piece.crossing }",
+        "data Holder { piece: Piece? }",
+        "  pub readonly piece: Piece?,",
     ]:
-        assert is_risky(without_comments_or_text(line), ["Piece"]), line
+        assert is_risky(without_comments_or_text(line), variants), line
 
     for line in [
         "  if piece is not some(:chute(_, exit)) { go() }  // It isn't some(:crossing).",
@@ -59,14 +72,14 @@ def check_the_check():
         "fn letter_for(content: Piece?) -> u8 {",
         '  "some(thing)"',
     ]:
-        assert not is_risky(without_comments_or_text(line), ["Piece"]), line
+        assert not is_risky(without_comments_or_text(line), variants), line
 
 
 def main():
     check_the_check()
     paths = sorted((Path(__file__).parent.parent / "src").rglob("*.stet"))
     sources = {path: without_comments_or_text(path.read_text(encoding="utf-8")) for path in paths}
-    variants = [name for source in sources.values() for name in mixed_variants(source)]
+    variants = dict(found for source in sources.values() for found in mixed_variants(source))
     assert "Piece" in variants and "Verdict" in variants, variants
 
     risks = [
