@@ -1,4 +1,4 @@
-// The machine's sounds. Each crossing has its own note, so an endless run plays an endless tune.
+// The machine's sounds. A crossing's place sets its note, so an endless run plays an endless tune.
 import browser
 
 import ./rules/grid { Cell, rows }

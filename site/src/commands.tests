@@ -145,3 +145,15 @@ test "a drag from the keyboard against the board's edge doesn't turn the ramp th
   tab.key_up("shift")
   expect verdict(tab)[0] == "Ready to run" and tab.is_disabled("Undo")
 }
+
+test "the board can be zoomed from the keyboard, as the help says" {
+  tab = open_tab("/#workshop")
+  whole = tab.bounding_box(pegboard)
+  tab.press_in(pegboard, "shift+tab")
+  tab.press("+")
+  wait(1s)
+  expect tab.bounding_box(pegboard).width > whole.width
+  tab.press("0")
+  wait(1s)
+  expect tab.bounding_box(pegboard) == whole
+}

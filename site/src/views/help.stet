@@ -42,8 +42,9 @@ view Rules() {
     </Topic>
     <Topic title="Earn the seal">
       "A run is endless once every marble, every rocker and the screw are exactly as they were on "
-      "some earlier tick. That can take thousands of ticks, so skip ahead if you like. A sealed "
-      "machine's thrill is the points that it scores in 100 ticks, averaged over its loop."
+      "some earlier tick. That can take thousands of ticks, or millions with many rockers, so skip "
+      "ahead if you like. A sealed machine's thrill is the points that it scores in 100 ticks, "
+      "averaged over its loop."
     </Topic>
   </div>
 }
@@ -58,7 +59,8 @@ view Keys() {
     <shortcuts.Sheet commands={commands.all}/>
     <p>
       "On the board, the arrows move the cursor and Enter uses the tool. Hold Shift to drag with the "
-      "arrows. Space runs or pauses."
+      "arrows. Space runs or pauses. To zoom, press Shift and Tab to reach the board's frame, and "
+      "then +, -, 0 or the arrows."
     </p>
   </section>
 }
