@@ -13,6 +13,22 @@ one has only been tried in Chromium.
     stet prove
     stet release          # writes the site to site/dist
 
+## Open questions
+
+SPEC.md doesn't settle these.
+
+1. **Is it all right that a verdict can take hours?** Each rocker in a chain doubles a machine's
+   loop. With 15 of them, a beat of 6 and 35 marbles, the seal comes on tick 6,881,400, after about
+   three minutes of skipping, and the board has room for more. Today the skip just goes on until
+   it's paused. The page could limit rockers, or say that it has given up.
+2. **Should Undo outlast a change of bench, or a reload?** Today it doesn't, so a design that was
+   started over is then gone for good. Start over could ask first.
+3. **Should the page list the shared machines that someone has changed?** Today the change is saved,
+   but only the original link leads back to it.
+4. **Does it matter that a best thrill can be edited by hand in the browser's storage?** Today it's
+   believed, and can meet a challenge. Nobody else sees it. The page could keep the design that
+   earned it, and run that again.
+
 ## Using it
 
 The page opens on one of three showpieces. There are also eight challenges, and a workshop.
@@ -59,7 +75,9 @@ These were decided here.
   per 100 ticks of its loop, rounded down.
 - A crash stays on the board until Stop, Run again or a change. One tick goes no further.
 - Any change to a machine ends its run, and so do Undo and Redo. A drag isn't a change until it's
-  let go.
+  let go. It follows only the mouse, finger or keys that began it, and Escape drops it.
+- Tabs on one bench show the same design. A tab that has missed another's change takes it, in place
+  of its own next one, and says so.
 - A bench's best thrill is the highest that a seal has earned there, whichever design earned it.
 - On a bolted bench, the only change is to put a limited number of slow pieces in place of ramps.
 
@@ -69,8 +87,8 @@ These hold for every closed track, beat and number of marbles.
 
 **The marbles** (machine, laws, timing and flow, in site/src/rules/)
 
-- A run always has all of its marbles, and each is in the tray, in the screw or on a piece. None
-  runs off a loose end.
+- A run starts with its marbles in line. It always has all of them, and each is in the tray, in the
+  screw or on a piece. None runs off a loose end.
 - The screw accepts a marble only as a turn ends, once a beat, and never two. It does accept one if
   one is waiting at the front of the tray.
 - Two marbles on one piece, such as a crossing, are always a crash, and nothing else is. Until then,
@@ -90,13 +108,17 @@ These hold for every closed track, beat and number of marbles.
 - A run counts every near miss once, and a seal counts just those in its loop. A near miss, the
   points and the thrill are as the rules define them.
 
-**The page** (stage, savings and picture/)
+**The page** (stage, savings, rules/bench and picture/)
 
 - **The run that the page holds is always that of the design on the board,** and any change ends it.
   No design but a bench's own gets onto its board without passing the bench's limits.
+- A design that passes a bolted bench's limits has its route, its beat and its number of marbles,
+  and no more slow pieces than it allows.
+- Saving a design replaces only the one that it was made from, and changes no other bench's design
+  and no best thrill.
 - Saving a thrill keeps the better of the bench's best and the seal that its design has just earned.
-  It does nothing without a seal, changes no other bench's best, and lowers none.
-- Each marble is given a position, one marble is drawn for each position, and their hues are at
+  It does nothing without a seal, changes no design and no other bench's best, and lowers none.
+- Each marble is given a position, one marble is drawn at each position, and their hues are at
   least 9° apart.
 
 ### Where the proofs stop
@@ -107,14 +129,17 @@ These hold for every closed track, beat and number of marbles.
   ticks, are checked at run time where the compiler can't prove them.
 - They don't cover what a view shows or what reaches the canvas, or that the page calls for a tick
   or a save when it should.
-- The browser's storage is trusted. A best thrill that's edited there by hand is believed.
+- The browser's storage is trusted. A best thrill that's edited there by hand is believed. It has
+  no lock, so if two tabs save within a few milliseconds, one of the changes may be lost.
 - They're about the source, and take the compiler's JavaScript on trust. See the last section.
 
 ## What's only tested
 
 - That a closed track is never refused, and that each fault is explained.
-- The tools, Undo's history, the crossings' gaps, links, saved designs, what a bolted bench's limits
-  allow, and that each challenge can be met.
+- The tools, Undo's history, the crossings' gaps, links, reading a saved design back, that a bolted
+  bench takes the slow pieces that it should, and that each challenge can be met.
+- That a crash or a seal outlasts the other keys and buttons, and that a drag isn't disturbed by
+  another device or by a crash.
 - The page's controls and figures. After each step of a long visit, the verdict, the wax seals and
   the best thrill are compared with a plain model. Runs are compared with that model too, on
   generated machines, and so are the page's verdicts on 16 more.
