@@ -13,22 +13,6 @@ one has only been tried in Chromium.
     stet prove
     stet release          # writes the site to site/dist
 
-## Open questions
-
-SPEC.md doesn't settle these.
-
-1. **Is it all right that a verdict can take hours?** Each rocker in a chain doubles a machine's
-   loop. With 15 of them, a beat of 6 and 35 marbles, the seal comes on tick 6,881,400, after about
-   three minutes of skipping, and the board has room for more. Today the skip just goes on until
-   it's paused. The page could limit rockers, or say that it has given up.
-2. **Should Undo outlast a change of bench, or a reload?** Today it doesn't, so a design that was
-   started over is then gone for good. Start over could ask first.
-3. **Should the page list the shared machines that someone has changed?** Today the change is saved,
-   but only the original link leads back to it.
-4. **Does it matter that a best thrill can be edited by hand in the browser's storage?** Today it's
-   believed, and can meet a challenge. Nobody else sees it. The page could keep the design that
-   earned it, and run that again.
-
 ## Using it
 
 The page opens on one of three showpieces. There are also eight challenges, and a workshop.
@@ -67,7 +51,9 @@ These were decided here.
   undoes Borrowed Time. A run starts with every marble in line, and none rolling.
 - The complete state is where each marble is, how each rocker is tipped, and how far the screw has
   turned. Marbles have their own colors, so two that have traded places aren't a repeat. That can
-  make a loop very long, and a run has no time limit.
+  make a loop very long.
+- A run has no time limit, a skip never gives up, and rockers aren't limited. Each rocker in a chain
+  doubles the loop, so with 15 the seal can take three minutes of skipping, and with more, hours.
 - The seal may come a little after the very first repeat, since only some earlier states are kept.
   It's late by at most 8 ticks, or a quarter of the ticks before the loop began if that's more.
 - A near miss is a marble entering a crossing one tick after another went across its path. It's
@@ -77,8 +63,12 @@ These were decided here.
 - Any change to a machine ends its run, and so do Undo and Redo. A drag isn't a change until it's
   let go. It follows only the mouse, finger or keys that began it, and Escape drops it.
 - Tabs on one bench show the same design. A tab that has missed another's change takes it, in place
-  of its own next one, and says so.
+  of its own next one, and says so. If two tabs save within a few milliseconds, one of the changes
+  may be lost, since the browser's storage has no lock.
 - A bench's best thrill is the highest that a seal has earned there, whichever design earned it.
+  One that's edited by hand in the browser's storage is believed.
+- Changed shared machines aren't listed. Each says that the link that it came in leads back to the
+  changes in this browser, and that Share makes a link to the changed machine.
 - On a bolted bench, the only change is to put a limited number of slow pieces in place of ramps.
 
 ## What's proved
@@ -129,8 +119,7 @@ These hold for every closed track, beat and number of marbles.
   ticks, are checked at run time where the compiler can't prove them.
 - They don't cover what a view shows or what reaches the canvas, or that the page calls for a tick
   or a save when it should.
-- The browser's storage is trusted. A best thrill that's edited there by hand is believed. It has
-  no lock, so if two tabs save within a few milliseconds, one of the changes may be lost.
+- They trust the browser's storage to give back what was saved last.
 - They're about the source, and take the compiler's JavaScript on trust. See the last section.
 
 ## What's only tested
