@@ -43,6 +43,7 @@ pub fn find(id: Str) -> Bench? {
     title: "A Shared Machine",
     blurb: "This one came in a link. Changing it leaves your workshop as it was.",
     is_showpiece: true,
+    is_shared: true,
     start,
   }
 }

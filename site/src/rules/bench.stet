@@ -14,6 +14,9 @@ pub data Bench {
   // A showpiece is already running when it's opened.
   is_showpiece: Bool = false,
 
+  // A shared machine came in a link, and no menu leads to it.
+  is_shared: Bool = false,
+
   // A challenge is met by a seal with at least this thrill.
   goal: Int? = none,
 

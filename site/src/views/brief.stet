@@ -14,6 +14,12 @@ pub view Brief() {
         "You've made this one your own. "
         <button class="link" on.click={workbench.start_over()}>"Bring back the original"</button>
       </p>
+      if workbench.bench.is_shared {
+        <p>
+          "The link that it came in leads back to these changes in this browser. "
+          "Share makes a link to the changed machine."
+        </p>
+      }
     } else {
       <p>{workbench.bench.blurb}</p>
     }

@@ -1,7 +1,8 @@
 import test_tabs { BrowserTab, css, open_tab }
 
+import ../benches/catalog
 import ../benches/challenges
-import ../pages { drag_through, readout, skip_to_verdict, tap_with, title, verdict }
+import ../pages { drag_through, open_design, readout, skip_to_verdict, tap_with, title, verdict }
 import ../rules/code
 import ../rules/design { Design }
 
@@ -73,4 +74,16 @@ test "a saved design that breaks its bench's limits is passed over" {
   tab.store(:local, "marble-run", `{"designs": {"one-tick-apart": "` + faster + `"}}`)
   tab.reload()
   expect tab.value("The screw turns every") == "4"
+}
+
+test "only a shared machine that has been changed says how to get back to it" {
+  way_back = "The link that it came in leads back to these changes in this browser. "
+    + "Share makes a link to the changed machine."
+  tab = open_design(catalog.workshop.start)
+  expect not tab.is_visible(way_back)
+  tap_with(tab, "Zigzag", "C1")
+  expect tab.is_visible("Bring back the original") and tab.is_visible(way_back)
+  tab.visit("/#loom")
+  tap_with(tab, "Zigzag", "C1")
+  expect tab.is_visible("Bring back the original") and not tab.is_visible(way_back)
 }
