@@ -1,0 +1,98 @@
+// Undo and Redo, through reloads, other benches and other tabs.
+import test_tabs { open_tab, wait }
+
+import ./pages { design_on, readout, skip_to_verdict, tap_with, verdict }
+import ./rules/code
+
+with test_tabs
+
+test "starting over can be undone after a reload, and redone after another" {
+  tab = open_tab("/#workshop")
+  tap_with(tab, "Bowl", "H3")
+  tab.click("Start over")
+  tab.reload()
+  expect readout(tab, "H3") == "H3: Ramp, 1 tick, down"
+  tab.click("Undo")
+  expect readout(tab, "H3") == "H3: Bowl, 5 ticks, down"
+  tab.reload()
+  expect readout(tab, "H3") == "H3: Bowl, 5 ticks, down"
+  tab.click("Redo")
+  expect readout(tab, "H3") == "H3: Ramp, 1 tick, down"
+}
+
+test "each bench has its own steps, which outlast a look at another" {
+  tab = open_tab("/#workshop")
+  tap_with(tab, "Bowl", "H3")
+  tab.visit("/#loom")
+  tap_with(tab, "Zigzag", "D1")
+  tab.click("Bring back the original")
+  tab.click("Workshop")
+  tab.click("Undo")
+  expect readout(tab, "H3") == "H3: Ramp, 1 tick, down" and tab.is_disabled("Undo")
+  tab.visit("/#loom")
+  tab.click("Undo")
+  expect readout(tab, "D1") == "D1: Zigzag, 2 ticks, right" and verdict(tab)[0] == "Ready to run"
+}
+
+test "a machine that Undo brings back can meet its challenge, and Redo doesn't take that away" {
+  tab = open_tab("/#one-tick-apart")
+  tap_with(tab, "Zigzag", "H1")
+  tab.click("Start over")
+  tab.reload()
+  tab.click("Undo")
+  skip_to_verdict(tab)
+  expect verdict(tab)[0] == "Endless · thrill 125"
+  expect verdict(tab)[1].contains("The loop is 288 ticks long, with 36 near misses.")
+  tab.click("Redo")
+  skip_to_verdict(tab)
+  expect verdict(tab)[1] == "Two marbles met in the crossing at G5, on tick 70."
+  expect tab.is_visible("Met: a seal with thrill 125") and tab.is_visible("Best thrill: 125")
+}
+
+test "two tabs on one bench share its steps" {
+  tabs = [open_tab("/#workshop"), open_tab("/#workshop")]
+  tap_with(tabs[0], "Zigzag", "B1")
+  tap_with(tabs[1], "Spiral", "C1")
+  wait(100ms)
+  tabs[0].click("Undo")
+  wait(100ms)
+  for tab in tabs {
+    expect readout(tab, "B1") == "B1: Zigzag, 2 ticks, right"
+    expect readout(tab, "C1") == "C1: Ramp, 1 tick, right"
+  }
+
+  tabs[1].click("Redo")
+  wait(100ms)
+  for tab in tabs { expect readout(tab, "C1") == "C1: Spiral, 3 ticks, right" }
+}
+
+test "a bench keeps 100 steps" {
+  set_time_limit(4m)
+  tab = open_tab("/#workshop")
+  tab.type("The screw turns every", "5 ticks")
+  tap_with(tab, "Zigzag", "B1")
+  for _ in 1..99 {
+    tab.pointer_down()
+    tab.pointer_up()
+  }
+
+  tab.reload()
+  for _ in 0..99 { tab.click("Undo") }
+  expect readout(tab, "B1") == "B1: Ramp, 1 tick, right"
+  expect tab.value("The screw turns every") == "5"
+  tab.click("Undo")
+  expect tab.value("The screw turns every") == "3" and tab.is_disabled("Undo")
+}
+
+test "a shared machine's steps are its own, and its link leads back to them" {
+  tab = open_tab("/#workshop")
+  link = "/#{code.encode(design_on(tab))}"
+  tab.visit(link)
+  tap_with(tab, "Zigzag", "C1")
+  tab.click("Workshop")
+  expect readout(tab, "C1") == "C1: Ramp, 1 tick, right" and tab.is_disabled("Undo")
+  tab.visit(link)
+  expect readout(tab, "C1") == "C1: Zigzag, 2 ticks, right"
+  tab.click("Undo")
+  expect readout(tab, "C1") == "C1: Ramp, 1 tick, right"
+}
