@@ -80,7 +80,7 @@ fn Visit.take_step(edit self, tab: BrowserTab, step: Step) {
     }
     :reload => {
       tab.reload()
-      self = Visit { design: @design, best_thrill: @best_thrill }
+      @progress = :not_begun
     }
   }
 }

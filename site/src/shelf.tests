@@ -74,7 +74,7 @@ test "two tabs on one bench build on each other's work" {
   wait(100ms)
   expect readout(first, "B1") == "B1: Zigzag, 2 ticks, right"
   expect readout(first, "C1") == "C1: Spiral, 3 ticks, right"
-  expect verdict(first)[0] == "Ready to run" and first.is_disabled("Undo")
+  expect verdict(first)[0] == "Ready to run" and first.is_enabled("Undo")
 }
 
 test "a tab that missed another's work doesn't save over it" {

@@ -1,8 +1,11 @@
 // Undo and Redo, through reloads, other benches and other tabs.
-import test_tabs { open_tab, wait }
+import random
+import test_tabs { BrowserTab, open_tab, wait }
 
+import ./benches/catalog
 import ./pages { design_on, readout, skip_to_verdict, tap_with, verdict }
 import ./rules/code
+import ./rules/design { Design }
 
 with test_tabs
 
@@ -95,4 +98,79 @@ test "a shared machine's steps are its own, and its link leads back to them" {
   expect readout(tab, "C1") == "C1: Zigzag, 2 ticks, right"
   tab.click("Undo")
   expect readout(tab, "C1") == "C1: Ramp, 1 tick, right"
+}
+
+type Errand = change | start_over | undo | redo | reload | go_elsewhere | close_and_reopen
+
+// A plain model of a bench: the machines that it has had, and which of them is on its board.
+data Timeline { address: Text, designs: List<Design>, at: Int = 0 }
+
+fn Timeline.change(edit self, take design: Design) {
+  if design == @designs[@at] { return }
+  @at += 1
+  @designs.truncate(@at)
+  @designs.push(design)
+}
+
+// Few frames are drawn, since a showpiece's run would slow the test.
+fn Timeline.open(self) -> BrowserTab {
+  tab = open_tab(@address)
+  tab.set_frame_rate(2)
+  tab
+}
+
+test "Undo and Redo go through a bench's own machines, whatever is opened in between" {
+  set_time_limit(6m)
+  var timelines = ["workshop", "loom", code.encode(catalog.workshop.start)].map(id => {
+    bench = catalog.find(id) else panic("there's no such bench")
+    Timeline { address: "/#{id}", designs: [bench.start] }
+  })
+
+  var rng = random.new(1), tabs = [timelines[0].open(), timelines[0].open()], benches = [0, 0]
+  var undos = 0, redos = 0
+  for _ in 0..100 {
+    which = rng.below(2)
+    tab = copy tabs[which]
+    edit timeline = timelines[benches[which]]
+    match Errand.all[rng.below(if rng.below(2) == 0 { 4 } else { Errand.all.size })] {
+      :change => {
+        marble_count = 12 + rng.below(24)
+        tab.type("Marbles", "{marble_count}")
+        timeline.change(Design { ..timeline.designs[timeline.at], marble_count })
+      }
+      :start_over => if timeline.designs[timeline.at] != timeline.designs[0] {
+        tab.click("Start over")
+        timeline.change(timeline.designs[0])
+      }
+      :undo => {
+        tab.press_in("Share", "ctrl+z")
+        if timeline.at > 0 { (timeline.at, undos) = (timeline.at - 1, undos + 1) }
+      }
+      :redo => {
+        tab.press_in("Share", "ctrl+shift+z")
+        if timeline.at + 1 < timeline.designs.size {
+          (timeline.at, redos) = (timeline.at + 1, redos + 1)
+        }
+      }
+      :reload => tab.reload()
+      :go_elsewhere => {
+        benches[which] = rng.below(timelines.size)
+        tab.visit(timelines[benches[which]].address)
+      }
+      :close_and_reopen => {
+        tab.close()
+        tabs[which] = timeline.open()
+      }
+    }
+
+    wait(10ms)
+    for index, shown in tabs {
+      expected = timelines[benches[index]]
+      expect shown.value("Marbles") == "{expected.designs[expected.at].marble_count}"
+      expect shown.is_enabled("Undo") == (expected.at > 0)
+      expect shown.is_enabled("Redo") == (expected.at + 1 < expected.designs.size)
+    }
+  }
+
+  expect undos >= 10 and redos >= 3 and timelines.all(timeline => timeline.designs.size > 1)
 }
