@@ -1,17 +1,24 @@
-// Each bench's design, and the best thrill that has been sealed there.
+// Each bench's design, its steps of Undo and Redo, and the best thrill that has been sealed there.
 import json { Json }
 
-import ./rules/bench { Bench }
+import ./rules/bench { Bench, Objection }
 import ./rules/code
 import ./rules/design { Design }
 import ./stage { Stage }
+import ./work { History, Move, Work, read_saved }
 
-// Both maps go by a bench's id. A design is kept as its code.
-pub type Savings { designs: Map<Text, Text> = Map(), best_thrills: Map<Text, Int> = Map() }
+// The maps go by a bench's id. A design is kept as its code.
+pub type Savings {
+  designs: Map<Text, Text> = Map(),
+  best_thrills: Map<Text, Int> = Map(),
+  histories: Map<Text, History> = Map(),
+}
   claim every method except [keep_thrill] { @best_thrills == old @best_thrills }
-  claim every method except [keep_design] { @designs == old @designs }
+  claim every method except [make] { @designs == old @designs and @histories == old @histories }
 
 pub Savings is Json
+
+pub type Outcome = made | no_step | refused(Objection) | missed_a_change
 
 pub fn Savings.new() -> Savings {
   claim result.best_thrills.is_empty()
@@ -20,36 +27,44 @@ pub fn Savings.new() -> Savings {
 }
 
 // A saved design is passed over if it's damaged, or if the bench wouldn't take it.
-pub fn Savings.design_for(self, bench: Bench) -> Design {
+fn Savings.design_for(self, bench: Bench) -> Design {
   saved = @designs.get(bench.id) else return bench.start
-  design = code.decode(saved) else return bench.start
-  if bench.objection_to(design) is none { design } else { bench.start }
+  read_saved(bench, saved) else bench.start
 }
 
-// `before` is the design that the stage's was made from.
-pub fn Savings.keep_design(edit self, stage: Stage, before: Design) {
-  spec id = stage.bench.id
+pub fn Savings.work_on(self, bench: Bench) -> Work {
+  Work { design: @design_for(bench), history: @histories.get(bench.id) else History {} }
+}
 
+// Makes a change, an Undo or a Redo. `seen` is what the builder's tab takes the bench to hold.
+pub fn Savings.make(edit self, bench: Bench, seen: Work, move: Move) -> Outcome {
   // Nothing is saved over work that the builder hasn't seen, on this bench or on any other.
-  claim if (old self).design_for(stage.bench) != before { identical(self, old self) }
+  claim if (old self).work_on(bench) != seen { identical(self, old self) }
   claim every other: Text {
-    other == id or @designs.get(other) == (old @designs).get(other)
+    other == bench.id or @designs.get(other) == (old @designs).get(other)
   }
 
-  claim if (old self).design_for(stage.bench) == before {
-    if stage.design == stage.bench.start {
-      not @designs.has(id)
+  claim if (old self).work_on(bench) == seen
+    and seen.after(bench, move) is some(next)
+    and bench.objection_to(next.design) is none {
+    if next.design == bench.start {
+      not @designs.has(bench.id)
     } else {
-      @designs.get(id) == code.encode(stage.design)
+      @designs.get(bench.id) == code.encode(next.design)
     }
   }
 
-  if @design_for(stage.bench) != before { return }
-  if stage.design == stage.bench.start {
-    _ = @designs.swap_remove(stage.bench.id)
+  if @work_on(bench) != seen { return :missed_a_change }
+  next = seen.after(bench, move) else return :no_step
+  if bench.objection_to(next.design) is some(objection) { return :refused(objection) }
+  if next.design == bench.start {
+    _ = @designs.swap_remove(bench.id)
   } else {
-    @designs[stage.bench.id] = code.encode(stage.design)
+    @designs[bench.id] = code.encode(next.design)
   }
+
+  @histories[bench.id] = next.history
+  :made
 }
 
 // This is none until a machine has earned a seal on the bench.

@@ -2,18 +2,18 @@
 import storage
 
 import ./rules/bench { Bench }
-import ./rules/design { Design }
-import ./savings { Savings }
+import ./savings { Outcome, Savings }
 import ./stage { Stage }
+import ./work { Move, Work }
 
 live shelf = storage.slot("marble-run", Savings())
 
-pub fn design_for(bench: Bench) -> Design { @shelf.value.design_for(bench) }
+pub fn work_on(bench: Bench) -> Work { @shelf.value.work_on(bench) }
 pub fn best_thrill(bench: Bench) -> Int? { @shelf.value.best_thrill(bench) }
 pub fn has_met(bench: Bench) -> Bool { @shelf.value.has_met(bench) }
 
-pub fn save_design(stage: Stage, before: Design) {
-  @shelf.change(it => it.keep_design(stage, before))
+pub fn make(bench: Bench, seen: Work, move: Move) -> Outcome {
+  @shelf.change(it => it.make(bench, seen, move))
 }
 
 pub fn save_thrill(stage: Stage) { @shelf.change(it => it.keep_thrill(stage)) }

@@ -1,6 +1,5 @@
 // The bench that's open, and the design that's on its pegboard.
 import router
-import extra/undo { History }
 import widgets/toasts
 
 import ./benches/catalog
@@ -8,15 +7,14 @@ import ./player
 import ./rules/bench { Bench, Objection }
 import ./rules/design { Design }
 import ./shelf
-
-var history = History<Design>.new()
+import ./work { Move, Work }
 
 pub live bench = player.stage.bench
 pub live design = player.stage.design
 pub live machine = @design.machine()
 pub live is_changed = @design != @bench.start
-pub live can_undo = @history.can_undo()
-pub live can_redo = @history.can_redo()
+pub live can_undo = @saved.after(@bench, :undo) is not none
+pub live can_redo = @saved.after(@bench, :redo) is not none
 
 live id_in_address = router.fragment()
 live bench_in_address = catalog.find(@id_in_address) else catalog.first
@@ -36,13 +34,12 @@ task report_broken_link {
   }
 }
 
-live saved_design = shelf.design_for(@bench)
+live saved = shelf.work_on(@bench)
 
-// Opening the bench afresh clears the history, so that Undo can't erase the other tab's work.
 task follow_other_tabs {
-  restart on @saved_design
+  restart on @saved.design
 
-  if @saved_design != @design { open(@bench) }
+  if @saved.design != @design { open(@bench) }
 }
 
 task keep_best_thrill {
@@ -51,45 +48,28 @@ task keep_best_thrill {
   if player.seal is not none { shelf.save_thrill(player.stage) }
 }
 
-fn open(chosen: Bench) {
-  player.open(chosen, shelf.design_for(chosen))
-  @history.clear()
-}
+fn open(chosen: Bench) { player.open(chosen, shelf.work_on(chosen).design) }
 
 // Makes a change that can be undone, unless the bench objects to it.
 pub fn change(wanted: Design) {
-  before = @design
-  if wanted != before and put_on_board(wanted) { @history.record(before) }
+  if wanted != @design { make(:change(wanted)) }
 }
 
 pub fn start_over() { change(@bench.start) }
+pub fn undo() { make(:undo) }
+pub fn redo() { make(:redo) }
 
-pub fn undo() {
-  var earlier = copy @design
-  if @history.undo(edit earlier) { _ = put_on_board(earlier) }
-}
+// A move is made on the shelf first, since that's where tabs share a bench's steps.
+fn make(move: Move) {
+  match shelf.make(@bench, Work { design: @design, history: @saved.history }, move) {
+    :made => _ = player.change(@saved.design)
+    :no_step => {}
+    :refused(objection) => toasts.show(explain(objection))
 
-pub fn redo() {
-  var later = copy @design
-  if @history.redo(edit later) { _ = put_on_board(later) }
-}
-
-// Returns false, and says why, if the bench objects.
-fn put_on_board(wanted: Design) -> Bool {
-  before = copy @design
-  if player.change(wanted) is some(objection) {
-    toasts.show(explain(objection))
-    return false
+    // This tab has heard of that change now, so `follow_other_tabs` will open it.
+    :missed_a_change =>
+      toasts.show("Another tab had changed this machine, so your last change wasn't made.")
   }
-
-  shelf.save_design(player.stage, before)
-
-  // This tab hadn't heard of another's save. It has now, so `follow_other_tabs` will open that.
-  if @saved_design != @design {
-    toasts.show("Another tab had changed this machine, so your last change wasn't made.")
-  }
-
-  true
 }
 
 table explain(objection: Objection) -> Str {
