@@ -26,6 +26,31 @@ pub fn Savings.new() -> Savings {
   Savings {}
 }
 
+pub fn from_text(text: Str) -> Savings? { json.try_decode<Savings>(text) else try salvage(text) }
+
+// The savings as they're stored, with each bench's steps still to be read.
+data Stored {
+  designs: Map<Text, Text> = Map(),
+  best_thrills: Map<Text, Int> = Map(),
+  histories: Map<Text, json.RawJson> = Map(),
+}
+
+Stored is Json
+
+// Steps that can't be read are left out, so that they cost no design and no best thrill.
+fn salvage(text: Str) -> Savings? {
+  stored = json.try_decode<Stored>(text) else try json.try_decode<Stored>(without_histories(text))
+  var histories = Map<Text, History>()
+  for id, steps in stored.histories {
+    histories[id] = json.try_decode<History>(steps.text()) else continue
+  }
+
+  Savings { designs: stored.designs, best_thrills: stored.best_thrills, histories }
+}
+
+// The histories are written last, so they can be cut off even if they're no longer JSON.
+fn without_histories(text: Str) -> Text { text.cut_text(`"histories"`).0 + `"histories":{}}` }
+
 // A saved design is passed over if it's damaged, or if the bench wouldn't take it.
 fn Savings.design_for(self, bench: Bench) -> Design {
   saved = @designs.get(bench.id) else return bench.start
@@ -45,8 +70,8 @@ pub fn Savings.make(edit self, bench: Bench, seen: Work, move: Move) -> Outcome 
   }
 
   claim if (old self).work_on(bench) == seen
-    and seen.after(bench, move) is some(next)
-    and bench.objection_to(next.design) is none {
+      and seen.after(bench, move) is some(next)
+      and bench.objection_to(next.design) is none {
     if next.design == bench.start {
       not @designs.has(bench.id)
     } else {

@@ -6,7 +6,7 @@ import ./savings { Outcome, Savings }
 import ./stage { Stage }
 import ./work { Move, Work }
 
-live shelf = storage.slot("marble-run", Savings())
+live shelf = storage.slot("marble-run", Savings(), from_text: savings.from_text)
 
 pub fn work_on(bench: Bench) -> Work { @shelf.value.work_on(bench) }
 pub fn best_thrill(bench: Bench) -> Int? { @shelf.value.best_thrill(bench) }

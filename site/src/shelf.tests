@@ -1,6 +1,8 @@
-import test_tabs { becomes_true, css, open_tab, wait }
+import json
+import test_tabs { BrowserTab, becomes_true, css, open_tab, wait }
 
 import ./benches/catalog
+import ./benches/challenges
 import ./pages { design_on, open_design, readout, skip_to_verdict, tap_with, verdict }
 import ./rules/code
 import ./rules/design { Design }
@@ -138,6 +140,11 @@ test "what an earlier version of the page saved is still read" {
   tab.store(:local, "marble-run", saved)
   tab.reload()
   expect design_on(tab) == design and tab.is_visible("Best thrill: 250")
+  expect tab.is_disabled("Undo") and tab.is_disabled("Redo")
+  tab.click("Start over")
+  tab.reload()
+  tab.click("Undo")
+  expect design_on(tab) == design
 }
 
 test "a damaged design is passed over" {
@@ -153,4 +160,81 @@ test "a link that's padded with zeros doesn't fill the browser's storage" {
   tab = open_tab("/#" + "0".repeat(100_000) + code.encode(design))
   expect tab.is_visible("Best thrill: 0")
   expect (tab.stored(:local, "marble-run") else "").size < 300
+}
+
+fn stored_text(tab: BrowserTab) -> Text { tab.stored(:local, "marble-run") else "" }
+
+test "a step that's damaged or not allowed stays off the board, and costs no design or thrill" {
+  set_time_limit(2m)
+  is_reloaded = each(false, true)
+  start = challenges.all[1].start
+  tab = open_tab("/#one-tick-apart")
+  tap_with(tab, "Zigzag", "H1")
+  skip_to_verdict(tab)
+  (built, saved) = (design_on(tab), stored_text(tab))
+  too_fast = json.quote(code.encode(Design { ..start, beat: 2 }))
+  for step in [too_fast, `"4-36-oops"`, "null", `{"a": 7}`, `"4-36-"oops`] {
+    tab.store(:local, "marble-run", saved.replace(json.quote(code.encode(start)), step))
+    if is_reloaded { tab.reload() }
+    tab.press_in("Share", "ctrl+z")
+    expect design_on(tab) == built and tab.is_visible("Best thrill: 125")
+    expect tab.is_disabled("Undo")
+
+    // New steps can still be made, and saved.
+    tab.click("Start over")
+    tab.reload()
+    tab.click("Undo")
+    expect design_on(tab) == built and tab.is_visible("Best thrill: 125")
+  }
+}
+
+test "a tab that has missed a change takes it in place of its own, even an Undo or a Redo" {
+  set_time_limit(2m)
+  own = each("a change", "Undo", "Redo")
+
+  // The second way leaves the design as this tab last saw it, and only the steps differ.
+  missed = each("30", "30 20")
+  tabs = [open_tab("/#workshop"), open_tab("/#workshop", browser: "other")]
+  for tab in tabs {
+    for count in ["20", "21"] { tab.type("Marbles", count) }
+    tab.click("Undo")
+  }
+
+  (behind, ahead) = (tabs[0], tabs[1])
+  for count in missed.split(' ') { ahead.type("Marbles", count) }
+  behind.store(:local, "marble-run", stored_text(ahead), is_heard: false)
+  if own == "a change" { behind.type("Marbles", "12") } else { behind.click(own) }
+  expect behind.is_visible("Another tab had changed this machine, so your last change wasn't made.")
+  expect behind.value("Marbles") == ahead.value("Marbles") and behind.is_disabled("Redo")
+  expect stored_text(behind) == stored_text(ahead)
+  behind.click("Undo")
+  expect behind.value("Marbles") == if missed == "30" { "20" } else { "30" }
+}
+
+test "Undo and Redo work while the storage is full, and their steps are saved once there's room" {
+  tab = open_tab("/#workshop")
+  tab.type("Marbles", "20")
+  tab.set_storage_full(true)
+  tab.type("Marbles", "21")
+  tab.visit("/#plait")
+  tab.back()
+  for (button, count) in [("Undo", "20"), ("Undo", "36"), ("Redo", "20")] {
+    tab.click(button)
+    expect tab.value("Marbles") == count
+  }
+
+  tab.set_storage_full(false)
+  tab.click("Redo")
+  tab.reload()
+  expect tab.value("Marbles") == "21"
+  tab.click("Undo")
+  expect tab.value("Marbles") == "20"
+}
+
+test "just opening a bench or a link stores nothing" {
+  tab = open_tab("/#workshop")
+  for id in ["plait", "loom", code.encode(catalog.first.start)] {
+    tab.visit("/#{id}")
+    expect tab.is_disabled("Undo") and tab.is_disabled("Redo") and stored_text(tab) == ""
+  }
 }
