@@ -64,19 +64,26 @@ pub fn Savings.work_on(self, bench: Bench) -> Work {
 // Makes a change, an Undo or a Redo. `seen` is what the builder's tab takes the bench to hold.
 pub fn Savings.make(edit self, bench: Bench, seen: Work, move: Move) -> Outcome {
   // Nothing is saved over work that the builder hasn't seen, on this bench or on any other.
-  claim if (old self).work_on(bench) != seen { identical(self, old self) }
+  claim (result is :missed_a_change) == ((old self).work_on(bench) != seen)
+  claim result is :made or identical(self, old self)
   claim every other: Text {
-    other == bench.id or @designs.get(other) == (old @designs).get(other)
+    other == bench.id
+      or (@designs.get(other) == (old @designs).get(other)
+        and @histories.get(other) == (old @histories).get(other))
   }
 
-  claim if (old self).work_on(bench) == seen
+  // Any other move that the bench allows is made, and reads back as it was made.
+  claim (result is :made)
+    == ((old self).work_on(bench) == seen
       and seen.after(bench, move) is some(next)
-      and bench.objection_to(next.design) is none {
-    if next.design == bench.start {
-      not @designs.has(bench.id)
-    } else {
-      @designs.get(bench.id) == code.encode(next.design)
-    }
+      and bench.objection_to(next.design) is none)
+  claim if result is :made and seen.after(bench, move) is some(next) {
+    (if @work_on(bench) returns found { found == next })
+      and if next.design == bench.start {
+        not @designs.has(bench.id)
+      } else {
+        @designs.get(bench.id) == code.encode(next.design)
+      }
   }
 
   if @work_on(bench) != seen { return :missed_a_change }

@@ -44,3 +44,31 @@ pub fn Work.after(self, bench: Bench, move: Move) -> Work? {
 
   next
 }
+
+// No change loses a machine. Undo brings it back, with the 99 steps before it.
+pub proof fn change_can_be_undone(work: Work, bench: Bench, wanted: Design) {
+  require bench.objection_to(work.design) is none
+
+  spec steps = work.history.earlier
+  claim work.after(bench, :change(wanted)) is some(changed)
+    and changed.design == wanted
+    and changed.after(bench, :redo) is none
+    and changed.after(bench, :undo) is some(undone)
+    and undone.design == work.design
+    and undone.history.earlier == steps[max(steps.size - 99, 0)..]
+}
+
+pub proof fn undo_and_redo_cancel(work: Work, bench: Bench) {
+  require bench.objection_to(work.design) is none
+  claim if work.after(bench, :undo) is some(undone) {
+    undone.after(bench, :redo) is some(back)
+      and back.design == work.design
+      and back.history.later == work.history.later
+  }
+
+  claim if work.after(bench, :redo) is some(redone) {
+    redone.after(bench, :undo) is some(back)
+      and back.design == work.design
+      and back.history.earlier == work.history.earlier
+  }
+}

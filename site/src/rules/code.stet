@@ -1,8 +1,8 @@
 // A design as one line of text, for a link or for saving: "3-36-" for the beat and the marbles, and
 // then a letter for each cell.
-import ./board { Board }
+import ./board { Board, alike_boards_are_equal }
 import ./design { Design }
-import ./grid { all_cells, cell_count }
+import ./grid { Cell, all_cells, cell_count }
 import ./machine { Beat, MarbleCount }
 import ./piece { Piece, all_pieces }
 
@@ -12,12 +12,41 @@ const letters = "xabcdefghijklmnopqr"
 const empty = '_'
 
 pub fn encode(design: Design) -> Text {
-  var code = "{design.beat}-{design.marble_count}-"
-  for cell in all_cells { code.push(letter_for(design.board.at(cell))) }
-  code
+  claim decode(result) == design
+
+  "{design.beat}-{design.marble_count}-{encode_board(design.board)}"
+}
+
+spec fn stands_for(letter: u8, content: Piece?) -> Bool {
+  if letter == empty { return content is none }
+  letters.bytes.find(letter) is some(place) and content == all_pieces[place]
+}
+
+spec fn spells(cells: [u8], board: Board) -> Bool {
+  cells.size == cell_count and every cell: Cell { stands_for(cells[cell.index()], board.at(cell)) }
+}
+
+fn encode_board(board: Board) -> Text {
+  claim spells(result, board) and not result.has('-')
+
+  var cells = ""
+  for index, cell in all_cells {
+    invariant cells.size == index and not cells.has('-')
+    invariant every done: Cell {
+      if done.index() < index { stands_for(cells[done.index()], board.at(done)) }
+    }
+
+    prove cell.index() == index
+
+    cells.push(letter_for(board.at(cell)))
+  }
+
+  cells
 }
 
 fn letter_for(content: Piece?) -> u8 {
+  claim stands_for(result, content) and result != '-'
+
   piece = content else return empty
   letters[all_pieces.find(piece) else panic("every piece is listed")]
 }
@@ -33,12 +62,31 @@ pub fn decode(code: Str) -> Design? {
 }
 
 fn decode_board(cells: Str) -> Board? {
+  claim every wanted: Board {
+    if spells(cells, wanted) { result == wanted }
+  }
+
   if cells.size != cell_count { return none }
   var board = Board()
   for index, cell in all_cells {
+    invariant every other: Cell {
+      if other.index() < index {
+        stands_for(cells[other.index()], board.at(other))
+      } else {
+        board.at(other) is none
+      }
+    }
+
+    prove cell.index() == index
     if cells[index] != empty {
       board.put(cell, all_pieces[try letters.bytes.find(cells[index])])
     }
+  }
+
+  prove every wanted: Board {
+    if spells(cells, wanted) { board == wanted }
+  } by {
+    alike_boards_are_equal(board, wanted)
   }
 
   board
