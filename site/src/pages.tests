@@ -1,5 +1,5 @@
 // Helpers for the page tests.
-import test_tabs { BrowserTab, becomes_true, css, open_tab, TestColor }
+import test_tabs { BoundingBox, BrowserTab, becomes_true, css, open_tab, TestColor }
 
 import ./picture/layout
 import ./rules/code
@@ -76,4 +76,13 @@ pub fn tap_with(tab: BrowserTab, tool: Str, name: Str) {
 pub fn readout(tab: BrowserTab, name: Str) -> Text {
   point_at_cell(tab, name)
   tab.texts(css(".readout")).join("")
+}
+
+// A browser lays boxes out in 64ths of a pixel, so this allows for a few of those.
+pub fn is_inside(box: BoundingBox, outer: BoundingBox) -> Bool {
+  slack = 0.05
+  box.x >= outer.x - slack
+    and box.y >= outer.y - slack
+    and box.x + box.width <= outer.x + outer.width + slack
+    and box.y + box.height <= outer.y + outer.height + slack
 }
