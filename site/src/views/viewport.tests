@@ -1,7 +1,8 @@
-import test_tabs { BoundingBox, BrowserTab, css, open_tab, wait }
+import random
+import test_tabs { BoundingBox, BrowserTab, css, open_blank_tab, open_tab, wait }
 
 import ../benches/catalog
-import ../pages { design_on, is_inside, on_canvas, pegboard }
+import ../pages { design_on, is_inside, on_canvas, pegboard, point_at_cell, press_through }
 import ../rules/samples
 
 with test_tabs
@@ -16,16 +17,31 @@ fn zoom_in(tab: BrowserTab) {
 
 fn cursor(tab: BrowserTab) -> Text { tab.texts(css(".readout")).join("").cut(':').0 }
 
-// Whether all of a cell is in the board's frame and on the screen, and clear of the zoom's buttons.
-fn can_see(tab: BrowserTab, name: Str, screen: BoundingBox = desktop) -> Bool {
-  canvas = tab.bounding_box(pegboard)
-  (x, y) = on_canvas(tab, name, -30.0, -30.0)
-  side = canvas.width * 60.0 / 1080.0
-  box = BoundingBox { x: canvas.x + x, y: canvas.y + y, width: side, height: side }
-  is_inside(box, tab.bounding_box(css(".zoomable-frame")))
-    and is_inside(box, screen)
-    and not tab.bounding_boxes(css(".zoomable-buttons")).any(buttons => buttons.overlaps(box))
+data Layout { canvas: BoundingBox, frame: BoundingBox, buttons: List<BoundingBox> }
+
+fn Layout.of(tab: BrowserTab) -> Layout {
+  buttons = css(".zoomable-buttons")
+  Layout {
+    canvas: tab.bounding_box(pegboard),
+    frame: tab.bounding_box(css(".zoomable-frame")),
+    buttons: if tab.is_visible(buttons) { tab.bounding_boxes(buttons) } else { [] },
+  }
 }
+
+// Whether all of a cell is in the board's frame and on the screen, and clear of the zoom's buttons.
+fn Layout.shows(self, name: Str, screen: BoundingBox) -> Bool {
+  (cell, scale) = (samples.cell(name), @canvas.width / 1080.0)
+  box = BoundingBox {
+    x: @canvas.x + (96.0 + 60.0 * F64(cell.column)) * scale,
+    y: @canvas.y + (24.0 + 60.0 * F64(cell.row)) * scale,
+    width: 60.0 * scale,
+    height: 60.0 * scale,
+  }
+
+  is_inside(box, @frame) and is_inside(box, screen) and not @buttons.any(it => it.overlaps(box))
+}
+
+fn can_see(tab: BrowserTab, name: Str) -> Bool { Layout.of(tab).shows(name, desktop) }
 
 test "on a zoomed board, the keys erase only what can be seen" {
   tab = open_tab("/#workshop")
@@ -61,4 +77,90 @@ test "an arrow ends a crash's replay, which would hide the cursor" {
   expect tab.is_visible("Slow replay")
   tab.press("right")
   expect cursor(tab) == "A1" and not tab.is_visible("Slow replay") and tab.is_visible("Crash!")
+}
+
+test "after any key the cursor's cell can be seen, and the picture has moved only if it had to" {
+  set_time_limit(4m)
+
+  // The second window is shorter than the board, so there the page has to scroll too.
+  (width, height) = each((1280, 800), (1000, 300), (390, 800))
+  screen = BoundingBox { x: 0.0, y: 0.0, width: F64(width), height: F64(height) }
+  var rng = random.new(1), moves = 0
+  tab = open_tab("/#workshop")
+  tab.resize(width, height)
+
+  // The mouse hovers over the board all the while.
+  point_at_cell(tab, "H1")
+  for heading in [["down", "right"], ["up", "left"], ["right", "down"]] {
+    for _ in 0..45 {
+      arrow = if rng.below(5) == 0 {
+        ["left", "right", "up", "down"][rng.below(4)]
+      } else {
+        heading[rng.below(2)]
+      }
+
+      key = ["{arrow}", "{arrow}", "{arrow}", "shift+{arrow}", "enter"][rng.below(5)]
+      before = Layout.of(tab)
+      tab.press(key)
+      (after, name) = (Layout.of(tab), cursor(tab))
+      expect not name.is_empty() and after.shows(name, screen)
+      expect after.canvas.width.round() == before.canvas.width.round()
+      if before.shows(name, screen) { expect after.canvas == before.canvas } else { moves += 1 }
+    }
+
+    zoom_in(tab)
+  }
+
+  expect moves >= 10
+}
+
+test "the zoom's buttons never cover the cursor" {
+  tab = open_tab("/#workshop")
+  zoom_in(tab)
+  for (key, count) in [("down", 10), ("right", 15)] {
+    for _ in 0..count {
+      tab.press(key)
+      expect can_see(tab, cursor(tab))
+    }
+  }
+
+  expect cursor(tab) == "P10"
+}
+
+type Hold = building | looking | dropped_drag | finger
+
+test "the keys never move the picture under a pressed mouse or finger, or go out of sight" {
+  set_time_limit(2m)
+  hold = each(Hold.building, Hold.looking, Hold.dropped_drag, Hold.finger)
+  tab = open_blank_tab()
+  tab.add_touch_screen()
+  tab.visit("/#workshop")
+  if hold is :looking | :finger { tab.click("Look") }
+  zoom_in(tab)
+  (x, y) = on_canvas(tab, "F4", 0.0, 0.0)
+  if hold is :finger { tab.finger_down(pegboard, x, y) } else { press_through(tab, ["F4"]) }
+  tab.focus(pegboard)
+  if hold is :dropped_drag { tab.press("escape") }
+  pressed = tab.bounding_box(pegboard)
+  for key in ["up", "up", "shift+up", "left", "left", "shift+left", "enter"] {
+    tab.press(key)
+    expect tab.bounding_box(pegboard) == pressed and can_see(tab, cursor(tab))
+  }
+
+  if hold is :finger { tab.finger_up() } else { tab.pointer_up() }
+  for _ in 0..5 { tab.press_in(pegboard, "left") }
+  expect cursor(tab).starts_with("A") and can_see(tab, cursor(tab))
+}
+
+test "the picture doesn't follow a hovering mouse, until a key uses its cell" {
+  tab = open_tab("/#workshop")
+  zoom_in(tab)
+  zoomed = tab.bounding_box(pegboard)
+  (x, y) = on_canvas(tab, "H3", 0.0, 20.0)
+  tab.point_at(pegboard, x, y)
+  tab.key_down("shift")
+  tab.key_up("shift")
+  expect cursor(tab) == "H3" and not can_see(tab, "H3") and tab.bounding_box(pegboard) == zoomed
+  tab.press("enter")
+  expect cursor(tab) == "H3" and can_see(tab, "H3")
 }
