@@ -117,6 +117,9 @@ a.next:hover { border-color: var(--good) }
 .pegboard :is(.zoomable-fit, .zoomable-picture) { width: 100% }
 .pegboard .zoomable-frame { border-radius: 8px }
 
+/* A glide would lag behind a held arrow, and go on under the next press. */
+.pegboard .follows-keys .zoomable-picture { transition: none }
+
 .replay-tag {
   position: absolute;
   inset: 1.1rem auto auto 50%;

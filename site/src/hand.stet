@@ -24,6 +24,7 @@ var holder = Device.keyboard
 live valid_gesture = if @gesture?.before == workbench.design.board { @gesture } else { none }
 
 pub live is_pressing = @valid_gesture is not none
+pub live is_dragging_by_keys = @is_pressing and @holder is :keyboard
 
 // The board with any gesture's work so far.
 pub live board: Board = @valid_gesture?.draft else workbench.design.board
@@ -82,12 +83,19 @@ pub fn leave(device: Device) {
 
 pub fn cancel() { @gesture = none }
 
+// The cell that a key would take the cursor to, unless that's off the board.
+pub fn cell_toward(across: Int, down: Int) -> Cell? {
+  from = @cursor else return first_cell
+  cell_at(from.column + across, from.row + down)
+}
+
 // Moves the cursor from the keyboard. A run of moves with `is_dragging` makes one gesture.
-pub fn nudge(across: Int, down: Int, is_dragging: Bool) {
-  from = @cursor else return move_to(:keyboard, center_of(first_cell))
-  to = cell_at(from.column + across, from.row + down) else return
-  if is_dragging { press(:keyboard, center_of(from)) }
+pub fn nudge(to: Cell, is_dragging: Bool) {
+  if is_dragging and @cursor is some(from) { press(:keyboard, center_of(from)) }
   move_to(:keyboard, center_of(to))
+
+  // The replay would hide the cursor.
+  if player.is_replaying and not @is_pressing { player.end_replay() }
 }
 
 pub fn tap_cursor() {

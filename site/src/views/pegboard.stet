@@ -1,6 +1,5 @@
 // The canvas.
 import browser
-import extra/zoomable { Zoom, Zoomable }
 
 import ../hand
 import ../picture/layout
@@ -12,11 +11,9 @@ import ../replay
 import ../rules/track { faults }
 import ../workbench
 import ./verdict { WaxSeal }
+import ./viewport { Viewport }
 
 live faults_on_board = faults(hand.board)
-
-// A crash may come in the middle of a drag, and then the cells have to stay under the pointer.
-live follows_film = player.is_filming and not hand.is_pressing
 
 fn scene_to_show() -> Scene {
   var scene = Scene {
@@ -24,7 +21,7 @@ fn scene_to_show() -> Scene {
     marble_count: workbench.design.marble_count,
     gaps: player.gaps,
     faults: @faults_on_board,
-    cursor: if player.is_replaying and @follows_film { none } else { hand.cursor },
+    cursor: if player.is_replaying and viewport.follows_film { none } else { hand.cursor },
   }
 
   shown = player.stage.playback else return scene
@@ -33,7 +30,7 @@ fn scene_to_show() -> Scene {
     shot = replay.shot_at(player.seconds_since_crash, crash)
     scene.snapshot = shown.snapshot_before(shot.ticks_back)
     scene.wreck = shot.wreck
-    if @follows_film and not player.wants_less_motion { scene.camera = shot.camera }
+    if viewport.follows_film and not player.wants_less_motion { scene.camera = shot.camera }
   } else {
     scene.snapshot = shown.snapshot()
     scene.flashes = shown.flashes()
@@ -62,17 +59,38 @@ fn keep_from_zoom(event: PointerEvent) {
 
 fn press(event: PointerEvent) {
   keep_from_zoom(event)
-  if event.button == 0 { hand.press(:pointer(event.id), point_of(event)) }
+  if event.button != 0 { return }
+  viewport.hold(event.id)
+  hand.press(:pointer(event.id), point_of(event))
+}
+
+fn nudge(across: Int, down: Int, is_dragging: Bool) {
+  if hand.cell_toward(across, down) is some(to) and viewport.can_show(to) {
+    hand.nudge(to, is_dragging)
+  }
+
+  viewport.show_cursor()
+}
+
+fn tap_cursor() {
+  if hand.cell_toward(0, 0) is some(cell) and viewport.can_show(cell) { hand.tap_cursor() }
+  viewport.show_cursor()
+}
+
+fn release_shift() {
+  if not hand.is_dragging_by_keys { return }
+  hand.release(:keyboard)
+  viewport.show_cursor()
 }
 
 fn press_key(event: KeyEvent) {
   if event.ctrl or event.alt or event.meta { return }
   match event.key {
-    "ArrowLeft" => hand.nudge(-1, 0, event.shift)
-    "ArrowRight" => hand.nudge(1, 0, event.shift)
-    "ArrowUp" => hand.nudge(0, -1, event.shift)
-    "ArrowDown" => hand.nudge(0, 1, event.shift)
-    "Enter" => hand.tap_cursor()
+    "ArrowLeft" => nudge(-1, 0, event.shift)
+    "ArrowRight" => nudge(1, 0, event.shift)
+    "ArrowUp" => nudge(0, -1, event.shift)
+    "ArrowDown" => nudge(0, 1, event.shift)
+    "Enter" => tap_cursor()
     " " => if not event.repeat { player.play_or_pause() }
 
     // The page's own shortcut doesn't hear Escape while Shift is down.
@@ -98,28 +116,14 @@ view Canvas() {
     on.pointerleave={if not event.touch { hand.leave(:pointer(event.id)) }}
     on.dblclick={keep_from_zoom(event)}
     on.keydown={press_key(event)}
-    on.keyup={if event.key == "Shift" { hand.release(:keyboard) }}
+    on.keyup={if event.key == "Shift" { release_shift() }}
     on.blur={hand.cancel()}
   ></canvas>
 }
 
 pub view Pegboard() {
-  var zoom = Zoom.new()
-
-  task show_whole_bench {
-    restart on workbench.bench.id
-
-    @zoom = Zoom.new()
-  }
-
-  task show_whole_crash {
-    run while @follows_film
-
-    @zoom = Zoom.new()
-  }
-
   <div class="pegboard">
-    <Zoomable label="Zoom" zoom={edit @zoom} most={3.0}><Canvas/></Zoomable>
+    <Viewport><Canvas/></Viewport>
     if player.is_replaying { <p class="replay-tag">"Slow replay"</p> }
     if player.seal is not none { <div class="stamp"><WaxSeal/></div> }
   </div>

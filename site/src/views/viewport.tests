@@ -90,6 +90,7 @@ test "after any key the cursor's cell can be seen, and the picture has moved onl
   tab.resize(width, height)
 
   // The mouse hovers over the board all the while.
+  tab.focus(pegboard)
   point_at_cell(tab, "H1")
   for heading in [["down", "right"], ["up", "left"], ["right", "down"]] {
     for _ in 0..45 {
@@ -163,4 +164,38 @@ test "the picture doesn't follow a hovering mouse, until a key uses its cell" {
   expect cursor(tab) == "H3" and not can_see(tab, "H3") and tab.bounding_box(pegboard) == zoomed
   tab.press("enter")
   expect cursor(tab) == "H3" and can_see(tab, "H3")
+}
+
+test "a resting mouse doesn't take the cursor as the keys scroll the board under it" {
+  set_time_limit(2m)
+  tab = open_tab("/#workshop")
+  tab.resize(1000, 300)
+  tab.focus(pegboard)
+
+  // The board slides out from under a mouse that's near its top edge.
+  tab.scroll_by(css("html"), 0.0, -1000.0)
+  tab.scroll_by(css("html"), 0.0, 55.0)
+  point_at_cell(tab, "H1")
+  for (key, rows) in [("down", [2, 3, 4, 5, 6, 7, 8, 9, 10]), ("up", [9, 8, 7, 6, 5, 4, 3, 2, 1])] {
+    for row in rows {
+      tab.press(key)
+      wait(200ms)
+      expect cursor(tab) == "H{row}"
+    }
+  }
+}
+
+test "a crash doesn't move the picture under a press with the Look tool, until it's let go" {
+  tab = open_tab("/#one-tick-apart")
+  tab.set_frame_rate(10)
+  tab.click("Look")
+  whole = tab.bounding_box(pegboard)
+  zoom_in(tab)
+  press_through(tab, ["F4"])
+  pressed = tab.bounding_box(pegboard)
+  tab.press("s")
+  wait(1s)
+  expect tab.is_visible("Crash!") and tab.bounding_box(pegboard) == pressed
+  tab.pointer_up()
+  expect tab.bounding_box(pegboard) == whole
 }

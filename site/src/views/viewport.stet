@@ -1,0 +1,130 @@
+// The part of the board that's in view: its zoom, and how far the page is scrolled.
+import browser
+import page { Rect }
+import extra/zoomable { Zoom, Zoomable }
+import extra/zoomable/zoom { Extent, drawn_at, point_at }
+
+import ../hand
+import ../picture/layout { cell_size, center_of, half_cell }
+import ../player
+import ../rules/grid { Cell }
+import ../workbench
+
+// A cell that's brought into view is left this many pixels from the edge.
+const margin = 4.0
+
+var current = Zoom.new()
+
+// Where the keys last took the picture.
+var last_panned: Zoom? = none
+
+// The pointers that are down on the board, whether or not they're building.
+var pointers_down = Set<Int>()
+
+// A crash may come in the middle of a press, and then the cells have to stay under the pointer.
+pub live follows_film = player.is_filming and not hand.is_pressing and @pointers_down.is_empty()
+
+// The picture can't move under a press, so then only a cell that's already in view can be shown.
+pub fn can_show(cell: Cell) -> Bool {
+  @pointers_down.is_empty() or (pan_for(cell) == (0.0, 0.0) and scroll_for(cell) == (0.0, 0.0))
+}
+
+pub action show_cursor() {
+  restart if running
+
+  // What the key did may have changed the text above the board, and so moved it.
+  await next_draw()
+  cell = hand.cursor else return
+  if not @pointers_down.is_empty() { return }
+  pan(pan_for(cell))
+  (right, down) = scroll_for(cell)
+  window.scroll_by(left: -right, top: -down, behavior: :instant)
+}
+
+fn frame() -> Rect {
+  page.rect(".zoomable-frame") else panic("the board is always drawn")
+}
+
+// Where a cell is in the window. The picture fills its frame at a scale of 1.
+fn place_of(cell: Cell) -> Rect {
+  Rect { x, y, width, height } = frame()
+  left = (center_of(cell).x - half_cell) / layout.width
+  top = (center_of(cell).y - half_cell) / layout.height
+  side = cell_size / layout.width * width * @current.scale
+  Rect {
+    x: x + drawn_at(left, @current.x, @current.scale, Extent(width, width)),
+    y: y + drawn_at(top, @current.y, @current.scale, Extent(height, height)),
+    width: side,
+    height: side,
+  }
+}
+
+// How far right and down the picture has to go for a cell to be in its frame, and not under the
+// zoom's buttons.
+fn pan_for(cell: Cell) -> (F64, F64) {
+  place = place_of(cell)
+  (right, down) = way_into(frame(), place)
+  panned = Rect { ..place, x: place.x + right, y: place.y + down }
+  if page.rect(".zoomable-buttons") is some(buttons) and buttons.overlaps(panned) {
+    return (right, buttons.y - margin - place.height - place.y)
+  }
+
+  (right, down)
+}
+
+// How far right and down the page has to go for a cell to be in the window.
+fn scroll_for(cell: Cell) -> (F64, F64) {
+  (width, height) = Window.size()
+  way_into(Rect { x: 0.0, y: 0.0, width: F64(width), height: F64(height) }, place_of(cell))
+}
+
+fn way_into(outer: Rect, inner: Rect) -> (F64, F64) {
+  (
+    way_within(inner.x - outer.x, outer.width - inner.width),
+    way_within(inner.y - outer.y, outer.height - inner.height),
+  )
+}
+
+// What to add to `offset` to put it between 0 and `room`.
+fn way_within(offset: F64, room: F64) -> F64 {
+  if offset < 0.0 { margin - offset } else if offset > room { room - margin - offset } else { 0.0 }
+}
+
+fn pan(way: (F64, F64)) {
+  if way == (0.0, 0.0) { return }
+  Rect { width, height, .. } = frame()
+  @current = Zoom.new(
+    scale: @current.scale,
+    x: point_at(width / 2.0 - way.0, @current.x, @current.scale, Extent(width, width)),
+    y: point_at(height / 2.0 - way.1, @current.y, @current.scale, Extent(height, height)),
+  )
+  @last_panned = @current
+}
+
+// The canvas reports each press, since it keeps some of them from bubbling.
+pub fn hold(pointer: Int) { @pointers_down.add(pointer) }
+
+fn let_go(pointer: Int) { _ = @pointers_down.swap_remove(pointer) }
+
+pub view Viewport(children: view()) {
+  task show_whole_bench {
+    restart on workbench.bench.id
+
+    @current = Zoom.new()
+  }
+
+  task show_whole_crash {
+    run while @follows_film
+
+    @current = Zoom.new()
+  }
+
+  // The zoom takes a pointer over as it pans, so the canvas may not hear it lift.
+  <div
+    class.follows-keys={@last_panned == @current}
+    on.pointerup={let_go(event.id)}
+    on.pointerleave={let_go(event.id)}
+  >
+    <Zoomable label="Zoom" zoom={edit @current} most={3.0}>children()</Zoomable>
+  </div>
+}
