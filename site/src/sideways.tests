@@ -1,7 +1,11 @@
 // The page on a phone that's held sideways.
 import test_tabs { BoundingBox, BrowserTab, becomes_true, css, open_blank_tab }
 
-import ./pages { is_inside, pegboard }
+import ./benches/catalog
+import ./benches/challenges
+import ./benches/showpieces
+import ./pages { is_inside, pegboard, tap_with }
+import ./rules/code
 
 with test_tabs
 
@@ -33,4 +37,20 @@ test "a crash can be seen without scrolling, with the tools, Undo and Run again"
   expect becomes_true(10s, () => tab.is_visible("Crash!"))
   expect tab.count(css(".tool")) == 4 and tab.is_visible("Run again")
   check_first_screen(tab, 800, 400)
+}
+
+test "every bench fits its first screen as it opens, at its verdict and after a change" {
+  set_time_limit(4m)
+  (width, height) = each((800, 400), (667, 375))
+  tab = open_sideways(width, height)
+  ids = (showpieces.all + challenges.all + [catalog.workshop]).map(bench => bench.id)
+  for id in ids + [code.encode(catalog.first.start)] {
+    tab.visit("/#{id}")
+    check_first_screen(tab, width, height)
+    tab.press("s")
+    expect becomes_true(30s, () => not tab.is_visible("Skipping ahead…"))
+    check_first_screen(tab, width, height)
+    tap_with(tab, "Zigzag", "A1")
+    check_first_screen(tab, width, height)
+  }
 }
