@@ -338,3 +338,36 @@ dialog.help {
   .notes { flex-direction: column; margin-top: 0 }
   .readout { min-height: 1.5em }
 }
+
+/* A phone on its side has no room below the board, so the tools and the run go beside it. */
+@media (width < 60rem) and (height < 30rem) and (orientation: landscape) {
+  .page { --board-width: min(100vw - 16rem, (100svh - 3.5rem) * 1080 / 730); max-width: none }
+  .page > header { gap: 0 0.5rem; padding-block: 0.25rem }
+  h1 { font-size: 1rem }
+  h1 svg { width: 1.25rem; height: 1.25rem }
+  nav { order: 0; width: auto }
+
+  .page > main {
+    grid-template:
+      "board tools" auto
+      "board controls" auto
+      "board verdict" 1fr
+      "notes verdict" auto
+      "brief verdict" auto / var(--board-width) minmax(0, 1fr);
+    gap: 0.4rem 0.5rem;
+  }
+
+  .pegboard { grid-area: board }
+  .toolbox { grid-area: tools; gap: 0.25rem }
+  .controls { grid-area: controls; gap: 0.25rem }
+  .verdict { grid-area: verdict; align-items: start; min-height: 0; padding: 0.4rem 0.6rem }
+  .notes { grid-area: notes }
+  .brief { grid-area: brief }
+
+  .pegboard .zoomable-buttons { inset: -4px auto auto calc(100% + 4px + 0.5rem) }
+  .tools { display: grid; grid-template-columns: repeat(4, minmax(0, 1fr)) }
+  .tool { max-width: none; height: 2.75rem; font-size: 0.7rem }
+  .tool svg { width: 1.1rem; height: 1.1rem }
+  .verdict h3 { font-size: 1.05rem }
+  .verdict .wax-seal { font-size: 0.55rem }
+}
