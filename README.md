@@ -22,8 +22,8 @@ The page opens on one of three showpieces. There are also eight challenges, and 
 - **Time it** by tapping zigzags, spirals and bowls onto the track.
 - **Run it,** or skip to the verdict. The diamond on each crossing shows the fewest ticks that have
   come between marbles on its two paths. A gold 1 is a near miss.
-- **Share** copies a link that holds the whole machine. Your designs and best scores stay in your
-  browser.
+- **Share** copies a link that holds the whole machine. Your designs, their steps of Undo and your
+  best scores stay in your browser.
 
 "How it works" lists the keys, which are enough to build and run a machine.
 
@@ -62,9 +62,26 @@ These were decided here.
 - A crash stays on the board until Stop, Run again or a change. One tick goes no further.
 - Any change to a machine ends its run, and so do Undo and Redo. A drag isn't a change until it's
   let go. It follows only the mouse, finger or keys that began it, and Escape drops it.
-- Tabs on one bench show the same design. A tab that has missed another's change takes it, in place
-  of its own next one, and says so. If two tabs save within a few milliseconds, one of the changes
-  may be lost, since the browser's storage has no lock.
+- Each bench, a shared machine's too, keeps its own last 100 steps of Undo and Redo. They outlast a
+  change of bench, a reload and closing the tab. Start over is one step, and doesn't ask first. A new
+  change empties Redo, and just opening a bench or a link stores no step.
+- Undo gives back exactly the machine that the bench had before its latest change, and Redo the one
+  after. Neither changes another bench, or lowers a best thrill.
+- Undo and Redo stop at a saved step that's damaged, or that the bench wouldn't allow. Worse damage
+  can cost the other steps too, but never a saved design or a best thrill.
+- Building, Undo and Redo go on while the storage is full, in that tab alone, and are saved with the
+  next change once there's room. It holds about 300 benches of 100 steps each.
+- Tabs on one bench share its design and its steps, so Undo takes back its latest change, whichever
+  tab made it. A tab that has missed another's change takes it, in place of its own next one, even
+  an Undo or a Redo, and says so. If two tabs save within a few milliseconds, one of the changes may
+  be lost, since the browser's storage has no lock.
+- After a key moves the cursor or uses the tool, the cursor's whole cell is in view. If it has to,
+  the picture pans at the same scale, clear of the zoom's buttons, the page scrolls, or a crash's
+  replay ends.
+- The picture doesn't follow a hovering mouse, and neither the cursor's keys nor a crash move it
+  under a pressed mouse or finger. Meanwhile, a key that would go or build out of sight does nothing.
+- On a phone that's held sideways, the tools and the run go beside the board. That's any window
+  that's wider than it's tall, and under both 960 pixels wide and 480 tall.
 - A bench's best thrill is the highest that a seal has earned there, whichever design earned it.
   One that's edited by hand in the browser's storage is believed.
 - Changed shared machines aren't listed. Each says that the link that it came in leads back to the
@@ -98,14 +115,19 @@ These hold for every closed track, beat and number of marbles.
 - A run counts every near miss once, and a seal counts just those in its loop. A near miss, the
   points and the thrill are as the rules define them.
 
-**The page** (stage, savings, rules/bench and picture/)
+**The page** (stage, savings, work, rules/bench, rules/code and picture/)
 
 - **The run that the page holds is always that of the design on the board,** and any change ends it.
   No design but a bench's own gets onto its board without passing the bench's limits.
 - A design that passes a bolted bench's limits has its route, its beat and its number of marbles,
   and no more slow pieces than it allows.
-- Saving a design replaces only the one that it was made from, and changes no other bench's design
+- **Undo after a change gives back exactly the machine from before it,** with up to 99 steps before
+  that. Redo takes back an Undo, and Undo a Redo. A new change leaves nothing to redo. These take
+  it that a bench allows its own first design, which is tested.
+- A change, an Undo or a Redo is saved just when there's one to make, the bench allows it, and the
+  tab has seen the bench's latest design and steps. It changes no other bench's design or steps,
   and no best thrill.
+- A design's code, in a link or in a saved step, reads back as that design.
 - Saving a thrill keeps the better of the bench's best and the seal that its design has just earned.
   It does nothing without a seal, changes no design and no other bench's best, and lowers none.
 - Each marble is given a position, one marble is drawn at each position, and their hues are at
@@ -125,8 +147,13 @@ These hold for every closed track, beat and number of marbles.
 ## What's only tested
 
 - That a closed track is never refused, and that each fault is explained.
-- The tools, Undo's history, the crossings' gaps, links, reading a saved design back, that a bolted
-  bench takes the slow pieces that it should, and that each challenge can be met.
+- The tools, the crossings' gaps, opening a link, that a bolted bench takes the slow pieces that it
+  should, and that each challenge can be met.
+- Reading the savings back from the browser, whether they're whole, damaged or from an older page.
+  Undo and Redo are compared with a plain model, as two tabs reload, close and change bench.
+- That the cursor's cell is in view after each key, and that the picture holds still under a press.
+- That every bench's first screen shows the whole board, at least 260 pixels tall, with the tools,
+  Undo, Run and the verdict's heading, at 800 by 400 and at 667 by 375.
 - That a crash or a seal outlasts the other keys and buttons, and that a drag isn't disturbed by
   another device or by a crash.
 - The page's controls and figures. After each step of a long visit, the verdict, the wax seals and
@@ -146,14 +173,14 @@ No test listens to the sounds, or watches the seal's animation.
 | building/ | What each tool and gesture does to a board |
 | benches/ | The showpieces and challenges, as sketches in text |
 | picture/ | Turns a `Scene` into a drawing on the canvas |
-| stage, savings | A design together with its run, and what's saved, with their proofs |
+| stage, work, savings | A design with its run, a design with its steps, and what's saved, with their proofs |
 | player, workbench, hand, shelf | The page's state: the stage and its pace, Undo, the tool in use, and storage |
 | playback, replay, chimes, commands | A run between ticks, the film of a crash, the sounds and the keys |
-| views/ | The markup |
+| views/ | The markup, and the part of the board that's in view |
 
-It uses Stet's look, icons, menus, dialog, toasts, tooltips, shortcuts, extra/undo and
-extra/zoomable. It leaves out widgets/tabs, since a dozen benches need menus and each has its own
-address, and extra/data_table, since it has no table.
+It uses Stet's look, icons, menus, dialog, toasts, tooltips, shortcuts and extra/zoomable. It leaves
+out widgets/tabs, since a dozen benches need menus and each has its own address, extra/data_table,
+since it has no table, and extra/undo, whose history can't be saved.
 
 ## Comparisons in JavaScript
 

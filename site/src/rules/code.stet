@@ -22,6 +22,7 @@ spec fn stands_for(letter: u8, content: Piece?) -> Bool {
   letters.bytes.find(letter) is some(place) and content == all_pieces[place]
 }
 
+// Whether each cell's letter stands for what the board has there.
 spec fn spells(cells: [u8], board: Board) -> Bool {
   cells.size == cell_count and every cell: Cell { stands_for(cells[cell.index()], board.at(cell)) }
 }
