@@ -59,7 +59,31 @@ These were decided here.
 - A near miss is a marble entering a crossing one tick after another went across its path. It's
   worth 10 points, unless there's a crash on that tick. A sealed machine's *thrill* is its points
   per 100 ticks of its loop, rounded down.
-- A crash stays on the board until Stop, Run again or a change. One tick goes no further.
+- A crash stays until Stop, Run again or a change. One tick goes no further.
+- A crash is traced for the two marbles that its replay rings, on their present trips. The *leader*
+  entered A1 first, and the *follower* later. The verdict gives the tick when each did, the ticks
+  that each then took to enter the crash's piece, and the rocker where their ways first parted.
+- Both ways stay on the board until the run ends, and pointing at a piece on one gives the ticks
+  when those marbles entered it. A drag that alters the board hides them, as it does the marbles.
+- A *join* is any piece but a crossing that marbles can enter from two or three sides. A track that
+  no marble can reach doesn't count as a side.
+- At a crossing or a join, a side's *lead* is the fewest ticks so far from a marble's last tick there,
+  having come from that side, to the next entry from another side. It's 0 if that entry came before
+  the marble had left, and marbles that enter together give both their sides 0.
+- A crossing's diamond, or a join's square, shows the least lead and marks the sides that have it. A
+  join is never gold, and scores nothing.
+- Leads outlast their run, faded, wherever there's still a crossing or a join. After a change, an
+  Undo or a Redo, the readout says that they're from before it, until the next run.
+- One tick back and the slider pause the run, end any replay, and reach 1,000 ticks back from the
+  run's *furthest* tick, or to tick 0. Skipped ticks and a showpiece's head start count.
+- While looking back, the marbles, rockers, screw and figures are those of the tick shown. The
+  verdict, the ways and the leads are those of the furthest. The wreck shows only on its own tick,
+  and earlier in their trips the leader and the follower are marked.
+- Resume and One tick go forward from the tick shown, and the main button says Pause while the run
+  catches up. Coming to a crash or a seal again doesn't restart its film or its stamp.
+- Skip to the verdict and Replay the crash first return to the furthest tick. So while looking back,
+  a skip works even if there's a verdict already.
+- Looking back never changes a verdict, a score or what happens next, and stores no step of Undo.
 - Any change to a machine ends its run, and so do Undo and Redo. A drag isn't a change until it's
   let go. It follows only the mouse, finger or keys that began it, and Escape drops it.
 - Each bench, a shared machine's too, keeps its own last 100 steps of Undo and Redo. They outlast a
@@ -82,6 +106,7 @@ These were decided here.
   under a pressed mouse or finger. Meanwhile, a key that would go or build out of sight does nothing.
 - On a phone that's held sideways, the tools and the run go beside the board. That's any window
   that's wider than it's tall, and under both 960 pixels wide and 480 tall.
+- On a phone, upright or sideways, the slider and the whole board can be seen together.
 - A bench's best thrill is the highest that a seal has earned there, whichever design earned it.
   One that's edited by hand in the browser's storage is believed.
 - Changed shared machines aren't listed. Each says that the link that it came in leads back to the
