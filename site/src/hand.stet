@@ -7,6 +7,7 @@ import ./player
 import ./rules/board { Board }
 import ./rules/design { Design }
 import ./rules/grid { Cell, cell_at, first_cell }
+import ./rules/junction { junctions }
 import ./workbench
 
 // The mouse, and each finger, is a pointer of its own.
@@ -28,6 +29,8 @@ pub live is_dragging_by_keys = @is_pressing and @holder is :keyboard
 
 // The board with any gesture's work so far.
 pub live board: Board = @valid_gesture?.draft else workbench.design.board
+
+pub live junctions_on_board = junctions(@board)
 
 pub live tools = Tool.all.filter(tool => tool.keeps_the_route() or not workbench.bench.is_bolted())
 

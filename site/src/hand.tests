@@ -20,10 +20,11 @@ test "one drag splits the track, crosses it and joins it again" {
   skip_to_verdict(tab)
   expect verdict(tab)[1] == "Two marbles met in the crossing at H7, on tick 55."
   tap_with(tab, "Zigzag", "J4")
-  expect readout(tab, "H7") == "H7: Crossing, 1 tick, closest gap 0"
+  expect readout(tab, "H7")
+    == "H7: Crossing, 1 tick, above leads by 0, right by 0, from before the change"
   skip_to_verdict(tab)
   expect verdict(tab)[0] == "Endless · thrill 166"
-  expect readout(tab, "H7") == "H7: Crossing, 1 tick, closest gap 1"
+  expect readout(tab, "H7") == "H7: Crossing, 1 tick, above leads by 1, right by 5"
 }
 
 test "an open track can't be run, and the page says and shows where it's open" {

@@ -17,7 +17,7 @@ data NearMiss { cell: Cell, tick: Int }
 
 pub type Playback {
   pub readonly run: Run,
-  pub readonly stopwatch: Stopwatch = Stopwatch(),
+  pub readonly stopwatch: Stopwatch,
   recent_near_misses: List<NearMiss> = [],
 
   // The states just before the run's own, oldest first, in case there's a crash to replay.
@@ -27,7 +27,9 @@ pub type Playback {
   fraction: F64 = 0.0,
 }
 
-pub fn Playback.new(take machine: Machine) -> Playback { Playback { run: Run(machine) } }
+pub fn Playback.new(take machine: Machine) -> Playback {
+  Playback { stopwatch: Stopwatch(machine), run: Run(machine) }
+}
 
 pub fn Playback.has_crashed(self) -> Bool { @run.verdict is :crashed(_) }
 

@@ -5,7 +5,7 @@ import ./replay { film_end, replay_start }
 import ./rules/bench { Bench, Objection }
 import ./rules/design { Design }
 import ./rules/run { Verdict }
-import ./rules/stopwatch { Gap }
+import ./rules/stopwatch { Lead }
 import ./stage { Stage }
 
 pub table Speed | label: Str | ticks_per_second: F64 {
@@ -33,10 +33,13 @@ pub var wants_less_motion = Window.matches_media("(prefers-reduced-motion: reduc
 // How far the film of a crash has got.
 pub var seconds_since_crash = 0.0
 
-// A run's gaps stay up after it has stopped, since they're what a builder works from.
-var last_gaps: List<Gap> = []
+// A run's leads stay up after it has stopped, since they're what a builder works from.
+var last_leads: List<Lead> = []
 
-pub live gaps = @stage.playback.map(shown => shown.stopwatch.gaps()) else @last_gaps
+// Whether the machine has been changed since the run that measured its leads.
+pub var are_leads_stale = false
+
+pub live leads = @stage.playback.map(shown => shown.stopwatch.leads()) else @last_leads
 pub live verdict: Verdict? = @stage.playback?.run.verdict
 pub live seal = @stage.seal()
 pub live has_crashed = @verdict is some(:crashed(_))
@@ -51,24 +54,26 @@ pub fn open(bench: Bench, design: Design) {
   @stage = Stage(bench)
   _ = @stage.change(design)
   come_to_rest([])
+  @are_leads_stale = false
   if bench.is_showpiece { show_off() }
 }
 
 // Puts another design on the board, which ends the run, unless the bench objects to it.
 pub fn change(wanted: Design) -> Objection? {
-  measured = @gaps
+  measured = @leads
   if @stage.change(wanted) is some(objection) { return objection }
   come_to_rest(measured)
+  @are_leads_stale = true
   none
 }
 
 pub fn stop() {
-  come_to_rest(@gaps)
+  come_to_rest(@leads)
   @stage.stop()
 }
 
-fn come_to_rest(take gaps: List<Gap>) {
-  @last_gaps = gaps
+fn come_to_rest(take leads: List<Lead>) {
+  @last_leads = leads
   @seconds_since_crash = 0.0
   @pace = :paused
 }
@@ -84,6 +89,7 @@ fn show_off() {
 // Makes sure that there's a run, and sets its pace. An open track has no run.
 fn proceed(pace: Pace) {
   if @stage.playback is none and not @stage.start() { return }
+  @are_leads_stale = false
   @pace = pace
 }
 

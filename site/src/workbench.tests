@@ -45,9 +45,9 @@ test "a link that has been cut short says so" {
   expect tab.is_visible("That link doesn't hold a whole machine.") and title(tab) == "The Loom"
 }
 
-test "one bench's gaps aren't shown on the next" {
+test "one bench's leads aren't shown on the next" {
   tab = open_tab("/")
-  expect readout(tab, "F4") == "F4: Crossing, 1 tick, closest gap 1"
+  expect readout(tab, "F4") == "F4: Crossing, 1 tick, above leads by 11, left by 1"
   tab.visit("/#loom-unwound")
   expect readout(tab, "F4") == "F4: Crossing, 1 tick, not timed yet"
 }

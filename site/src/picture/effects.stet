@@ -1,12 +1,11 @@
-// Draws what happens at crossings: near misses as they come, and the gap that each has measured.
+// Draws near misses as they come.
 import browser
 import math { tau }
 
 import ../rules/grid { Cell }
 import ../rules/scoring { points_per_near_miss }
-import ../rules/stopwatch { Gap }
 import ./layout { center_of }
-import ./pen { Pen, alarm, cream, fill_glow, fill_shape, gold, groove, stroke_line, write }
+import ./pen { Pen, cream, fill_glow, gold, groove, stroke_line, write }
 import ./point { Point }
 
 // A near miss. Its age goes from 0 to 1 as it fades.
@@ -31,25 +30,4 @@ pub fn draw_sparks(pen: Pen, center: Point, radius: F64, length: F64, color: Str
     ends = [center.plus(outward.times(radius)), center.plus(outward.times(reach))]
     stroke_line(pen, ends, color, 2.0)
   }
-}
-
-// A diamond on the crossing's lower right corner.
-pub fn draw_gap(pen: Pen, gap: Gap) {
-  center = center_of(gap.cell).plus(Point { x: 21.0, y: 21.0 })
-  color = match gap.ticks {
-    0 => alarm
-    1 => gold
-    else => "#b9cdd1"
-  }
-
-  fill_shape(pen, diamond(center, 14.0), groove)
-  fill_shape(pen, diamond(center, 12.0), color)
-  write(pen, "{gap.ticks}", center, 12, groove)
-}
-
-fn diamond(center: Point, radius: F64) -> List<Point> {
-  List.filled_by(
-    4,
-    corner => center.plus(Point { x: radius, y: 0.0 }.turned(tau * F64(corner) / 4.0)),
-  )
 }

@@ -3,11 +3,13 @@ import browser
 
 import ../rules/board { Board }
 import ../rules/grid { Cell }
+import ../rules/junction { Junction }
 import ../rules/machine { Machine, State }
-import ../rules/stopwatch { Gap }
+import ../rules/stopwatch { Lead }
 import ../rules/track { Fault }
+import ./badges { draw_badge }
 import ./camera { Camera }
-import ./effects { Flash, draw_flash, draw_gap }
+import ./effects { Flash, draw_flash }
 import ./marbles { draw_marbles }
 import ./marks { draw_cursor, draw_fault }
 import ./motion { positions, resting_positions, turn }
@@ -22,7 +24,8 @@ pub data Snapshot { machine: Machine, state: State, fraction: F64 }
 pub data Scene {
   board: Board,
   marble_count: Int,
-  gaps: List<Gap>,
+  junctions: List<Junction>,
+  leads: List<Lead>,
   faults: List<Fault>,
   cursor: Cell?,
   snapshot: Snapshot? = none,
@@ -33,10 +36,10 @@ pub data Scene {
 
 // Draws all that goes over the backdrop.
 pub fn draw_foreground(pen: Pen, scene: Scene) {
-  // Gaps that are left over from the last run are faded, since the timing may have changed.
+  // Leads that are left over from the last run are faded, since the timing may have changed.
   pen.global_alpha = if scene.snapshot is none { 0.7 } else { 1.0 }
-  for gap in scene.gaps {
-    if scene.board.at(gap.cell) is some(:crossing) { draw_gap(pen, gap) }
+  for junction in scene.junctions {
+    draw_badge(pen, junction, scene.leads.filter(lead => lead.cell == junction.cell))
   }
 
   pen.global_alpha = 1

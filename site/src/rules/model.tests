@@ -20,21 +20,28 @@ pub type Ending = crash(tick: Int) | repeat(from: Int, period: Int) | unknown
 // `totals` has the number of near misses that there have been by each tick.
 pub data Story { ending: Ending, totals: List<Int> }
 
-pub fn tell(board: Board, beat: Int, marble_count: Int, tick_limit: Int) -> Story {
-  var world = World {
+fn World.new(beat: Int, marble_count: Int) -> World {
+  World {
     tray: List.filled_by(marble_count, marble => (marble, 0)),
     screw: List.filled(10, none),
     rollers: [],
     ticks_to_turn: beat,
     tipped: List.filled(160, false),
   }
+}
 
+fn World.has_crash(self) -> Bool {
+  Set.of(@rollers.map(it => (it.column, it.row))).size < @rollers.size
+}
+
+pub fn tell(board: Board, beat: Int, marble_count: Int, tick_limit: Int) -> Story {
+  var world = World(beat, marble_count)
   var seen = Map<World, Int>(), totals: List<Int> = [0]
   for tick in 1..=tick_limit {
     seen[world] = tick - 1
     before = copy world.rollers
     step(edit world, board, beat)
-    if Set.of(world.rollers.map(it => (it.column, it.row))).size < world.rollers.size {
+    if world.has_crash() {
       return Story { ending: :crash(tick), totals: totals + [totals[tick - 1]] }
     }
 
@@ -43,6 +50,47 @@ pub fn tell(board: Board, beat: Int, marble_count: Int, tick_limit: Int) -> Stor
   }
 
   Story { ending: :unknown, totals }
+}
+
+// A marble coming onto a piece. `last_tick` is its last one there, unless a crash comes first.
+pub data Entry { marble: Int, cell: Text, side: Text, tick: Int, last_tick: Int }
+
+// Every entry in order, until there's a crash or the ticks run out.
+pub fn entries(board: Board, beat: Int, marble_count: Int, tick_limit: Int) -> List<Entry> {
+  var world = World(beat, marble_count), found = List<Entry>()
+  for tick in 1..=tick_limit {
+    before = copy world.rollers
+    step(edit world, board, beat)
+    for it in world.rollers {
+      was = before.first_where(other => other.marble == it.marble)
+      (column, row) = was.map(other => (other.column, other.row)) else (-1, 0)
+      if (column, row) == (it.column, it.row) { continue }
+      found.push(Entry {
+        marble: it.marble,
+        cell: Cell { column: it.column, row: it.row }.name(),
+        side: if row < it.row { "above" } else if column < it.column { "left" } else { "right" },
+        tick,
+        last_tick: tick + it.ticks_left - 1,
+      })
+    }
+
+    if world.has_crash() { break }
+  }
+
+  found
+}
+
+// Each cell and side that has a lead, with that lead.
+pub fn leads(all: [Entry]) -> List<(Text, Text, Int)> {
+  var least = Map<(Text, Text), Int>()
+  for one in all {
+    next = all.first_where(it => it.tick >= one.tick and it.cell == one.cell and it.side != one.side)
+      else continue
+    ticks = if next.tick <= one.last_tick { 0 } else { next.tick - one.last_tick }
+    least[(one.cell, one.side)] = min(ticks, least.get((one.cell, one.side)) else ticks)
+  }
+
+  least.map((place, ticks) => (place.0, place.1, ticks))
 }
 
 fn step(edit world: World, board: Board, beat: Int) {

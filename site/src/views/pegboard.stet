@@ -19,7 +19,8 @@ fn scene_to_show() -> Scene {
   var scene = Scene {
     board: hand.board,
     marble_count: workbench.design.marble_count,
-    gaps: player.gaps,
+    junctions: hand.junctions_on_board,
+    leads: player.leads,
     faults: @faults_on_board,
     cursor: if player.is_replaying and viewport.follows_film { none } else { hand.cursor },
   }

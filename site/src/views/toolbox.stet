@@ -3,10 +3,8 @@ import icons { Icon }
 
 import ../building/tool { Tool }
 import ../hand
-import ../player
-import ../rules/grid { Cell }
-import ../rules/piece { Piece }
 import ../workbench
+import ./readout { Readout }
 
 pub view Toolbox() {
   <div class="toolbox">
@@ -54,9 +52,7 @@ pub view Toolbox() {
   </div>
   <div class="notes">
     <p class="hint">{hand.tool.hint}</p>
-    <p class="readout" aria-live="polite">
-      if hand.cursor is some(cell) { {readout(cell)} }
-    </p>
+    <Readout/>
   </div>
 }
 
@@ -70,21 +66,5 @@ view ToolIcon(tool: Tool) {
     :crossing => <Icon name={icons.plus}/>
     :rocker => <Icon name={icons.split}/>
     :eraser => <Icon name={icons.eraser}/>
-  }
-}
-
-fn readout(cell: Cell) -> Text {
-  piece = hand.board.at(cell) else return "{cell.name()}: empty"
-  "{cell.name()}: {piece.title()}, {piece.ticks().with_noun("tick", "ticks")}, {detail(piece, cell)}"
-}
-
-fn detail(piece: Piece, cell: Cell) -> Text {
-  match piece {
-    :chute(_, exit) => exit.name
-    :rocker(fork) => "{fork.first.name} then {fork.second.name}"
-    :crossing => match player.gaps.first_where(gap => gap.cell == cell) {
-      some(gap) => "closest gap {gap.ticks}"
-      none => "not timed yet"
-    }
   }
 }
