@@ -1,44 +1,49 @@
-// A run as it's watched, which may be partway through a tick.
+// A run as it's watched, which may be partway through a tick, or back at an earlier one.
 import ./picture/effects { Flash }
 import ./picture/scene { Snapshot }
-import ./replay { replayed_ticks }
 import ./rules/grid { Cell }
-import ./rules/machine { Machine, State, pocket_count }
-import ./rules/run { Run }
+import ./rules/machine { Machine, pocket_count }
+import ./rules/run { Run, near_misses_by }
+import ./rules/scoring { points_per_near_miss }
 import ./rules/stopwatch { Stopwatch }
+import ./rules/tape { Frame, Tape, recent_ticks }
 
 // Nothing can happen until the first marble is out of the screw, so that part is hurried.
 const wind_up_hurry = 4.0
 
-// How long a near miss goes on showing.
-const flash_ticks = 4
+// In the middle of a tick, it's plain which piece each marble is on.
+const mid_tick = 0.5
 
-data NearMiss { cell: Cell, tick: Int }
-
+// The run, and so its verdict and its leads, stay at the furthest tick. Looking back only picks
+// another frame of its tape.
 pub type Playback {
   pub readonly run: Run,
   pub readonly stopwatch: Stopwatch,
-  recent_near_misses: List<NearMiss> = [],
+  pub readonly tape: Tape,
 
-  // The states just before the run's own, oldest first, in case there's a crash to replay.
-  recent_states: List<State> = [],
-
-  // How much of the run's tick has gone by.
+  // The tick that's shown, and how much of it has gone by.
+  pub readonly tick: Int = 0,
   fraction: F64 = 0.0,
 }
+  claim @tape.records(@run)
+  claim @tape.first_tick <= @tick <= @run.tick
 
 pub fn Playback.new(take machine: Machine) -> Playback {
-  Playback { stopwatch: Stopwatch(machine), run: Run(machine) }
+  run = Run(machine)
+  Playback { stopwatch: Stopwatch(run.machine), tape: Tape(run), run }
 }
 
-pub fn Playback.has_crashed(self) -> Bool { @run.verdict is :crashed(_) }
+pub fn Playback.is_looking_back(self) -> Bool { @tick < @run.tick }
+
+// Whether the tick that's shown is that of a crash, from which there's no going on.
+pub fn Playback.is_at_wreck(self) -> Bool { @run.verdict is :crashed(_) and not @is_looking_back() }
 
 // Lets some time go by, and returns the crossings that had a near miss meanwhile.
 pub fn Playback.play(edit self, ticks: F64) -> List<Cell> {
-  is_winding_up = @run.tick < pocket_count * @run.machine.beat
+  is_winding_up = @tick < pocket_count * @run.machine.beat
   @fraction += if is_winding_up { ticks * wind_up_hurry } else { ticks }
   var near_misses = List<Cell>()
-  while @fraction >= 1.0 and not @has_crashed() {
+  while @fraction >= 1.0 and not @is_at_wreck() {
     @fraction -= 1.0
     near_misses.append(@advance())
   }
@@ -46,14 +51,25 @@ pub fn Playback.play(edit self, ticks: F64) -> List<Cell> {
   near_misses
 }
 
-// Goes to the middle of the next tick, where it's plain which piece each marble is on.
+// Goes to the middle of the next tick.
 pub fn Playback.step(edit self) -> List<Cell> {
-  @fraction = 0.5
+  @fraction = mid_tick
   @advance()
 }
 
-// Runs unwatched until there's a verdict, but for no more than `tick_limit` ticks.
+// Goes to the middle of a tick that the run has had, or of the nearest one that's in reach.
+pub fn Playback.look_at(edit self, tick: Int) {
+  claim @tick == min(max(tick, max(@run.tick - 1000, 0)), @run.tick)
+  claim identical(self, Playback { ..old self, tick: @tick, fraction: @fraction })
+
+  @tick = tick.clamp(@tape.first_tick, @run.tick)
+  @fraction = mid_tick
+}
+
+// Runs unwatched from the furthest tick until there's a verdict, but for no more than `tick_limit`
+// ticks.
 pub fn Playback.skip(edit self, tick_limit: Int) {
+  @tick = @run.tick
   @fraction = 0.0
   for _ in 0..tick_limit {
     if @run.verdict != :undecided { return }
@@ -62,35 +78,43 @@ pub fn Playback.skip(edit self, tick_limit: Int) {
 }
 
 fn Playback.advance(edit self) -> List<Cell> {
-  if @has_crashed() { return [] }
-  if @recent_states.size == replayed_ticks { _ = @recent_states.remove(0) }
-  @recent_states.push(@run.state)
-  cells = @run.advance()
-  @stopwatch.observe(@run)
-  tick = @run.tick
-  @recent_near_misses.retain(it => tick - it.tick < flash_ticks)
-  for cell in cells { @recent_near_misses.push(NearMiss { cell, tick }) }
-  cells
+  if @is_at_wreck() { return [] }
+  if not @is_looking_back() {
+    cells = @run.advance()
+    @stopwatch.observe(@run)
+    @tape.record(@run, cells)
+  }
+
+  @tick += 1
+  @frame().recent.filter(it => it.tick == @tick).map(it => it.cell)
+}
+
+// What the run had on the tick that's shown, however that was reached.
+pub fn Playback.frame(self) -> read Frame {
+  claim result.is_of(@run.machine, @tick)
+
+  @tape.at(@tick)
+}
+
+pub fn Playback.points(self) -> Int {
+  claim result == 10 * near_misses_by(@run.machine, @tick)
+
+  @frame().near_misses * points_per_near_miss
 }
 
 pub fn Playback.flashes(self) -> List<Flash> {
-  @recent_near_misses.map(it => {
-    Flash { cell: it.cell, age: (F64(@run.tick - it.tick) + @fraction) / F64(flash_ticks) }
+  @frame().recent.map(it => {
+    Flash { cell: it.cell, age: (F64(@tick - it.tick) + @fraction) / F64(recent_ticks) }
   })
 }
 
 pub fn Playback.snapshot(self) -> Snapshot {
-  Snapshot { machine: @run.machine, state: @run.state, fraction: @fraction }
+  Snapshot { machine: @run.machine, state: @frame().state, fraction: @fraction }
 }
 
-// The machine as it was some time before the run's present tick began.
+// The machine as it was some time before the run's furthest tick began.
 pub fn Playback.snapshot_before(self, ticks_back: F64) -> Snapshot {
-  whole_ticks = ticks_back.ceil().to_int_clamped(0, @recent_states.size)
-  state = if whole_ticks == 0 {
-    @run.state
-  } else {
-    @recent_states[@recent_states.size - whole_ticks]
-  }
-
+  whole_ticks = ticks_back.ceil().to_int_clamped(0, @run.tick - @tape.first_tick)
+  state = @tape.at(@run.tick - whole_ticks).state
   Snapshot { machine: @run.machine, state, fraction: max(F64(whole_ticks) - ticks_back, 0.0) }
 }

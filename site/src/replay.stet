@@ -6,7 +6,7 @@ import ./picture/point { eased }
 import ./picture/wreck { Wreck }
 import ./rules/machine { Crash }
 
-pub const replayed_ticks = 5
+const replayed_ticks = 5
 const ticks_per_second = 1.25
 
 // The film's moments, in seconds after the crash.
