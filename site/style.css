@@ -223,7 +223,12 @@ a.next:hover { border-color: var(--good) }
 
 /* The run */
 
-.controls { display: grid; grid-template-columns: 1fr auto auto; gap: 0.5rem }
+.rewind { display: grid }
+.rewind p { margin: 0; color: var(--faint); font-size: 0.78rem; line-height: 1rem }
+.rewind .active { color: var(--brass); font-weight: 650 }
+.rewind input { width: 100%; height: 1.5rem; min-height: 0; margin: 0 }
+
+.controls { display: grid; grid-template-columns: 1fr auto auto auto; gap: 0.5rem }
 .controls .whole-row { grid-column: 1 / -1; width: 100% }
 .controls .segmented button { flex: 1 }
 

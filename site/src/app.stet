@@ -9,6 +9,7 @@ import ./views/figures { Figures }
 import ./views/help { Help }
 import ./views/masthead { Masthead }
 import ./views/pegboard { Pegboard }
+import ./views/rewind { Rewind }
 import ./views/settings { Settings }
 import ./views/toolbox { Toolbox }
 import ./views/verdict { Verdict }
@@ -24,6 +25,7 @@ view Page() {
       <aside aria-label="The run">
         <Brief/>
         <Verdict/>
+        <Rewind/>
         <Controls/>
         <Figures/>
         <Settings/>

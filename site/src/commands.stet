@@ -8,11 +8,21 @@ import ./views/controls
 import ./views/help
 import ./workbench
 
-pub type Action = play_or_pause | step | skip | back_out | undo | redo | show_help | pick(Tool)
+pub type Action =
+  | play_or_pause
+  | step
+  | step_back
+  | skip
+  | back_out
+  | undo
+  | redo
+  | show_help
+  | pick(Tool)
 
 const general: List<Command<Action>> = [
   Command { id: :play_or_pause, label: "Run or pause", keys: "r" },
   Command { id: :step, label: "One tick", keys: "t" },
+  Command { id: :step_back, label: "One tick back", keys: "b" },
   Command { id: :skip, label: "Skip to the verdict", keys: "s" },
   Command { id: :back_out, label: "Cancel or stop", keys: "escape" },
   Command { id: :undo, label: "Undo", keys: "mod+z" },
@@ -32,6 +42,7 @@ pub fn press(event: KeyEvent) {
   match @listener.press(event, @all) else return {
     :play_or_pause => if not event.repeat { player.play_or_pause() }
     :step => player.step()
+    :step_back => player.step_back()
     :skip => controls.skip()
     :back_out => if not event.in_text_field { back_out() }
     :undo => workbench.undo()

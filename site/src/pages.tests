@@ -7,6 +7,7 @@ import ./rules/design { Design }
 import ./rules/samples { cell }
 
 pub const pegboard = css("canvas")
+pub const slider = css("input[type=range]")
 
 pub fn verdict(tab: BrowserTab) -> List<Text> { tab.texts(css(".verdict h3, .verdict p")) }
 

@@ -43,8 +43,17 @@ pub live leads = @stage.playback.map(shown => shown.stopwatch.leads()) else @las
 pub live verdict: Verdict? = @stage.playback?.run.verdict
 pub live seal = @stage.seal()
 pub live has_crashed = @verdict is some(:crashed(_))
-pub live is_moving = @pace != :paused and not @has_crashed
-pub live is_filming = @has_crashed and @seconds_since_crash < film_end
+
+// The tick that's shown, and the first and the last that can be.
+pub live tick = @stage.playback?.tick else 0
+pub live earliest_tick = @stage.playback?.tape.first_tick else 0
+pub live furthest_tick = @stage.playback?.run.tick else 0
+
+pub live is_looking_back = @tick < @furthest_tick
+pub live can_step_back = @tick > @earliest_tick
+pub live is_at_wreck = @has_crashed and not @is_looking_back
+pub live is_moving = @pace != :paused and not @is_at_wreck
+pub live is_filming = @is_at_wreck and @seconds_since_crash < film_end
 pub live is_replaying = @is_filming and @seconds_since_crash >= replay_start
 
 pub fn set_speed(chosen: Speed) { @speed = chosen }
@@ -93,9 +102,9 @@ fn proceed(pace: Pace) {
   @pace = pace
 }
 
-// After a crash, this runs the machine again.
+// At the wreck, this runs the machine again.
 pub fn play_or_pause() {
-  if @has_crashed { stop() }
+  if @is_at_wreck { stop() }
   proceed(if @is_moving { :paused } else { :playing })
 }
 
@@ -104,9 +113,29 @@ pub fn step() {
   for cell in @stage.step() { chimes.near_miss(cell) }
 }
 
-pub fn skip() { proceed(:skipping) }
+// Pauses the run, if there is one, and shows a tick that it has had.
+pub fn look_at(wanted: Int) {
+  @stage.look_at(wanted)
+  @pace = :paused
 
-pub fn replay() { @seconds_since_crash = replay_start }
+  // A crash that's still to come keeps its film.
+  if @has_crashed { end_replay() }
+}
+
+pub fn step_back() {
+  if @can_step_back { look_at(@tick - 1) }
+}
+
+pub fn skip() {
+  @stage.look_at(@furthest_tick)
+  proceed(:skipping)
+}
+
+pub fn replay() {
+  @stage.look_at(@furthest_tick)
+  @seconds_since_crash = replay_start
+}
+
 pub fn end_replay() { @seconds_since_crash = film_end }
 
 task announce_verdict {
@@ -122,7 +151,7 @@ task keep_time {
   loop {
     now = await Window.next_frame()
     seconds = min(now - last_frame, longest_frame_ms) / 1000.0
-    if @has_crashed { @seconds_since_crash += seconds } else { pass_time(seconds) }
+    if @is_at_wreck { @seconds_since_crash += seconds } else { pass_time(seconds) }
     last_frame = now
   }
 }

@@ -57,7 +57,7 @@ pub fn Stage.stop(edit self) {
   @playback = none
 }
 
-// These three pass time as a Playback's do, if there's a run.
+// These four pass time as a Playback's do, if there's a run.
 pub fn Stage.play(edit self, ticks: F64) -> List<Cell> {
   if edit @playback is some(shown) { shown.play(ticks) } else { [] }
 }
@@ -68,6 +68,13 @@ pub fn Stage.step(edit self) -> List<Cell> {
 
 pub fn Stage.skip(edit self, tick_limit: Int) {
   if edit @playback is some(shown) { shown.skip(tick_limit) }
+}
+
+pub fn Stage.look_at(edit self, tick: Int) {
+  // Looking back changes neither the design nor its run, and so no verdict and no score.
+  claim @design == old @design and @playback?.run == old @playback?.run
+
+  if edit @playback is some(shown) { shown.look_at(tick) }
 }
 
 // The seal that the design on the board has earned in this run, if it has.

@@ -1,7 +1,6 @@
 import ./board { Board }
 import ./machine { Beat, MarbleCount }
 import ./model
-import ./piece { Chute }
 import ./samples { Tile, cell, crossed_board, machine_for, tiled_board, with_way_home }
 
 fn leads_after(ticks: Int, machine: Machine) -> List<Lead> {

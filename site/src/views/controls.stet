@@ -5,8 +5,8 @@ import ../player { Speed }
 import ../workbench
 
 live can_run = workbench.machine is not none
-live can_step = @can_run and not player.has_crashed
-live can_skip = @can_step and player.seal is none
+live can_step = @can_run and not player.is_at_wreck
+live can_skip = @can_step and (player.seal is none or player.is_looking_back)
 
 pub fn skip() {
   if @can_skip { player.skip() }
@@ -14,7 +14,7 @@ pub fn skip() {
 
 live play_label = if player.is_moving {
   "Pause"
-} else if player.has_crashed {
+} else if player.is_at_wreck {
   "Run again"
 } else if player.stage.playback is not none {
   "Resume"
@@ -27,6 +27,15 @@ pub view Controls() {
     <button class="primary play" disabled={not @can_run} on.click={player.play_or_pause()}>
       <Icon name={if player.is_moving { icons.pause } else { icons.play }}/>
       {@play_label}
+    </button>
+    <button
+      class="icon"
+      aria-label="One tick back"
+      data-tip="One tick back"
+      disabled={not player.can_step_back}
+      on.click={player.step_back()}
+    >
+      <Icon name={icons.step_back}/>
     </button>
     <button
       class="icon"

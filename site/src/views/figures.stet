@@ -1,20 +1,19 @@
-// The run's numbers.
+// The run's numbers, on the tick that's shown.
 import ../player
 import ../rules/machine { is_in_tray }
 import ../workbench
 
-live tick = player.stage.playback?.run.tick else 0
-live near_misses = player.stage.playback?.run.near_misses else 0
-live points = player.stage.playback.map(shown => shown.run.points()) else 0
+live near_misses = player.stage.playback.map(shown => shown.frame().near_misses) else 0
+live points = player.stage.playback.map(shown => shown.points()) else 0
 
-live marbles = player.stage.playback?.run.state.marbles
+live marbles = player.stage.playback.map(shown => shown.frame().state.marbles)
 live in_screw = @marbles.map(spots => spots.count(spot => spot is :screw(_))) else 0
 live on_track = @marbles.map(spots => spots.count(spot => spot is :track(_, _))) else 0
 live in_tray = @marbles.map(spots => spots.count(is_in_tray)) else workbench.design.marble_count
 
 pub view Figures() {
   <dl class="figures">
-    <Figure name="Tick" number={@tick}/>
+    <Figure name="Tick" number={player.tick}/>
     <Figure name="Near misses" number={@near_misses}/>
     <Figure name="Points" number={@points}/>
   </dl>

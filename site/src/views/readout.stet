@@ -13,8 +13,11 @@ pub view Readout() {
 
 fn describe(cell: Cell) -> Text {
   piece = hand.board.at(cell) else return "{cell.name()}: empty"
-  junction = hand.junctions_on_board.first_where(it => it.cell == cell)
-  parts = facts_about(piece) + (junction.map(it => timing_of(it)) else [])
+  var parts = facts_about(piece)
+  for junction in hand.junctions_on_board {
+    if junction.cell == cell { parts += timing_of(junction) }
+  }
+
   "{cell.name()}: {parts.join(", ")}"
 }
 
