@@ -333,14 +333,15 @@ dialog.help {
 
   .bench, aside { display: contents }
   .brief { order: -1 }
-  .verdict, .figures, .settings, .next { order: 1 }
+  .notes, .controls { order: 1 }
+  .verdict, .figures, .settings, .next { order: 2 }
   .verdict { min-height: 5.5rem }
   .pegboard { padding: 4px; border-radius: 11px }
   .pegboard .zoomable-buttons { inset: calc(100% + 0.85rem) auto auto 0 }
   .history { order: -1; flex-basis: 100%; justify-content: end }
   .tools { gap: 0.2rem }
   .tool { font-size: min(0.8rem, 2.7vw) }
-  .notes { flex-direction: column; margin-top: 0 }
+  .notes { flex-flow: column-reverse; justify-content: start; margin-top: 0 }
   .readout { min-height: 1.5em }
 }
 
@@ -355,6 +356,7 @@ dialog.help {
   .page > main {
     grid-template:
       "board tools" auto
+      "board rewind" auto
       "board controls" auto
       "board verdict" 1fr
       "notes verdict" auto
@@ -364,6 +366,7 @@ dialog.help {
 
   .pegboard { grid-area: board }
   .toolbox { grid-area: tools; gap: 0.25rem }
+  .rewind { grid-area: rewind }
   .controls { grid-area: controls; gap: 0.25rem }
   .verdict { grid-area: verdict; align-items: start; min-height: 0; padding: 0.4rem 0.6rem }
   .notes { grid-area: notes }

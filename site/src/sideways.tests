@@ -1,10 +1,10 @@
-// The page on a phone that's held sideways.
+// The page on a phone, mostly one that's held sideways.
 import test_tabs { BoundingBox, BrowserTab, becomes_true, css, open_blank_tab }
 
 import ./benches/catalog
 import ./benches/challenges
 import ./benches/showpieces
-import ./pages { is_inside, pegboard, tap_with }
+import ./pages { is_inside, pegboard, slider, tap_with, tick }
 import ./rules/code
 
 with test_tabs
@@ -18,14 +18,13 @@ fn open_sideways(width: Int, height: Int) -> BrowserTab {
 
 fn check_first_screen(tab: BrowserTab, width: Int, height: Int) {
   screen = BoundingBox { x: 0.0, y: 0.0, width: F64(width), height: F64(height) }
-  for box in tab.bounding_boxes(css("h1, canvas, .tool, [aria-label=Undo], .play, .verdict h3")) {
-    expect is_inside(box, screen)
-  }
+  needed = css("h1, canvas, .tool, [aria-label=Undo], .play, .rewind, .verdict h3")
+  for box in tab.bounding_boxes(needed) { expect is_inside(box, screen) }
 
   expect tab.bounding_box(pegboard).height >= 260.0
   expect not tab.overflows_horizontally(css("html"))
   parts = tab.bounding_boxes(
-    css("h1, canvas, button:not(.link), a, .verdict, .brief, .notes, .figures, .settings")
+    css("h1, canvas, button:not(.link), a, .rewind, .verdict, .brief, .notes, .figures, .settings")
   )
   for index, part in parts { expect not parts[..index].any(other => other.overlaps(part)) }
 }
@@ -37,6 +36,33 @@ test "a crash can be seen without scrolling, with the tools, Undo and Run again"
   expect becomes_true(10s, () => tab.is_visible("Crash!"))
   expect tab.count(css(".tool")) == 4 and tab.is_visible("Run again")
   check_first_screen(tab, 800, 400)
+}
+
+test "a crash can be looked back from without scrolling" {
+  tab = open_sideways(667, 375)
+  tab.visit("/#one-tick-apart")
+  tab.press("s")
+  expect becomes_true(10s, () => tab.is_visible("Crash!"))
+  tab.press("b")
+  expect tick(tab) == 69 and tab.count(css(".tool")) == 4
+  expect tab.is_visible("Resume") and tab.is_visible("Crash!")
+  check_first_screen(tab, 667, 375)
+  tap_with(tab, "Zigzag", "H1")
+  expect tab.is_disabled(slider) and tab.is_disabled("One tick back")
+}
+
+test "on any phone, the slider and the whole board can be seen together" {
+  set_time_limit(2m)
+  tab = open_blank_tab()
+  tab.set_frame_rate(4)
+  for (width, height) in [(390, 664), (360, 640), (320, 480), (568, 320), (844, 340)] {
+    tab.resize(width, height)
+    tab.visit("/#borrowed-time")
+    tab.press("b")
+    (board, bar) = (tab.bounding_box(pegboard), tab.bounding_box(slider))
+    expect max(board.y + board.height, bar.y + bar.height) - min(board.y, bar.y) <= F64(height)
+    expect bar.width > 200.0 and not tab.overflows_horizontally(css("html"))
+  }
 }
 
 test "every bench fits its first screen as it opens, at its verdict and after a change" {
