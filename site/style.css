@@ -257,6 +257,8 @@ a.next:hover { border-color: var(--good) }
 
 .verdict h3 { margin: 0 0 0.15rem; font: 700 1.2rem var(--font-heading) }
 .verdict p { margin: 0; color: var(--faint); font-size: 0.85rem; line-height: 1.4 }
+.ways { margin: 0.3rem 0 0; padding: 0; list-style: none; font-size: 0.8rem; line-height: 1.3 }
+.ways li { margin: 0.15rem 0 0 }
 .verdict:has(.crashed) { border-color: #8f3a32; background: #2c1718 }
 .verdict:has(.endless) { border-color: #8a6630; background: #272314 }
 .crashed h3, .open h3 { color: var(--alarm) }

@@ -6,6 +6,7 @@ import ./rules/bench { Bench, Objection }
 import ./rules/design { Design }
 import ./rules/run { Verdict }
 import ./rules/stopwatch { Lead }
+import ./rules/trace { Trace }
 import ./stage { Stage }
 
 pub table Speed | label: Str | ticks_per_second: F64 {
@@ -41,6 +42,7 @@ pub var are_leads_stale = false
 
 pub live leads = @stage.playback.map(shown => shown.stopwatch.leads()) else @last_leads
 pub live verdict: Verdict? = @stage.playback?.run.verdict
+pub live trace = if @stage.playback is some(shown) { Trace.of(shown.run, shown.tape) } else { none }
 pub live seal = @stage.seal()
 pub live has_crashed = @verdict is some(:crashed(_))
 

@@ -18,7 +18,15 @@ fn describe(cell: Cell) -> Text {
     if junction.cell == cell { parts += timing_of(junction) }
   }
 
-  "{cell.name()}: {parts.join(", ")}"
+  (["{cell.name()}: {parts.join(", ")}"] + entries_at(cell)).join(". ")
+}
+
+// When the marbles of a crash entered the piece, if it's on their ways.
+fn entries_at(cell: Cell) -> List<Text> {
+  trace = player.trace else return []
+  if hand.board != player.stage.design.board { return [] }
+  [("leader", trace.leader.tick_at(cell)), ("follower", trace.follower.tick_at(cell))]
+    .filter_map(((role, tick)) => "The {role} entered on tick {(try tick).with_commas()}")
 }
 
 fn facts_about(piece: Piece) -> List<Text> {

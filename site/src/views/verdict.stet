@@ -5,6 +5,7 @@ import ../player
 import ../rules/machine { Crash }
 import ../rules/run { Seal }
 import ../rules/scoring { points_per_near_miss }
+import ../rules/trace { Trace, Trip }
 import ../rules/track { Fault, faults }
 import ../workbench
 
@@ -60,9 +61,29 @@ view Crashed(crash: Crash) {
   shown = player.stage.playback else return
   piece = shown.run.machine.piece_at(crash.cell).title().lower_ascii()
 
-  <Note class="crashed" title="Crash!">
-    "Two marbles met in the {piece} at {crash.cell.name()}, on tick {shown.run.tick.with_commas()}."
-  </Note>
+  <div>
+    <Note class="crashed" title="Crash!">
+      "Two marbles met in the {piece} at {crash.cell.name()}, on tick {shown.run.tick.with_commas()}."
+    </Note>
+    if player.trace is some(trace) { <Ways trace={trace}/> }
+  </div>
+}
+
+view Ways(trace: Trace) {
+  <ul class="ways">
+    <li>"The leader {timing_of(trace.leader)}."</li>
+    <li>"The follower {timing_of(trace.follower)}."</li>
+    <li>
+      match trace.parting() {
+        some(rocker) => "They parted at the rocker at {rocker.name()}."
+        none => "They came the same way."
+      }
+    </li>
+  </ul>
+}
+
+fn timing_of(trip: Trip) -> Text {
+  "entered A1 on tick {trip.start().with_commas()} and took {trip.ticks().with_noun("tick", "ticks")}"
 }
 
 view Endless(seal: Seal) {
