@@ -28,7 +28,7 @@ body {
 
   max-width: calc(var(--board-width) + 23rem);
   margin-inline: auto;
-  padding: 0 1rem 1rem;
+  padding: 0 1rem 0.5rem;
   background: none;
   color: var(--cream);
 }
@@ -258,7 +258,10 @@ a.next:hover { border-color: var(--good) }
 .verdict h3 { margin: 0 0 0.15rem; font: 700 1.2rem var(--font-heading) }
 .verdict p { margin: 0; color: var(--faint); font-size: 0.85rem; line-height: 1.4 }
 .ways { margin: 0.3rem 0 0; padding: 0; list-style: none; font-size: 0.8rem; line-height: 1.3 }
-.ways li { margin: 0.15rem 0 0 }
+.ways li { display: flex; gap: 0.5rem; margin: 0.15rem 0 0 }
+.ways li::before { content: ""; flex: none; width: 1.4rem; height: 0.6rem; margin-top: 0.3rem }
+.ways .leader::before { border-top: 3px solid #8ff3ff }
+.ways .follower::before { border-bottom: 3px dashed #ff9de2 }
 .verdict:has(.crashed) { border-color: #8f3a32; background: #2c1718 }
 .verdict:has(.endless) { border-color: #8a6630; background: #272314 }
 .crashed h3, .open h3 { color: var(--alarm) }
@@ -335,8 +338,7 @@ dialog.help {
 
   .bench, aside { display: contents }
   .brief { order: -1 }
-  .notes, .controls { order: 1 }
-  .verdict, .figures, .settings, .next { order: 2 }
+  .notes, .controls, .verdict, .figures, .settings, .next { order: 1 }
   .verdict { min-height: 5.5rem }
   .pegboard { padding: 4px; border-radius: 11px }
   .pegboard .zoomable-buttons { inset: calc(100% + 0.85rem) auto auto 0 }

@@ -24,9 +24,9 @@ view Page() {
       </section>
       <aside aria-label="The run">
         <Brief/>
-        <Verdict/>
         <Rewind/>
         <Controls/>
+        <Verdict/>
         <Figures/>
         <Settings/>
         <NextChallenge/>

@@ -109,12 +109,13 @@ pub fn Playback.flashes(self) -> List<Flash> {
 }
 
 pub fn Playback.snapshot(self) -> Snapshot {
-  Snapshot { machine: @run.machine, state: @frame().state, fraction: @fraction }
+  Snapshot { machine: @run.machine, tick: @tick, state: @frame().state, fraction: @fraction }
 }
 
 // The machine as it was some time before the run's furthest tick began.
 pub fn Playback.snapshot_before(self, ticks_back: F64) -> Snapshot {
   whole_ticks = ticks_back.ceil().to_int_clamped(0, @run.tick - @tape.first_tick)
-  state = @tape.at(@run.tick - whole_ticks).state
-  Snapshot { machine: @run.machine, state, fraction: max(F64(whole_ticks) - ticks_back, 0.0) }
+  tick = @run.tick - whole_ticks
+  fraction = max(F64(whole_ticks) - ticks_back, 0.0)
+  Snapshot { machine: @run.machine, tick, state: @tape.at(tick).state, fraction }
 }

@@ -15,7 +15,7 @@ test "a crash in a crossing is traced back to the rocker, until the run is stopp
     "Two marbles met in the crossing at G5, on tick 70.",
     "The leader entered A1 on tick 48 and took 22 ticks.",
     "The follower entered A1 on tick 60 and took 10 ticks.",
-    "They parted at the rocker at G1.",
+    "They parted at the rocker at G1. Shared track has both lines.",
   ]
   expect readout(tab, "G1")
     == "G1: Rocker, 1 tick, down then right. "
@@ -40,7 +40,7 @@ test "marbles that crash in a bowl came the same way, and it isn't a join" {
     "Two marbles met in the bowl at H3, on tick 47.",
     "The leader entered A1 on tick 33 and took 11 ticks.",
     "The follower entered A1 on tick 36 and took 11 ticks.",
-    "They came the same way.",
+    "They came the same way. Shared track has both lines.",
   ]
   expect readout(tab, "H3")
     == "H3: Bowl, 5 ticks, down. The leader entered on tick 44. The follower entered on tick 47"
@@ -54,7 +54,7 @@ test "a crash at a slow join times each marble to its own entry" {
     "Two marbles met in the zigzag at N10, on tick 101.",
     "The leader entered A1 on tick 36 and took 64 ticks.",
     "The follower entered A1 on tick 75 and took 26 ticks.",
-    "They parted at the rocker at F1.",
+    "They parted at the rocker at F1. Shared track has both lines.",
   ]
   expect readout(tab, "I5")
     .ends_with("The leader entered on tick 68. The follower entered on tick 87")
@@ -70,6 +70,14 @@ test "marbles that have been round before are traced on their present trips" {
     "Two marbles met in the crossing at E5, on tick 195.",
     "The leader entered A1 on tick 165 and took 30 ticks.",
     "The follower entered A1 on tick 174 and took 21 ticks.",
-    "They parted at the rocker at C3.",
+    "They parted at the rocker at C3. Shared track has both lines.",
   ]
+}
+
+test "a crash's long verdict doesn't move the buttons, nor a long readout make the page scroll" {
+  tab = open_tab("/#one-tick-apart")
+  button = tab.bounding_box("One tick")
+  skip_to_verdict(tab)
+  expect tab.bounding_box("One tick") == button
+  expect readout(tab, "G5").size > 100 and tab.bounding_box(css(".page")).height <= 800.0
 }

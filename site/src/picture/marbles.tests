@@ -2,7 +2,7 @@ import math { pi }
 import test_tabs { BrowserTab, TestColor, open_blank_tab, wait }
 
 import ../benches/showpieces
-import ../pages { figures, pegboard }
+import ../pages { figures, pegboard, slider }
 import ../rules/code
 import ../rules/design { Design }
 import ../rules/samples { crossed_board, machine_for, run_until }
@@ -80,6 +80,17 @@ test "a run draws all 36 marbles where they are, each still in its own color" {
   // By now the marbles have overtaken each other, and some are in each part of the machine.
   expect figures(tab)[0] == "91" and not figures(tab).has("0")
   run = run_until(machine_for(showpieces.loom.start.board), 91)
+  colors = marbles_at(tab, positions(run.machine, run.state, 0.5))
+  for marble, own in stop_and_look(tab) {
+    expect is_marble(colors[marble]) and has_same_hue(colors[marble], own)
+  }
+}
+
+test "looking back draws all 36 marbles where they were" {
+  set_time_limit(2m)
+  tab = open_still(showpieces.loom.start)
+  tab.type(slider, "61")
+  run = run_until(machine_for(showpieces.loom.start.board), 61)
   colors = marbles_at(tab, positions(run.machine, run.state, 0.5))
   for marble, own in stop_and_look(tab) {
     expect is_marble(colors[marble]) and has_same_hue(colors[marble], own)

@@ -2,6 +2,7 @@
 import browser
 import math { pi }
 
+import ../rules/grid { Cell }
 import ../rules/piece { Chute }
 import ./layout { center_of }
 import ./pen {
@@ -95,7 +96,12 @@ fn draw_details(pen: Pen, way: Way) {
     :bowl => draw_bowl(pen, way)
   }
 
-  badge = center_of(way.cell).plus(Point { x: -20.0, y: -20.0 })
+  draw_ticks(pen, way.cell, kind)
+}
+
+// The number on a slow piece's upper left corner.
+pub fn draw_ticks(pen: Pen, cell: Cell, kind: Chute) {
+  badge = center_of(cell).plus(Point { x: -20.0, y: -20.0 })
   fill_disc(pen, badge, 8.0, color_of(kind))
   write(pen, "{kind.ticks}", badge, 12, groove)
 }

@@ -6,6 +6,7 @@ import ../rules/grid { Cell }
 import ../rules/junction { Junction }
 import ../rules/machine { Machine, State }
 import ../rules/stopwatch { Lead }
+import ../rules/trace { Trace }
 import ../rules/track { Fault }
 import ./badges { draw_badge }
 import ./camera { Camera }
@@ -14,11 +15,12 @@ import ./marbles { draw_marbles }
 import ./marks { draw_cursor, draw_fault }
 import ./motion { positions, resting_positions, turn }
 import ./pen { Pen }
+import ./trails { draw_trails, mark_marbles }
 import ./works { draw_rockers, draw_screw }
 import ./wreck { Wreck, draw_wreck }
 
 // A running machine, `fraction` of the way through a tick.
-pub data Snapshot { machine: Machine, state: State, fraction: F64 }
+pub data Snapshot { machine: Machine, tick: Int, state: State, fraction: F64 }
 
 // With no snapshot, the marbles are at rest in the tray.
 pub data Scene {
@@ -30,12 +32,15 @@ pub data Scene {
   cursor: Cell?,
   snapshot: Snapshot? = none,
   flashes: List<Flash> = [],
+  trace: Trace? = none,
   wreck: Wreck? = none,
   camera: Camera = Camera {},
 }
 
 // Draws all that goes over the backdrop.
 pub fn draw_foreground(pen: Pen, scene: Scene) {
+  if scene.trace is some(trace) { draw_trails(pen, scene.board, trace) }
+
   // Leads that are left over from the last run are faded, since the timing may have changed.
   pen.global_alpha = if scene.snapshot is none { 0.7 } else { 1.0 }
   for junction in scene.junctions {
@@ -55,7 +60,11 @@ fn draw_moving_parts(pen: Pen, scene: Scene) {
     draw_rockers(pen, scene.board, now.state, now.fraction)
     marbles = positions(now.machine, now.state, now.fraction)
     draw_marbles(pen, marbles)
-    if scene.wreck is some(wreck) { draw_wreck(pen, wreck, marbles) }
+    if scene.wreck is some(wreck) {
+      draw_wreck(pen, wreck, marbles)
+    } else if scene.trace is some(trace) {
+      mark_marbles(pen, trace, now.tick, marbles)
+    }
   } else {
     draw_screw(pen, 0.0)
     draw_rockers(pen, scene.board, none, 0.0)

@@ -84,8 +84,9 @@ pub fn entries(board: Board, beat: Int, marble_count: Int, tick_limit: Int) -> L
 pub fn leads(all: [Entry]) -> List<(Text, Text, Int)> {
   var least = Map<(Text, Text), Int>()
   for one in all {
-    next = all.first_where(it => it.tick >= one.tick and it.cell == one.cell and it.side != one.side)
-      else continue
+    next = all.first_where(
+      it => it.tick >= one.tick and it.cell == one.cell and it.side != one.side
+    ) else continue
     ticks = if next.tick <= one.last_tick { 0 } else { next.tick - one.last_tick }
     least[(one.cell, one.side)] = min(ticks, least.get((one.cell, one.side)) else ticks)
   }

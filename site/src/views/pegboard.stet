@@ -27,6 +27,7 @@ fn scene_to_show() -> Scene {
 
   shown = player.stage.playback else return scene
   if shown.run.machine.track.board != hand.board { return scene }
+  scene.trace = player.trace
   if shown.run.verdict is :crashed(crash) and not shown.is_looking_back() {
     shot = replay.shot_at(player.seconds_since_crash, crash)
     scene.snapshot = shown.snapshot_before(shot.ticks_back)

@@ -25,8 +25,9 @@ fn describe(cell: Cell) -> Text {
 fn entries_at(cell: Cell) -> List<Text> {
   trace = player.trace else return []
   if hand.board != player.stage.design.board { return [] }
-  [("leader", trace.leader.tick_at(cell)), ("follower", trace.follower.tick_at(cell))]
-    .filter_map(((role, tick)) => "The {role} entered on tick {(try tick).with_commas()}")
+  [("leader", trace.leader.tick_at(cell)), ("follower", trace.follower.tick_at(cell))].filter_map(
+    ((role, tick)) => "The {role} entered on tick {(try tick).with_commas()}"
+  )
 }
 
 fn facts_about(piece: Piece) -> List<Text> {
@@ -45,7 +46,9 @@ fn timing_of(junction: Junction) -> List<Text> {
   leads = player.leads.filter(lead => lead.cell == junction.cell).sorted_by(lead => Int(lead.side))
   if leads.is_empty() { return parts + ["not timed yet"] }
   for index, lead in leads {
-    parts.push("{lead.side.name} {if index == 0 { "leads by" } else { "by" }} {lead.ticks.with_commas()}")
+    parts.push(
+      "{lead.side.name} {if index == 0 { "leads by" } else { "by" }} {lead.ticks.with_commas()}"
+    )
   }
 
   if player.are_leads_stale { parts.push("from before the change") }

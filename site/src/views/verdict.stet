@@ -69,15 +69,17 @@ view Crashed(crash: Crash) {
   </div>
 }
 
+// Each item has a sample of its line, which makes the list a key to the board.
 view Ways(trace: Trace) {
   <ul class="ways">
-    <li>"The leader {timing_of(trace.leader)}."</li>
-    <li>"The follower {timing_of(trace.follower)}."</li>
-    <li>
+    <li class="leader">"The leader {timing_of(trace.leader)}."</li>
+    <li class="follower">"The follower {timing_of(trace.follower)}."</li>
+    <li class="leader follower">
       match trace.parting() {
         some(rocker) => "They parted at the rocker at {rocker.name()}."
         none => "They came the same way."
       }
+      " Shared track has both lines."
     </li>
   </ul>
 }
