@@ -5,6 +5,7 @@ import widgets/shortcuts
 import ../commands
 import ../rules/machine { pocket_count, tray_ticks }
 import ../rules/scoring { points_per_near_miss }
+import ../rules/tape { reach }
 
 var is_open = false
 
@@ -45,6 +46,25 @@ view Rules() {
       "some earlier tick. That can take thousands of ticks, or millions with many rockers, so skip "
       "ahead if you like. A sealed machine's thrill is the points that it scores in 100 ticks, "
       "averaged over its loop."
+    </Topic>
+    <Topic title="Trace a crash">
+      "Of the two marbles in a crash, the leader entered A1 first and the follower later. The "
+      "leader's way has a solid line, the follower's a dashed one, and shared track has both. The "
+      "verdict says how long each took and where they parted. Point at a piece on either way for "
+      "the ticks when they entered it."
+    </Topic>
+    <Topic title="Time each side">
+      "A join is any piece but a crossing that marbles enter from two or three sides. At both, a "
+      "side's lead is the fewest ticks from one of its marbles' last tick there to the next entry "
+      "from another side. Point at the piece for each lead. Its diamond, or a join's square, shows "
+      "the least, with an arrow from each side that has it. Slowing that side shortens its lead, "
+      "and slowing the other lengthens it. Joins score nothing."
+    </Topic>
+    <Topic title="Look back">
+      "One tick back and the slider pause the run, and show any of the {reach.with_commas()} ticks "
+      "before its furthest. The verdict, the ways and the leads stay as they are, and L and F mark "
+      "a crash's leader and follower. Resume and One tick go forward again, and the run turns out "
+      "just the same."
     </Topic>
   </div>
 }
