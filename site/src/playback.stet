@@ -53,6 +53,12 @@ pub fn Playback.play(edit self, ticks: F64) -> List<Cell> {
 
 // Goes to the middle of the next tick.
 pub fn Playback.step(edit self) -> List<Cell> {
+  claim @tick == old @tick + if old @is_at_wreck() { 0 } else { 1 }
+  claim @run.machine == old @run.machine and @run.tick == max(old @run.tick, @tick)
+
+  // Until it's past the furthest tick, the run is left alone.
+  claim if old @is_looking_back() { @run == old @run and @stopwatch == old @stopwatch }
+
   @fraction = mid_tick
   @advance()
 }

@@ -28,6 +28,25 @@ pub proof fn every_way_leads_home(machine: Machine, state: State, marble: Int) {
   }
 }
 
+// An upper limit on the ticks for which a marble can stay on the track after this one.
+pub spec fn ticks_to_go(spot: Spot) -> Int {
+  claim 0 <= result < 850
+
+  :track(_, spent) = spot else return 0
+  5 * pieces_to_go(spot) + min(max(4 - spent, 0), 4)
+}
+
+// So no trip takes more than 850 ticks.
+pub proof fn every_tick_leads_home(machine: Machine, state: State, marble: Int) {
+  require machine.holds(state) and 0 <= marble < machine.marble_count
+
+  spec before = state.marbles[marble]
+  spec after = machine.next(state).marbles[marble]
+  claim if before is :track(_, _) and after is :track(_, _) {
+    ticks_to_go(after) < ticks_to_go(before)
+  }
+}
+
 // Nobody jumps the line: a marble that's in the tray stays ahead of those behind it, and of any
 // that drops in.
 pub proof fn the_tray_keeps_its_order(run: Run, ahead: Int, behind: Int) {

@@ -39,6 +39,8 @@ pub fn Tape.new(run: Run) -> Tape {
 
 // Call this after each of the run's ticks, with the crossings that had a near miss on it.
 pub fn Tape.record(edit self, run: Run, cells: [Cell]) {
+  proved require @has(run.tick - 1)
+
   var recent = @at(run.tick - 1).recent.filter(it => run.tick - it.tick < recent_ticks)
   for cell in cells { recent.push(NearMiss { cell, tick: run.tick }) }
   if @frames.size > reach {
@@ -49,4 +51,10 @@ pub fn Tape.record(edit self, run: Run, cells: [Cell]) {
   @frames.push_back(Frame { state: run.state, near_misses: run.near_misses, recent })
 }
 
-pub fn Tape.at(self, tick: Int) -> read Frame { @frames[tick - @first_tick] }
+pub spec fn Tape.has(self, tick: Int) -> Bool { 0 <= tick - @first_tick < @frames.size }
+
+pub fn Tape.at(self, tick: Int) -> read Frame {
+  proved require @has(tick)
+
+  @frames[tick - @first_tick]
+}

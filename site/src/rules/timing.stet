@@ -6,7 +6,7 @@ import ./machine { Machine, Spot }
 import ./piece { Piece }
 import ./track { Lane }
 
-spec fn spot_at(machine: Machine, marble: Int, tick: Int) -> Spot {
+pub spec fn spot_at(machine: Machine, marble: Int, tick: Int) -> Spot {
   require 0 <= marble < machine.marble_count
 
   state_at(machine, tick).marbles[marble]
