@@ -365,7 +365,7 @@ dialog.help {
       "board verdict" 1fr
       "notes verdict" auto
       "brief verdict" auto / var(--board-width) minmax(0, 1fr);
-    gap: 0.4rem 0.5rem;
+    gap: 0.25rem 0.5rem;
   }
 
   .pegboard { grid-area: board }

@@ -140,3 +140,25 @@ test "the slider follows the run while it has the focus, after the mouse or its 
   wait(1s)
   expect slider_ticks(tab) == [0, tick(tab), tick(tab)]
 }
+
+test "a finger can pause the run on the slider's thumb, and drag it back" {
+  tab = open_blank_tab()
+  tab.add_touch_screen()
+  tab.resize(390, 664)
+  tab.visit("/#loom")
+  width = tab.bounding_box(slider).width
+  tab.finger_down(slider, width - 8.0, 12.0)
+  pressed = tick(tab)
+  wait(1s)
+  tab.finger_up()
+  expect tick(tab) == pressed and verdict(tab)[0] == "Paused"
+  tab.press("b")
+  expect slider_ticks(tab) == [0, pressed - 1, pressed]
+  tab.finger_down(slider, width - 12.0, 12.0)
+  for share in [0.9, 0.7, 0.5] { tab.finger_move(slider, width * share, 12.0) }
+  expect (tick(tab) - pressed / 2).abs() <= 1
+  tab.finger_up()
+  tab.press("r")
+  wait(1s)
+  expect tick(tab) > pressed / 2 + 5 and slider_ticks(tab) == [0, tick(tab), pressed]
+}
