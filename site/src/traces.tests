@@ -1,7 +1,7 @@
 // The trace of a crash, as the page shows it.
 import test_tabs { BrowserTab, css, open_tab }
 
-import ./pages { readout, skip_to_verdict, tap_with, verdict }
+import ./pages { press_through, readout, skip_to_verdict, tap_with, verdict }
 
 with test_tabs
 
@@ -44,6 +44,15 @@ test "marbles that crash in a bowl came the same way, and it isn't a join" {
   ]
   expect readout(tab, "H3")
     == "H3: Bowl, 5 ticks, down. The leader entered on tick 44. The follower entered on tick 47"
+}
+
+test "a drag that alters the board has no ticks from the crash, until it's dropped" {
+  tab = open_tab("/#one-tick-apart")
+  skip_to_verdict(tab)
+  press_through(tab, ["M3"])
+  expect tab.texts(css(".readout")) == ["M3: Zigzag, 2 ticks, down"]
+  tab.press("escape")
+  expect tab.texts(css(".readout")) == ["M3: Ramp, 1 tick, down. The leader entered on tick 62"]
 }
 
 test "a crash at a slow join times each marble to its own entry" {

@@ -54,11 +54,11 @@ view Rules() {
       "the ticks when they entered it."
     </Topic>
     <Topic title="Time each side">
-      "A join is any piece but a crossing that marbles enter from two or three sides. At both, a "
-      "side's lead is the fewest ticks from one of its marbles' last tick there to the next entry "
-      "from another side. Point at the piece for each lead. Its diamond, or a join's square, shows "
-      "the least, with an arrow from each side that has it. Slowing that side shortens its lead, "
-      "and slowing the other lengthens it. Joins score nothing."
+      "A join is any piece but a crossing that marbles can enter from two or three sides. At a "
+      "crossing or a join, a side's lead is the fewest ticks from its marble's last tick there to "
+      "the next entry from another side. Point at the piece for each lead. Its diamond, or a join's "
+      "square, shows the least, with an arrow from each side that has it. Slowing that side "
+      "shortens its lead, and slowing the other lengthens it. Joins score nothing."
     </Topic>
     <Topic title="Look back">
       "One tick back and the slider pause the run, and show any of the {reach.with_commas()} ticks "
