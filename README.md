@@ -21,7 +21,11 @@ The page opens on one of three showpieces. There are also eight challenges, and 
   to make a crossing, and into one to join it.
 - **Time it** by tapping zigzags, spirals and bowls onto the track.
 - **Run it,** or skip to the verdict. The diamond on each crossing shows the fewest ticks that have
-  come between marbles on its two paths. A gold 1 is a near miss.
+  come between marbles on its two paths, and which side came first. A gold 1 is a near miss. Each
+  join shows the same on a square.
+- **Trace a crash** along its two marbles' ways. The leader's is a solid line, the follower's is
+  dashed, and shared track has both.
+- **Look back** with the slider, or with One tick back.
 - **Share** copies a link that holds the whole machine. Your designs, their steps of Undo and your
   best scores stay in your browser.
 
@@ -75,7 +79,8 @@ These were decided here.
 - Leads outlast their run, faded, wherever there's still a crossing or a join. After a change, an
   Undo or a Redo, the readout says that they're from before it, until the next run.
 - One tick back and the slider pause the run, end any replay, and reach 1,000 ticks back from the
-  run's *furthest* tick, or to tick 0. Skipped ticks and a showpiece's head start count.
+  run's *furthest* tick, or to tick 0. Skipped ticks and a showpiece's head start count. Just pressing
+  the slider pauses too, so that its range holds still.
 - While looking back, the marbles, rockers, screw and figures are those of the tick shown. The
   verdict, the ways and the leads are those of the furthest. The wreck shows only on its own tick,
   and earlier in their trips the leader and the follower are marked.
@@ -140,6 +145,17 @@ These hold for every closed track, beat and number of marbles.
 - A run counts every near miss once, and a seal counts just those in its loop. A near miss, the
   points and the thrill are as the rules define them.
 
+**Looking back, and a crash's trace** (playback, rules/tape and rules/trace)
+
+- **However a tick is reached, its marbles, rockers, screw, near misses and points are exactly those
+  that the run had on it.** Every tick can be reached, up to 1,000 back from the furthest, or to 0.
+- Looking back leaves the design and the run as they were, with its verdict, its score and its leads.
+  One tick goes on by exactly one, except at the wreck, and runs nothing new before the furthest tick.
+- **A traced way is the one that its marble really took,** from the screw to the crash on its present
+  trip, with every piece in order and the true tick of each. The ticks that are kept cover any trip.
+- Every crash has a trace, and nothing else does. It's of the verdict's two marbles, and the follower
+  didn't enter A1 before the leader. Finding where they parted is only tested.
+
 **The page** (stage, savings, work, rules/bench, rules/code and picture/)
 
 - **The run that the page holds is always that of the design on the board,** and any change ends it.
@@ -172,13 +188,17 @@ These hold for every closed track, beat and number of marbles.
 ## What's only tested
 
 - That a closed track is never refused, and that each fault is explained.
-- The tools, the crossings' gaps, opening a link, that a bolted bench takes the slow pieces that it
-  should, and that each challenge can be met.
+- The tools, opening a link, that a bolted bench takes the slow pieces that it should, and that each
+  challenge can be met.
+- Which pieces are joins, and the leads, which are compared with a plain model on generated machines.
+- The rocker where two ways parted, and the ticks that the verdict and the readout take from a trace.
+- That looking back pauses the run and ends a replay, and that a film or a stamp isn't restarted.
 - Reading the savings back from the browser, whether they're whole, damaged or from an older page.
   Undo and Redo are compared with a plain model, as two tabs reload, close and change bench.
 - That the cursor's cell is in view after each key, and that the picture holds still under a press.
 - That every bench's first screen shows the whole board, at least 260 pixels tall, with the tools,
-  Undo, Run and the verdict's heading, at 800 by 400 and at 667 by 375.
+  Undo, Run, the slider and the verdict's heading, at 800 by 400 and at 667 by 375. The slider and
+  the board fit together on five more phones.
 - That a crash or a seal outlasts the other keys and buttons, and that a drag isn't disturbed by
   another device or by a crash.
 - The page's controls and figures. After each step of a long visit, the verdict, the wax seals and
@@ -186,7 +206,8 @@ These hold for every closed track, beat and number of marbles.
   generated machines, and so are the page's verdicts on 16 more.
 - The picture. The canvas is read back to see that all 36 marbles are there, at rest and on one tick
   of a run, each in its own color, and that a crash rings the right two. Marbles aren't drawn
-  overlapping, except as they crash.
+  overlapping, except as they crash. The badges, the ways and the marks on their marbles are read
+  back too.
 
 No test listens to the sounds, or watches the seal's animation.
 
@@ -194,18 +215,19 @@ No test listens to the sounds, or watches the seal's animation.
 
 | In site/src/ | |
 |-|-|
-| rules/ | The board, the track, a tick and a run, with their proofs |
+| rules/ | The board, the track, a tick, a run, its tape, its leads and its trace, with their proofs |
 | building/ | What each tool and gesture does to a board |
 | benches/ | The showpieces and challenges, as sketches in text |
 | picture/ | Turns a `Scene` into a drawing on the canvas |
 | stage, work, savings | A design with its run, a design with its steps, and what's saved, with their proofs |
 | player, workbench, hand, shelf | The page's state: the stage and its pace, Undo, the tool in use, and storage |
-| playback, replay, chimes, commands | A run between ticks, the film of a crash, the sounds and the keys |
+| playback, replay, chimes, commands | A run between ticks or looked back at, the film of a crash, the sounds and the keys |
 | views/ | The markup, and the part of the board that's in view |
 
 It uses Stet's look, icons, menus, dialog, toasts, tooltips, shortcuts and extra/zoomable. It leaves
 out widgets/tabs, since a dozen benches need menus and each has its own address, extra/data_table,
-since it has no table, and extra/undo, whose history can't be saved.
+since it has no table, widgets/range_slider, which is for two thumbs, and extra/undo, whose history
+can't be saved.
 
 ## Comparisons in JavaScript
 
