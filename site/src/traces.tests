@@ -47,12 +47,15 @@ test "marbles that crash in a bowl came the same way, and it isn't a join" {
 }
 
 test "a drag that alters the board has no ticks from the crash, until it's dropped" {
-  tab = open_tab("/#one-tick-apart")
+  tab = open_tab("/#workshop")
+  tap_with(tab, "Bowl", "H3")
   skip_to_verdict(tab)
-  press_through(tab, ["M3"])
-  expect tab.texts(css(".readout")) == ["M3: Zigzag, 2 ticks, down"]
+  tab.click("Ramp")
+  press_through(tab, ["G1", "G2", "H2"])
+  expect tab.texts(css(".readout")) == ["H2: Ramp, 1 tick, down, a join, not timed yet"]
   tab.press("escape")
-  expect tab.texts(css(".readout")) == ["M3: Ramp, 1 tick, down. The leader entered on tick 62"]
+  expect tab.texts(css(".readout"))
+    == ["H2: Ramp, 1 tick, down. The leader entered on tick 43. The follower entered on tick 46"]
 }
 
 test "a crash at a slow join times each marble to its own entry" {
