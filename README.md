@@ -26,8 +26,8 @@ The page opens on one of three showpieces. There are also eight challenges, and 
 - **Trace a crash** along its two marbles' ways. The leader's is a solid line, the follower's is
   dashed, and shared track has both.
 - **Look back** with the slider, or with One tick back.
-- **Share** copies a link that holds the whole machine. Your designs, their steps of Undo and your
-  best scores stay in your browser.
+- **Share** copies a link that holds the whole machine, and with a run, the moment that you're
+  looking at. Your designs, their steps of Undo and your best scores stay in your browser.
 
 "How it works" lists the keys, which are enough to build and run a machine.
 
@@ -116,6 +116,21 @@ These were decided here.
   One that's edited by hand in the browser's storage is believed.
 - Changed shared machines aren't listed. Each says that the link that it came in leads back to the
   changes in this browser, and that Share makes a link to the changed machine.
+- With a run on the board, Share's link has a *moment* after the machine: the tick shown, the
+  furthest tick, the verdict, and whether the run was moving. A skip counts as moving. Share never
+  pauses or alters a run, and with no run its link has just the machine.
+- A link opens at its moment, in place of the head start. It's paused unless the run was moving, and
+  always for someone who has asked for less motion. A link to the wreck plays its film. One that
+  looks back from a crash doesn't, even on coming to the wreck, just as on the page that shared it.
+- **A link's verdict is never taken on trust,** because of rule 4. The page runs the machine again to
+  the furthest tick, out of sight, and shows the moment only if it comes to the same verdict. There's
+  no limit on the tick. Meanwhile the page says how far it has got, and Stop, any other use of the
+  run or a change gives the moment up. A reload goes to it again.
+- A moment can't be shown if it's damaged, if the machine's run doesn't have it, or if the machine
+  has been changed in this browser, whose changes are kept. The link then opens as one without a
+  moment would, and says so.
+- Links to one machine lead to one bench, whatever their moments. Going to another moment in a tab
+  shows it. Going to a link that has none leaves that bench's run as it is.
 - On a bolted bench, the only change is to put a limited number of slow pieces in place of ramps.
 
 ## What's proved
