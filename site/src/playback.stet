@@ -1,6 +1,7 @@
 // A run as it's watched, which may be partway through a tick, or back at an earlier one.
 import ./picture/effects { Flash }
 import ./picture/scene { Snapshot }
+import ./rules/bookmark { Bookmark, words_for }
 import ./rules/grid { Cell }
 import ./rules/machine { Machine, pocket_count }
 import ./rules/run { Run, near_misses_by }
@@ -81,6 +82,22 @@ pub fn Playback.skip(edit self, tick_limit: Int) {
     if @run.verdict != :undecided { return }
     _ = @advance()
   }
+}
+
+// Runs unwatched toward a moment's furthest tick, but for no more than `tick_limit` ticks.
+pub fn Playback.approach(edit self, mark: Bookmark, tick_limit: Int) {
+  for _ in 0..tick_limit {
+    if not mark.is_ahead_of(@run) { return }
+    _ = @advance()
+  }
+}
+
+// The moment that's shown.
+pub fn Playback.bookmark(self, is_moving: Bool) -> Bookmark {
+  claim result.tick == @tick and result.is_moving == is_moving
+  claim result.is_in_reach() and result.is_met_by(@run)
+
+  Bookmark { tick: @tick, furthest_tick: @run.tick, verdict: words_for(@run.verdict), is_moving }
 }
 
 fn Playback.advance(edit self) -> List<Cell> {

@@ -2,6 +2,7 @@
 // that no handler can leave a run, or its seal, beside a design that it doesn't belong to.
 import ./playback { Playback }
 import ./rules/bench { Bench, Objection }
+import ./rules/bookmark { Bookmark }
 import ./rules/design { Design }
 import ./rules/grid { Cell }
 import ./rules/run { Seal }
@@ -48,6 +49,29 @@ pub fn Stage.start(edit self) -> Bool {
 
   machine = @design.machine() else return false
   @playback = Playback(machine)
+  true
+}
+
+// Shows a link's moment, from a run that was made out of sight. It returns false, and does nothing,
+// unless that run is of the design on the board, and has the moment.
+pub fn Stage.show(edit self, take found: Playback, mark: Bookmark) -> Bool {
+  claim @design == old @design
+  claim result
+    == (@design.describes(found.run.machine) and mark.is_in_reach() and mark.is_met_by(found.run))
+  claim if result {
+    @playback is some(shown)
+      and shown.tick == mark.tick
+      and shown.run.tick == mark.furthest_tick
+      and shown.run == found.run
+      and shown.stopwatch == found.stopwatch
+  } else {
+    identical(self, old self)
+  }
+
+  if not @design.describes(found.run.machine) { return false }
+  if not mark.is_in_reach() or not mark.is_met_by(found.run) { return false }
+  @playback = found
+  @look_at(mark.tick)
   true
 }
 

@@ -6,7 +6,7 @@ import ./track { Track }
 pub data Design { board: Board, beat: Beat = 3, marble_count: MarbleCount = most_marbles }
 
 // Whether the machine has this design's pieces, its beat and its number of marbles.
-pub spec fn Design.describes(self, machine: Machine) -> Bool {
+pub fn Design.describes(self, machine: Machine) -> Bool {
   machine.track.board == @board and machine.beat == @beat and machine.marble_count == @marble_count
 }
 
