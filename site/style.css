@@ -257,6 +257,7 @@ a.next:hover { border-color: var(--good) }
 
 .verdict h3 { margin: 0 0 0.15rem; font: 700 1.2rem var(--font-heading) }
 .verdict p { margin: 0; color: var(--faint); font-size: 0.85rem; line-height: 1.4 }
+.verdict progress { display: block; width: 100%; margin-top: 0.4rem }
 .ways { margin: 0.3rem 0 0; padding: 0; list-style: none; font-size: 0.8rem; line-height: 1.3 }
 .ways li { display: flex; gap: 0.5rem; margin: 0.15rem 0 0 }
 .ways li::before { content: ""; flex: none; width: 1.4rem; height: 0.6rem; margin-top: 0.3rem }

@@ -1,5 +1,5 @@
 // Helpers for the page tests.
-import test_tabs { BoundingBox, BrowserTab, becomes_true, css, open_tab, TestColor }
+import test_tabs { BoundingBox, BrowserTab, becomes_true, css, open_blank_tab, open_tab, TestColor, wait }
 
 import ./picture/layout
 import ./rules/code
@@ -26,6 +26,10 @@ pub fn tick(tab: BrowserTab) -> Int {
 pub fn skip_to_verdict(tab: BrowserTab) {
   tab.click("Skip to the verdict")
   expect becomes_true(10s, () => not tab.is_visible("Skipping ahead…"))
+}
+
+pub fn toasts(tab: BrowserTab) -> List<Text> {
+  tab.texts(css(".toast")).map(text => text.replace(" ×", ""))
 }
 
 pub fn title(tab: BrowserTab) -> Text { tab.texts(css(".brief h2")).join("") }
@@ -77,6 +81,30 @@ pub fn tap_with(tab: BrowserTab, tool: Str, name: Str) {
 pub fn readout(tab: BrowserTab, name: Str) -> Text {
   point_at_cell(tab, name)
   tab.texts(css(".readout")).join("")
+}
+
+pub fn open_slowly(address: Str, browser: Str = "tab") -> BrowserTab {
+  tab = open_blank_tab(browser: browser)
+  tab.set_frame_rate(10)
+  tab.visit(address)
+  tab
+}
+
+pub fn slide_to(tab: BrowserTab, wanted: Int) { tab.type(slider, "{wanted}") }
+
+// The slider's first tick, the one that it's on, and its last.
+pub fn slider_ticks(tab: BrowserTab) -> List<Int?> {
+  [tab.attribute(slider, "min"), tab.value(slider), tab.attribute(slider, "max")].map(
+    text => (try text).to_int()
+  )
+}
+
+pub fn is_looking_back(tab: BrowserTab) -> Bool { tab.has_text(css(".rewind"), "Looking back") }
+
+// A wreck dims the rest of the board, such as the corner by P1.
+pub fn shows_wreck(tab: BrowserTab) -> Bool {
+  wait(200ms)
+  color_near(tab, "P1", 20.0, -20.0).g < 50
 }
 
 // A browser lays boxes out in 64ths of a pixel, so this allows for a few of those.

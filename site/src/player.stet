@@ -1,8 +1,10 @@
 // The machine that's being shown, and the controls that pace its run.
 import ./benches/catalog
 import ./chimes
+import ./playback { Playback }
 import ./replay { film_end, replay_start }
 import ./rules/bench { Bench, Objection }
+import ./rules/bookmark { Bookmark }
 import ./rules/design { Design }
 import ./rules/run { Verdict }
 import ./rules/stopwatch { Lead }
@@ -17,6 +19,9 @@ pub table Speed | label: Str | ticks_per_second: F64 {
 
 pub type Pace = paused | playing | skipping
 
+// How far a run that's out of sight has got, on its way to a link's moment.
+pub data Search { tick: Int, furthest_tick: Int }
+
 // A skip is spread over frames, so that the page still answers while a long one goes on.
 const skipped_ticks_per_frame = 600
 
@@ -28,6 +33,9 @@ const longest_frame_ms = 100.0
 pub var stage = Stage(catalog.first)
 pub var pace = Pace.paused
 pub var speed = Speed.normal
+
+// Any use of the run, or a change, gives up a search by clearing this.
+pub var search: Search? = none
 
 pub var wants_less_motion = Window.matches_media("(prefers-reduced-motion: reduce)")
 
@@ -66,7 +74,6 @@ pub fn open(bench: Bench, design: Design) {
   _ = @stage.change(design)
   come_to_rest([])
   @are_leads_stale = false
-  if bench.is_showpiece { show_off() }
 }
 
 // Puts another design on the board, which ends the run, unless the bench objects to it.
@@ -87,14 +94,35 @@ fn come_to_rest(take leads: List<Lead>) {
   @last_leads = leads
   @seconds_since_crash = 0.0
   @pace = :paused
+  @search = none
 }
 
-// Starts a run with the marbles already spread over the track. It waits to be played if the person
-// has asked for less motion.
-fn show_off() {
-  if not @stage.start() { return }
+// Starts a showpiece's run with the marbles already spread over the track. It waits to be played if
+// the person has asked for less motion.
+pub fn show_off() {
+  if not @stage.bench.is_showpiece or not @stage.start() { return }
   @stage.skip(head_start_turns * @stage.design.beat)
   @pace = if @wants_less_motion { :paused } else { :playing }
+}
+
+// Shows a link's moment, unless the search for it is given up. It returns false if the machine's run
+// has no such moment. The stage is left alone until then, so a false link shows and earns nothing.
+pub fn go_to(mark: Bookmark) -> Bool {
+  var found = Playback(@stage.design.machine() else return false)
+  loop {
+    found.approach(mark, skipped_ticks_per_frame)
+    if not mark.is_ahead_of(found.run) { break }
+    @search = Search { tick: found.run.tick, furthest_tick: mark.furthest_tick }
+    _ = await Window.next_frame()
+    if @search is none { return true }
+  }
+
+  @search = none
+  if not @stage.show(found, mark) { return false }
+  @are_leads_stale = false
+  @seconds_since_crash = if @has_crashed and @is_looking_back { film_end } else { 0.0 }
+  @pace = if mark.is_moving and not @wants_less_motion { :playing } else { :paused }
+  true
 }
 
 // Makes sure that there's a run, and sets its pace. An open track has no run.
@@ -102,6 +130,7 @@ fn proceed(pace: Pace) {
   if @stage.playback is none and not @stage.start() { return }
   @are_leads_stale = false
   @pace = pace
+  @search = none
 }
 
 // At the wreck, this runs the machine again.
@@ -119,6 +148,7 @@ pub fn step() {
 pub fn look_at(wanted: Int) {
   @stage.look_at(wanted)
   @pace = :paused
+  @search = none
 
   // A crash that's still to come keeps its film.
   if @has_crashed { end_replay() }
@@ -136,6 +166,7 @@ pub fn skip() {
 pub fn replay() {
   @stage.look_at(@furthest_tick)
   @seconds_since_crash = replay_start
+  @search = none
 }
 
 pub fn end_replay() { @seconds_since_crash = film_end }

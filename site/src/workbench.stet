@@ -5,6 +5,7 @@ import widgets/toasts
 import ./benches/catalog
 import ./player
 import ./rules/bench { Bench, Objection }
+import ./rules/bookmark
 import ./rules/design { Design }
 import ./shelf
 import ./work { Move, Work }
@@ -19,11 +20,36 @@ pub live can_redo = @saved.after(@bench, :redo) is not none
 live id_in_address = router.fragment()
 live bench_in_address = catalog.find(@id_in_address) else catalog.first
 
-// A bench can have several addresses, and going from one to another doesn't open it afresh.
-task follow_address {
-  restart on @bench_in_address.id
+live moment_in_address: Text? = if @bench_in_address.is_shared {
+  @id_in_address.cut('/').1
+} else {
+  none
+}
 
-  open(@bench_in_address)
+var opened_id: Text? = none
+
+// A bench can have several addresses, and going from one to another doesn't open it afresh, unless
+// it was still waiting for a moment.
+task follow_address {
+  restart on @bench_in_address.id, @moment_in_address
+
+  is_opening = @opened_id != @bench_in_address.id or player.search is not none
+  @opened_id = @bench_in_address.id
+  if is_opening { open(@bench_in_address) }
+  if @moment_in_address is some(moment) {
+    if @is_changed {
+      toasts.show(
+        "You've changed this machine, so the link's moment can't be shown.",
+        kind: :warning,
+      )
+    } else if bookmark.decode(moment) is some(mark) and await player.go_to(mark) {
+      return
+    } else {
+      toasts.show("That link's machine is whole, but its moment can't be shown.", kind: :warning)
+    }
+  }
+
+  if is_opening { player.show_off() }
 }
 
 task report_broken_link {
@@ -39,7 +65,9 @@ live saved = shelf.work_on(@bench)
 task follow_other_tabs {
   restart on @saved.design
 
-  if @saved.design != @design { open(@bench) }
+  if @saved.design == @design { return }
+  open(@bench)
+  player.show_off()
 }
 
 task keep_best_thrill {

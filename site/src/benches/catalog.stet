@@ -28,7 +28,8 @@ pub const workshop = Bench {
 
 pub const first = showpieces.loom
 
-// `id` is one of the page's own benches, or the code of a design that someone has shared.
+// `id` is one of the page's own benches, or the code of a design that someone has shared. A moment
+// may follow the code, and makes no difference to the bench.
 pub fn find(id: Str) -> Bench? {
   if id.is_empty() { return first }
   if (showpieces.all + challenges.all + [workshop]).first_where(bench => bench.id == id)
@@ -37,7 +38,7 @@ pub fn find(id: Str) -> Bench? {
   }
 
   // A number can be spelled in many ways, and at any length, so the link's own text isn't kept.
-  start = try code.decode(id)
+  start = try code.decode(id.cut('/').0)
   Bench {
     id: code.encode(start),
     title: "A Shared Machine",

@@ -15,6 +15,7 @@ test "a shared machine has one bench, however its link is spelled" (
   beat: Beat,
   marble_count: MarbleCount,
   spellings: (Spelling, Spelling),
+  moment: Text,
 ) {
   var design = Design { board: Board(), beat, marble_count }
   for (cell, piece) in pieces { design.board.put(cell, piece) }
@@ -22,4 +23,5 @@ test "a shared machine has one bench, however its link is spelled" (
   cells = link.cut_last('-').1 else panic("a code has dashes")
   expect find(link) is some(bench) and bench.start == design and bench.id == link
   expect find("{spellings.0.of(beat)}-{spellings.1.of(marble_count)}-{cells}") == find(link)
+  expect find("{link}/{moment}") == find(link)
 }

@@ -50,7 +50,7 @@ pub view Controls() {
       class="icon"
       aria-label="Stop"
       data-tip="Stop, and put the marbles back"
-      disabled={player.stage.playback is none}
+      disabled={player.stage.playback is none and player.search is none}
       on.click={player.stop()}
     >
       <Icon name={icons.square}/>

@@ -1,34 +1,11 @@
-import test_tabs { BrowserTab, becomes_true, css, open_blank_tab, open_tab, wait }
+import test_tabs { becomes_true, css, open_blank_tab, open_tab, wait }
 
 import ../pages {
-  color_near, figures, readout, skip_to_verdict, slider, tap_with, tick, verdict, wax_seals,
+  figures, is_looking_back, open_slowly, readout, shows_wreck, skip_to_verdict, slide_to, slider,
+  slider_ticks, tap_with, tick, verdict, wax_seals,
 }
 
 with test_tabs
-
-fn open_slowly(address: Str) -> BrowserTab {
-  tab = open_blank_tab()
-  tab.set_frame_rate(10)
-  tab.visit(address)
-  tab
-}
-
-fn slide_to(tab: BrowserTab, wanted: Int) { tab.type(slider, "{wanted}") }
-
-// The slider's first tick, the one that it's on, and its last.
-fn slider_ticks(tab: BrowserTab) -> List<Int?> {
-  [tab.attribute(slider, "min"), tab.value(slider), tab.attribute(slider, "max")].map(
-    text => (try text).to_int()
-  )
-}
-
-fn is_looking_back(tab: BrowserTab) -> Bool { tab.has_text(css(".rewind"), "Looking back") }
-
-// A wreck dims the rest of the board, such as the corner by P1.
-fn shows_wreck(tab: BrowserTab) -> Bool {
-  wait(200ms)
-  color_near(tab, "P1", 20.0, -20.0).g < 50
-}
 
 test "a crash can be stepped back from, slid back from, and run into again" {
   set_time_limit(2m)

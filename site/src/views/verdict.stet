@@ -1,7 +1,7 @@
 // Says how the run stands.
 import icons { Icon }
 
-import ../player
+import ../player { Search }
 import ../rules/machine { Crash }
 import ../rules/run { Seal }
 import ../rules/scoring { points_per_near_miss }
@@ -11,16 +11,29 @@ import ../workbench
 
 pub view Verdict() {
   <div class="verdict" role="status">
-    match player.verdict {
-      none => <Building/>
-      some(:undecided) => <Undecided/>
-      some(:crashed(crash)) => <Crashed crash={crash}/>
-      some(:endless(seal)) => <Endless seal={seal}/>
+    if player.search is some(search) {
+      <Searching search={search}/>
+    } else {
+      match player.verdict {
+        none => <Building/>
+        some(:undecided) => <Undecided/>
+        some(:crashed(crash)) => <Crashed crash={crash}/>
+        some(:endless(seal)) => <Endless seal={seal}/>
+      }
     }
   </div>
 }
 
 view Note(title: Str, children: view(), ...div) {<div ...><h3>{title}</h3><p>children()</p></div>}
+
+// The tick is on a bar and not in the text, which a screen reader would repeat at every change.
+view Searching(search: Search) {
+  <Note title="Skipping ahead…">
+    "The machine is being run to tick {search.furthest_tick.with_commas()}, for the link's moment. "
+    "Stop if you'd rather not wait."
+    <progress aria-label="Ticks run" value={search.tick} max={search.furthest_tick}></progress>
+  </Note>
+}
 
 view Building() {
   live found = faults(workbench.design.board)

@@ -1,0 +1,151 @@
+// Opening a link that has a moment.
+import test_tabs { BrowserTab, becomes_true, css, open_tab, wait }
+
+import ./benches/catalog
+import ./pages {
+  figures, is_looking_back, open_slowly, readout, slider_ticks, tap_with, tick, title, toasts,
+  verdict, wax_seals,
+}
+import ./rules/code
+
+with test_tabs
+
+const not_shown = "That link's machine is whole, but its moment can't be shown."
+
+// A true moment of the Plait, which nobody would wait for.
+const far_off = "/999999999999/999999999999/endless-333/paused"
+
+// The link to one of the page's own machines, with no moment.
+fn link_to(id: Str) -> Text {
+  bench = catalog.find(id) else panic("there's no such bench")
+  "/#{code.encode(bench.start)}"
+}
+
+fn is_searching(tab: BrowserTab) -> Bool { tab.count(css(".verdict progress")) == 1 }
+
+fn ticks_run(tab: BrowserTab) -> Int {
+  tab.attribute(css("progress"), "value")?.to_int() else panic("there's no search")
+}
+
+test "a link to the wreck plays its film, and one that looks back from it doesn't" {
+  link = link_to("borrowed-time")
+  tab = open_slowly("{link}/195/195/crash-E5/paused")
+  expect figures(tab) == ["195", "73", "730", "10", "19", "5"] and title(tab) == "A Shared Machine"
+  wait(1500ms)
+  expect tab.is_visible("Slow replay")
+  tab.visit("{link}/194/195/crash-E5/playing")
+  wait(1500ms)
+  expect tick(tab) == 195 and not tab.is_visible("Slow replay")
+  tab.back()
+  wait(1500ms)
+  expect tab.is_visible("Slow replay") and toasts(tab).is_empty()
+}
+
+test "a link that was looking back with no verdict leaves the crash its film" {
+  tab = open_slowly("{link_to("borrowed-time")}/192/193/undecided/playing")
+  expect tab.is_visible("Looking back from tick 193") and verdict(tab)[0] == "No crash yet"
+  wait(2s)
+  expect tick(tab) == 195 and tab.is_visible("Slow replay")
+}
+
+test "a moment that's damaged or untrue opens with the head start, says so, and earns nothing" {
+  set_time_limit(2m)
+  (id, moment) = each(
+    ("plait", ""),
+    ("plait", "700/750/endless-333/pau"),
+    ("plait", "700/1701/endless-333/paused"),
+    ("plait", "700/749/endless-333/paused"),
+    ("plait", "700/750/undecided/paused"),
+    ("plait", "999999999999/999999999999/endless-999/paused"),
+    ("plait", "9223372036854775807/9223372036854775807/crash-I5/paused"),
+    ("borrowed-time", "150/150/endless-500/paused"),
+    ("borrowed-time", "196/196/crash-E5/paused"),
+  )
+  tab = open_slowly("{link_to(id)}/{moment}")
+  expect becomes_true(1s, () => tab.is_visible(not_shown))
+  expect title(tab) == "A Shared Machine" and verdict(tab)[0] == "No crash yet"
+  expect 90 <= tick(tab) <= 91 and wax_seals(tab) == (0, 0)
+  expect tab.stored(:local, "marble-run") is none
+}
+
+test "an open track has no moment, and a broken machine or a bench's name takes none" {
+  moment = "5/5/undecided/paused"
+  tab = open_tab("{link_to("close-the-loop")}/{moment}")
+  expect toasts(tab) == [not_shown] and verdict(tab)[0] == "The track is open"
+  for id in ["3-36-bbbb", "workshop"] {
+    other = open_tab("/#{id}/{moment}")
+    expect toasts(other) == ["That link doesn't hold a whole machine."]
+    expect title(other) == "The Loom" and tick(other) == 90
+  }
+}
+
+test "a changed machine is kept, without the moment, until the original is back" {
+  link = link_to("borrowed-time")
+  tab = open_slowly("{link}/150/195/crash-E5/paused")
+  tap_with(tab, "Crossing", "P1")
+  saved = tab.stored(:local, "marble-run")
+  other = open_slowly("{link}/191/195/crash-E5/paused")
+  expect other.is_visible("You've changed this machine, so the link's moment can't be shown.")
+  expect tick(other) == 90 and readout(other, "P1").starts_with("P1: Crossing")
+  expect other.stored(:local, "marble-run") == saved
+  other.click("Undo")
+  other.reload()
+  expect tick(other) == 191 and is_looking_back(other) and other.is_enabled("Redo")
+}
+
+test "a link to the same bench that has no moment, or a false one, leaves its run alone" {
+  link = link_to("plait")
+  tab = open_slowly("{link}/41/50/undecided/paused")
+  for moment in ["", "/41/50", "/700/750/endless-334/playing"] {
+    tab.visit(link + moment)
+    wait(1s)
+    expect slider_ticks(tab) == [0, 41, 50] and verdict(tab)[0] == "Paused"
+  }
+
+  expect tab.is_visible(not_shown)
+}
+
+test "a late moment is found out of sight, and has the slider's full reach" {
+  tab = open_slowly("{link_to("plait")}/19000/20000/endless-333/paused")
+
+  // The hidden run has its seal on tick 750.
+  expect becomes_true(1s, () => ticks_run(tab) > 5000)
+  expect is_searching(tab) and tick(tab) == 0 and wax_seals(tab) == (0, 0)
+  expect verdict(tab)[1]
+    .starts_with("The machine is being run to tick 20,000, for the link's moment.")
+  expect becomes_true(5s, () => not is_searching(tab))
+  expect slider_ticks(tab) == [19_000, 19_000, 20_000]
+  expect wax_seals(tab) == (1, 1) and tab.is_visible("Best thrill: 333")
+}
+
+test "using the run gives up the search, and its moment doesn't come later" {
+  (control, expected) = each(("Stop", 0), ("One tick", 61), ("One tick back", 59))
+  link = link_to("plait")
+  tab = open_slowly("{link}/60/60/undecided/paused")
+  tab.visit("{link}/6000/6000/endless-333/paused")
+  expect is_searching(tab)
+  tab.click(control)
+  wait(2s)
+  expect not is_searching(tab) and tick(tab) == expected and toasts(tab).is_empty()
+}
+
+test "a search that would never end gives way to Stop, a change, another tab or another link" {
+  link = link_to("plait")
+  tab = open_slowly(link + far_off)
+  tab.click("Stop")
+  expect verdict(tab)[0] == "Ready to run"
+  for (address, expected) in [(link, 90), ("{link}/5/9/undecided/paused", 5), ("/#workshop", 0)] {
+    tab.visit(link + far_off.replace("paused", "playing"))
+    expect is_searching(tab)
+    tab.visit(address)
+    expect not is_searching(tab) and tick(tab) == expected
+  }
+
+  tab.visit(link + far_off)
+  other = open_slowly(link + far_off)
+  expect is_searching(tab) and is_searching(other)
+  tab.type("Marbles", "20")
+  wait(200ms)
+  expect verdict(tab)[0] == "Ready to run" and not is_searching(other)
+  expect other.value("Marbles") == "20"
+}
