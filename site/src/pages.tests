@@ -34,11 +34,16 @@ pub fn toasts(tab: BrowserTab) -> List<Text> {
 
 pub fn title(tab: BrowserTab) -> Text { tab.texts(css(".brief h2")).join("") }
 
-// The design that's on the pegboard, read back from the link that the page shares.
-pub fn design_on(tab: BrowserTab) -> Design {
+// Presses Share, and returns what follows the # in its link.
+pub fn share(tab: BrowserTab) -> Text {
   tab.click("Share")
   link = tab.copied() else panic("nothing was copied")
-  code.decode(link.cut('#').1 else "") else panic("the link holds no design")
+  link.cut('#').1 else panic("the link has no #")
+}
+
+// The design that's on the pegboard, read back from the link that the page shares.
+pub fn design_on(tab: BrowserTab) -> Design {
+  code.decode(share(tab).cut('/').0) else panic("the link holds no design")
 }
 
 pub fn open_design(design: Design) -> BrowserTab { open_tab("/#{code.encode(design)}") }

@@ -1,6 +1,6 @@
 import test_tabs { BrowserTab, TestColor, open_blank_tab, wait }
 
-import ../pages { color_near, press_through, skip_to_verdict, slider, tap_with }
+import ../pages { color_near, press_through, share, skip_to_verdict, slider, tap_with }
 
 with test_tabs
 
@@ -45,6 +45,16 @@ test "the leader's way is solid, the follower's is dashed, and a shared stretch 
   expect lines_at(tab, "M3", true) == ["solid"] and lines_at(tab, "J5", false) == ["solid"]
   expect lines_at(tab, "G3", true) == ["dashed"]
   expect lines_at(tab, "G6", true).is_empty() and lines_at(tab, "E5", false).is_empty()
+}
+
+test "a link to a crash has both ways drawn" {
+  set_time_limit(2m)
+  link = share(open_crashed("/#one-tick-apart"))
+  friend = open_blank_tab(browser: "friend")
+  friend.resize(1280, 800, pixel_ratio: 2.0)
+  friend.visit("/#{link}")
+  wait(200ms)
+  expect lines_at(friend, "M3", true) == ["solid"] and lines_at(friend, "G3", true) == ["dashed"]
 }
 
 test "the ways stay until the run ends, but not under a drag that alters the board" {

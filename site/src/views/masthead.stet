@@ -8,6 +8,8 @@ import ../benches/catalog
 import ../benches/challenges
 import ../benches/showpieces
 import ../chimes
+import ../player
+import ../rules/bookmark
 import ../rules/code
 import ../shelf
 import ../workbench
@@ -17,8 +19,14 @@ action share() {
   skip if running
 
   (page, _) = window.location.href.cut('#')
-  if await Clipboard.write("{page}#{code.encode(workbench.design)}") {
-    toasts.show("A link to this machine is on your clipboard.", kind: :success)
+  machine_link = "{page}#{code.encode(workbench.design)}"
+  (link, subject) = match player.stage.playback {
+    some(shown) => ("{machine_link}/{bookmark.encode(shown.bookmark(player.is_moving))}", "moment")
+    none => (machine_link, "machine")
+  }
+
+  if await Clipboard.write(link) {
+    toasts.show("A link to this {subject} is on your clipboard.", kind: :success)
   } else {
     toasts.show("This browser wouldn't copy the link.", kind: :error)
   }
