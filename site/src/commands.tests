@@ -69,7 +69,8 @@ test "the help opens and closes, and leaves the run as it was" {
   tab.press("?")
   expect tab.is_visible(role(:dialog, "How it works"))
   expect tab.has_text(css(".topics"), "The tray takes 14 ticks, and the screw 10 turns.")
-  expect tab.texts(css(".topics h3"))[4..] == ["Trace a crash", "Time each side", "Look back"]
+  expect tab.texts(css(".topics h3"))[4..]
+    == ["Trace a crash", "Time each side", "Look back", "Share a moment"]
   expect tab.has_text(css(".help dl"), "One tick back")
   tab.press("escape")
   expect not tab.is_visible(role(:dialog, "How it works"))

@@ -66,6 +66,13 @@ view Rules() {
       "a crash's leader and follower. Resume and One tick go forward again, and the run turns out "
       "just the same."
     </Topic>
+    <Topic title="Share a moment">
+      "Share copies a link to the machine. With a run on the board, it also has the tick that's "
+      "shown, the furthest tick and any verdict, so a friend opens just what you see. It's paused "
+      "unless your run was moving. Their page runs the machine again to check, so a very late moment "
+      "takes as long as a skip. If they've changed that machine, they have to bring back the "
+      "original and reload. To share the machine alone, press Stop first."
+    </Topic>
   </div>
 }
 
