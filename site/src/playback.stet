@@ -1,7 +1,7 @@
 // A run as it's watched, which may be partway through a tick, or back at an earlier one.
 import ./picture/effects { Flash }
 import ./picture/scene { Snapshot }
-import ./rules/bookmark { Bookmark, words_for }
+import ./rules/bookmark { Bookmark, decode, encode, words_for }
 import ./rules/grid { Cell }
 import ./rules/machine { Machine, pocket_count }
 import ./rules/run { Run, near_misses_by }
@@ -96,6 +96,7 @@ pub fn Playback.approach(edit self, mark: Bookmark, tick_limit: Int) {
 pub fn Playback.bookmark(self, is_moving: Bool) -> Bookmark {
   claim result.tick == @tick and result.is_moving == is_moving
   claim result.is_in_reach() and result.is_met_by(@run)
+  claim decode(encode(result)) == result
 
   Bookmark { tick: @tick, furthest_tick: @run.tick, verdict: words_for(@run.verdict), is_moving }
 }

@@ -7,6 +7,8 @@ pub data Bookmark { tick: Int, furthest_tick: Int, verdict: Text, is_moving: Boo
 
 // Links outlive any version of this page, so these words may not change.
 pub fn words_for(verdict: Verdict) -> Text {
+  claim not result.has('/')
+
   match verdict {
     :undecided => "undecided"
     :crashed(crash) => "crash-{crash.cell.name()}"
