@@ -124,8 +124,9 @@ These were decided here.
   looks back from a crash doesn't, even on coming to the wreck, just as on the page that shared it.
 - **A link's verdict is never taken on trust,** because of rule 4. The page runs the machine again to
   the furthest tick, out of sight, and shows the moment only if it comes to the same verdict. There's
-  no limit on the tick. Meanwhile the page says how far it has got, and Stop, any other use of the
-  run or a change gives the moment up. A reload goes to it again.
+  no limit on the tick. It goes at a skip's pace, which is half a minute for a million ticks at best.
+  Meanwhile the page shows how far it has got. Stop, running, stepping, looking back or a change gives
+  the moment up, and a reload goes to it again.
 - A moment can't be shown if it's damaged, if the machine's run doesn't have it, or if the machine
   has been changed in this browser, whose changes are kept. The link then opens as one without a
   moment would, and says so.
@@ -171,6 +172,15 @@ These hold for every closed track, beat and number of marbles.
 - Every crash has a trace, and nothing else does. It's of the verdict's two marbles, and the follower
   didn't enter A1 before the leader. Finding where they parted is only tested.
 
+**A link's moment** (rules/bookmark, playback and stage)
+
+- The moment that's taken from a run has the tick shown, the furthest tick and the words for its
+  verdict, and reads back from its text as it was.
+- **A moment is shown only on a real run of the design on the board,** on exactly the link's tick and
+  furthest tick. So all that's proved above holds for it, and no link can forge a seal or a thrill.
+- Such a run is taken just when its verdict has the link's words. Otherwise the board's own run is
+  left as it was. The words themselves, and that a true moment is always found, are only tested.
+
 **The page** (stage, savings, work, rules/bench, rules/code and picture/)
 
 - **The run that the page holds is always that of the design on the board,** and any change ends it.
@@ -208,6 +218,8 @@ These hold for every closed track, beat and number of marbles.
 - Which pieces are joins, and the leads, which are compared with a plain model on generated machines.
 - The rocker where two ways parted, and the ticks that the verdict and the readout take from a trace.
 - That looking back pauses the run and ends a replay, and that a film or a stamp isn't restarted.
+- That a shared moment is found again with the same verdict and leads, on generated runs. Its pace
+  and its film, what a false or a damaged one does, giving one up, and that Share leaves a run alone.
 - Reading the savings back from the browser, whether they're whole, damaged or from an older page.
   Undo and Redo are compared with a plain model, as two tabs reload, close and change bench.
 - That the cursor's cell is in view after each key, and that the picture holds still under a press.
@@ -230,7 +242,7 @@ No test listens to the sounds, or watches the seal's animation.
 
 | In site/src/ | |
 |-|-|
-| rules/ | The board, the track, a tick, a run, its tape, its leads and its trace, with their proofs |
+| rules/ | The board, the track, a tick, a run, its tape, its leads, its trace and a link's moment, with their proofs |
 | building/ | What each tool and gesture does to a board |
 | benches/ | The showpieces and challenges, as sketches in text |
 | picture/ | Turns a `Scene` into a drawing on the canvas |
