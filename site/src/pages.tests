@@ -1,5 +1,7 @@
 // Helpers for the page tests.
-import test_tabs { BoundingBox, BrowserTab, becomes_true, css, open_blank_tab, open_tab, TestColor, wait }
+import test_tabs {
+  BoundingBox, BrowserTab, becomes_true, css, open_blank_tab, open_tab, TestColor, wait,
+}
 
 import ./picture/layout
 import ./rules/code

@@ -105,8 +105,9 @@ pub fn show_off() {
   @pace = if @wants_less_motion { :paused } else { :playing }
 }
 
-// Shows a link's moment, unless the search for it is given up. It returns false if the machine's run
-// has no such moment. The stage is left alone until then, so a false link shows and earns nothing.
+// Shows a link's moment, unless the search for it is given up. It returns false if the machine's
+// run has no such moment. The stage is left alone until then, so a false link shows and earns
+// nothing.
 pub fn go_to(mark: Bookmark) -> Bool {
   var found = Playback(@stage.design.machine() else return false)
   loop {
