@@ -165,8 +165,9 @@ These hold for every closed track, beat and number of marbles.
 
 - **However a tick is reached, its marbles, rockers, screw, near misses and points are exactly those
   that the run had on it.** Every tick can be reached, up to 1,000 back from the furthest, or to 0.
-- Looking back leaves the design and the run as they were, with its verdict, its score and its leads.
-  One tick goes on by exactly one, except at the wreck, and runs nothing new before the furthest tick.
+- Going back to a tick changes neither the design nor the run's verdict, score or leads. Nor does One
+  tick, as far as the furthest tick. That Resume leaves them alone too is only tested.
+- One tick goes forward by exactly one, except at the wreck.
 - **A traced way is the one that its marble really took,** from the screw to the crash on its present
   trip, with every piece in order and the true tick of each. The ticks that are kept cover any trip.
 - Every crash has a trace, and nothing else does. It's of the verdict's two marbles, and the follower
@@ -174,30 +175,28 @@ These hold for every closed track, beat and number of marbles.
 
 **A link's moment** (rules/bookmark, playback and stage)
 
-- The moment that's taken from a run has the tick shown, the furthest tick and the words for its
-  verdict, and reads back from its text as it was.
+- A shared moment has the tick shown and the furthest tick, and reads back from its text as it was.
 - **A moment is shown only on a real run of the design on the board,** on exactly the link's tick and
-  furthest tick. So all that's proved above holds for it, and no link can forge a seal or a thrill.
-- Such a run is taken just when its verdict has the link's words. Otherwise the board's own run is
-  left as it was. The words themselves, and that a true moment is always found, are only tested.
+  furthest tick. So no link can forge a seal or a thrill. That the design on the board is the link's
+  machine, and that a true moment is always found, are only tested.
+- A moment is refused if that run's verdict isn't the one that the link names, and any run that's on
+  the board then stays as it was. How a verdict is named, as in `crash-E5`, is only tested.
 
 **The page** (stage, savings, work, rules/bench, rules/code and picture/)
 
 - **The run that the page holds is always that of the design on the board,** and any change ends it.
-  No design but a bench's own gets onto its board without passing the bench's limits.
-- A design that passes a bolted bench's limits has its route, its beat and its number of marbles,
-  and no more slow pieces than it allows.
-- **Undo after a change gives back exactly the machine from before it,** with up to 99 steps before
-  that. Redo takes back an Undo, and Undo a Redo. A new change leaves nothing to redo. These take
-  it that a bench allows its own first design, which is tested.
-- A change, an Undo or a Redo is saved just when there's one to make, the bench allows it, and the
-  tab has seen the bench's latest design and steps. It changes no other bench's design or steps,
-  and no best thrill.
+- A bolted bench keeps its route, its beat and its number of marbles, and no change gives it more
+  slow pieces than it allows.
+- **Undo after a change gives back exactly the machine from before it,** and keeps up to 99 earlier
+  steps. Redo takes back an Undo, and Undo a Redo. A new change leaves nothing to redo. Putting that
+  machine on the board is only tested, and so is that each bench allows the design that it starts with.
+- A change, an Undo or a Redo is recorded if the bench allows it and the tab hasn't missed another
+  change, and otherwise it isn't. It alters no other bench's design or steps, and no best thrill.
 - A design's code, in a link or in a saved step, reads back as that design.
-- Saving a thrill keeps the better of the bench's best and the seal that its design has just earned.
-  It does nothing without a seal, changes no design and no other bench's best, and lowers none.
-- Each marble is given a position, one marble is drawn at each position, and their hues are at
-  least 9° apart.
+- Recording a seal leaves its bench with the higher of that seal's thrill and its best so far.
+  It alters no design and no other bench's best, and nothing is recorded without a seal.
+- The picture gives every marble a position and a hue of its own, at least 9° from any other. That
+  it's the right position, and that the marble shows there, are only tested.
 
 ### Where the proofs stop
 
@@ -205,9 +204,11 @@ These hold for every closed track, beat and number of marbles.
   every machine repeats or crashes in a time that anyone would wait.
 - Only the step of the marbles is proved not to panic. Other indexes and sums, such as the count of
   ticks, are checked at run time where the compiler can't prove them.
-- They don't cover what a view shows or what reaches the canvas, or that the page calls for a tick
-  or a save when it should.
-- They trust the browser's storage to give back what was saved last.
+- They don't cover the controls or the screen. That a button, a key or a drag asks for the right
+  thing, and that the text and the canvas show the result, are only tested.
+- **It isn't proved that work is kept.** The proofs are about a tab's own record of the designs,
+  steps and best thrills. Saving that in the browser and reading it back are only tested. Work can be
+  lost if the storage is full or damaged, or if two tabs save at once, even on different benches.
 - They're about the source, and take the compiler's JavaScript on trust. See the last section.
 
 ## What's only tested
