@@ -1,10 +1,12 @@
 // Work that's built while the browser's storage is full, with other tabs open.
+import random
 import test_tabs { BrowserTab, css, wait }
 
 import ./benches/catalog
 import ./pages { design_on, open_slowly, readout, skip_to_verdict, tap_with, toasts }
 import ./rules/design { Design }
 import ./rules/samples { cell }
+import ./savings { Savings }
 
 with test_tabs
 
@@ -64,4 +66,111 @@ test "if another tab changed the same bench meanwhile, this one takes that chang
   tap_with(tab, "Bowl", "G1")
   other.reload()
   expect design_on(other) == with_bowls(["A1", "B1", "G1"])
+}
+
+type Errand = change | undo | redo | go_elsewhere | seal | fill_or_make_room | reload
+
+// A plain model of a bench: the numbers of marbles that it has had, and which is on its board.
+data Timeline { counts: List<Int> = [36], at: Int = 0 }
+
+fn Timeline.take_step(edit self, errand: Errand, count: Int) {
+  if errand is :change { @counts = @counts[..=@at] + [count] }
+  @at = (@at + if errand is :undo { -1 } else { 1 }).clamp(0, @counts.size - 1)
+}
+
+// What a tab has built on a bench and not saved, and what was saved there when it began.
+data Unsaved { began_on: Timeline, built: Timeline }
+
+data Builder {
+  tab: BrowserTab,
+  bench: Int = 0,
+  unsaved: Map<Int, Unsaved> = Map(),
+  unsaved_seals: List<Int> = [],
+}
+
+fn Builder.sees(self, saved: [Timeline]) -> Timeline {
+  @unsaved.get(@bench)?.built else saved[@bench]
+}
+
+test "whatever tabs do as the storage fills and empties, each one's work is saved once it can be" {
+  set_time_limit(6m)
+  benches = ["workshop", "cross-your-own-path", "free-hand"].map(
+    id => catalog.find(id) else panic("there's no such bench")
+  )
+  var builders = List.filled_by(3, _ => Builder { tab: open_slowly("/#workshop") })
+  for builder in builders { builder.tab.set_frame_rate(2) }
+  var saved = List.filled(benches.size, Timeline {}), sealed = Set<Int>()
+  var rng = random.new(1), is_full = false, late_saves = 0, clashes = 0
+  for _ in 0..120 {
+    errand = Errand.all[rng.below(if rng.below(3) == 0 { 1 } else { Errand.all.size })]
+    if errand is :fill_or_make_room {
+      is_full = not is_full
+      for builder in builders { builder.tab.set_storage_full(is_full) }
+      continue
+    }
+
+    edit builder = builders[rng.below(builders.size)]
+    (tab, here, seen) = (copy builder.tab, copy builder.bench, builder.sees(saved))
+    count = 12 + (seen.counts[seen.at] - 11 + rng.below(24)) % 25
+    match errand {
+      :change => tab.type("Marbles", "{count}")
+      :undo => tab.press_in("Share", "ctrl+z")
+      :redo => tab.press_in("Share", "ctrl+shift+z")
+      :seal => {
+        if tab.is_enabled("Stop") { tab.click("Stop") }
+        if tab.is_disabled("Run") { continue }
+        skip_to_verdict(tab)
+        builder.unsaved_seals.push(here)
+      }
+      :go_elsewhere => {
+        builder.bench = rng.below(benches.size)
+        tab.visit("/#{benches[builder.bench].id}")
+      }
+      else => {
+        tab.reload()
+        builder = Builder { tab, bench: here }
+      }
+    }
+
+    if errand is :change | :undo | :redo | :seal {
+      // Where another tab has saved since, its work wins.
+      had = builder.unsaved.size
+      builder.unsaved.retain((bench, work) => work.began_on == saved[bench])
+      clashes += had - builder.unsaved.size
+      if builder.unsaved.size < had { expect tab.has_text(css("body"), "Another tab had changed") }
+      if not is_full { late_saves += builder.unsaved.size }
+      if errand is not :seal and builder.sees(saved) == seen {
+        var built = seen
+        built.take_step(errand, count)
+        if built != seen {
+          builder.unsaved[here] = Unsaved { began_on: saved[here], built }
+        }
+      }
+
+      if not is_full {
+        for bench, work in builder.unsaved { saved[bench] = work.built }
+        for bench in builder.unsaved_seals { sealed.add(bench) }
+        builder = Builder { tab, bench: here }
+        expect not shows_warning(tab)
+      }
+    }
+
+    wait(10ms)
+    stored = savings.from_text(tab.stored(:local, "marble-run") else "\{}") else Savings()
+    for index, bench in benches {
+      (work, expected) = (stored.work_on(bench), saved[index])
+      expect work.design.marble_count == expected.counts[expected.at]
+      expect work.history.earlier.size == expected.at
+      expect work.history.later.size == expected.counts.size - expected.at - 1
+      expect (stored.best_thrill(bench) is not none) == sealed.has(index)
+    }
+
+    for shown in builders {
+      expected = shown.sees(saved)
+      expect shown.tab.value("Marbles") == "{expected.counts[expected.at]}"
+      expect shown.tab.is_enabled("Undo") == (expected.at > 0)
+    }
+  }
+
+  expect late_saves >= 3 and clashes >= 1 and sealed.size >= 1
 }
