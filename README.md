@@ -98,8 +98,12 @@ These were decided here.
   after. Neither changes another bench, or lowers a best thrill.
 - Undo and Redo stop at a saved step that's damaged, or that the bench wouldn't allow. Worse damage
   can cost the other steps too, but never a saved design or a best thrill.
-- Building, Undo and Redo go on while the storage is full, in that tab alone, and are saved with the
-  next change once there's room. It holds about 300 benches of 100 steps each.
+- Building, Undo and Redo go on while the storage is full, in that tab alone. Once there's room, the
+  tab's next change, Undo, Redo or seal saves that work, its steps and its thrills, and keeps what
+  other tabs have saved. The storage holds about 300 benches of 100 steps each.
+- If another tab has changed a bench that has unsaved work, that's a missed change. The unsaved work
+  stays until the tab next saves, on any bench, and then it takes the other's change and says so.
+  Savings that have been wiped don't count as a change.
 - Tabs on one bench share its design and its steps, so Undo takes back its latest change, whichever
   tab made it. A tab that has missed another's change takes it, in place of its own next one, even
   an Undo or a Redo, and says so. If two tabs save within a few milliseconds, one of the changes may
@@ -192,6 +196,9 @@ These hold for every closed track, beat and number of marbles.
   machine on the board is only tested, and so is that each bench allows the design that it starts with.
 - A change, an Undo or a Redo is recorded if the bench allows it and the tab hasn't missed another
   change, and otherwise it isn't. It alters no other bench's design or steps, and no best thrill.
+- Merging a tab's unsaved work with what's stored keeps its design and steps on each bench, unless
+  another tab has built there since. Then it keeps the other's, and reports that bench. Every other
+  bench stays as it's stored, and no stored or newly earned best thrill is lowered.
 - A design's code, in a link or in a saved step, reads back as that design.
 - Recording a seal leaves its bench with the higher of that seal's thrill and its best so far.
   It alters no design and no other bench's best, and nothing is recorded without a seal.
@@ -207,8 +214,9 @@ These hold for every closed track, beat and number of marbles.
 - They don't cover the controls or the screen. That a button, a key or a drag asks for the right
   thing, and that the text and the canvas show the result, are only tested.
 - **It isn't proved that work is kept.** The proofs are about a tab's own record of the designs,
-  steps and best thrills. Saving that in the browser and reading it back are only tested. Work can be
-  lost if the storage is full or damaged, or if two tabs save at once, even on different benches.
+  steps and best thrills, and how it's merged. Saving that in the browser, noticing that a save has
+  failed, and reading it back are only tested. Work can be lost if a tab is closed or reloaded before
+  it has saved, if the storage is damaged, or if two tabs save at once, even on different benches.
 - They're about the source, and take the compiler's JavaScript on trust. See the last section.
 
 ## What's only tested
@@ -222,7 +230,8 @@ These hold for every closed track, beat and number of marbles.
 - That a shared moment is found again with the same verdict and leads, on generated runs. Its pace
   and its film, what a false or a damaged one does, giving one up, and that Share leaves a run alone.
 - Reading the savings back from the browser, whether they're whole, damaged or from an older page.
-  Undo and Redo are compared with a plain model, as two tabs reload, close and change bench.
+  Undo and Redo are compared with a plain model, as two tabs reload, close and change bench. So is
+  what three tabs show and save, as the storage fills and empties.
 - That the cursor's cell is in view after each key, and that the picture holds still under a press.
 - That every bench's first screen shows the whole board, at least 260 pixels tall, with the tools,
   Undo, Run, the slider and the verdict's heading, at 800 by 400 and at 667 by 375. The slider and

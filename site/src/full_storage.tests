@@ -68,6 +68,30 @@ test "if another tab changed the same bench meanwhile, this one takes that chang
   expect design_on(other) == with_bowls(["A1", "B1", "G1"])
 }
 
+test "unsaved work that gives way on a bench that's no longer open is named" {
+  tab = open_unsaved_workshop()
+  tap_with(open_slowly("/#workshop"), "Bowl", "A1")
+  tab.visit("/#plait")
+  tap_with(tab, "Zigzag", "B1")
+  expect toasts(tab)
+    == ["Another tab had changed Your Workshop, so your unsaved changes there were dropped."]
+  tab.reload()
+  expect readout(tab, "B1").starts_with("B1: Zigzag")
+  tab.click("Workshop")
+  expect design_on(tab) == with_bowls(["A1", "B1"])
+}
+
+test "unsaved work is still saved if the savings were wiped or damaged meanwhile" {
+  set_time_limit(2m)
+  left = each(none, some("oops"))
+  tab = open_unsaved_workshop()
+  tab.store(:local, "marble-run", left)
+  tap_with(tab, "Bowl", "G1")
+  tab.reload()
+  expect design_on(tab) == with_bowls(["B1", "C1", "D1", "F1", "G1"])
+  expect tab.stored(:local, "marble-run.unread") == left
+}
+
 type Errand = change | undo | redo | go_elsewhere | seal | fill_or_make_room | reload
 
 // A plain model of a bench: the numbers of marbles that it has had, and which is on its board.

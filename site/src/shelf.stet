@@ -1,19 +1,76 @@
 // Keeps the savings in the browser between visits, and the same in every tab.
 import storage
+import widgets/toasts
 
+import ./benches/catalog
 import ./rules/bench { Bench }
-import ./savings { Outcome, Savings }
+import ./savings { Backlog, Outcome, Savings }
 import ./stage { Stage }
 import ./work { Move, Work }
 
-live shelf = storage.slot("marble-run", Savings(), from_text: savings.from_text)
+const storage_key = "marble-run"
 
-pub fn work_on(bench: Bench) -> Work { @shelf.value.work_on(bench) }
-pub fn best_thrill(bench: Bench) -> Int? { @shelf.value.best_thrill(bench) }
-pub fn has_met(bench: Bench) -> Bool { @shelf.value.has_met(bench) }
+live shelf = storage.slot(storage_key, Savings(), from_text: savings.from_text)
+
+// After a failed save, the slot no longer takes in what other tabs save. So until a save works, the
+// storage is read directly, and this tab's own work is laid over it.
+var backlog: Backlog? = none
+var stored = Savings()
+
+live other_tabs =
+  storage.watch(storage_key, on.outside_change: if @backlog is not none { read_storage() })
+
+live shown = if @backlog is some(unsaved) { unsaved.laid_on(@stored) } else { @shelf.value }
+
+pub fn work_on(bench: Bench) -> Work { @shown.work_on(bench) }
+pub fn best_thrill(bench: Bench) -> Int? { @shown.best_thrill(bench) }
+pub fn has_met(bench: Bench) -> Bool { @shown.has_met(bench) }
 
 pub fn make(bench: Bench, seen: Work, move: Move) -> Outcome {
-  @shelf.change(it => it.make(bench, seen, move))
+  (outcome, overtaken) = save(it => it.make(bench, seen, move))
+
+  // For the move's own bench, the outcome says so.
+  report(overtaken.filter(id => id != bench.id))
+  outcome
 }
 
-pub fn save_thrill(stage: Stage) { @shelf.change(it => it.keep_thrill(stage)) }
+pub fn save_thrill(stage: Stage) { report(save(it => it.keep_thrill(stage)).1) }
+
+// Saves a change along with any backlog. Returns the change's result, and the benches whose unsaved
+// work gave way to another tab's.
+fn save<R: Owned>(change: pure fn(edit Savings) -> R) -> (R, List<Text>) {
+  saved = if @backlog is some(unsaved) {
+    read_storage()
+    var (merged, overtaken) = unsaved.merged_with(@stored)
+    outcome = change(edit merged)
+    @shelf.set(merged)
+    (outcome, overtaken)
+  } else {
+    (@shelf.change(change), List<Text>())
+  }
+
+  @backlog = none
+  if @shelf.has_failed {
+    read_storage()
+    @backlog = Backlog(@stored, @shelf.value)
+  }
+
+  saved
+}
+
+fn read_storage() {
+  @stored = if Storage.get(:local, storage_key) is some(text) {
+    savings.from_text(text) else Savings()
+  } else {
+    Savings()
+  }
+}
+
+fn report(overtaken: [Text]) {
+  for id in overtaken {
+    bench = catalog.find(id) else panic("only a bench can be built on")
+    toasts.show(
+      "Another tab had changed {bench.title}, so your unsaved changes there were dropped."
+    )
+  }
+}
