@@ -97,6 +97,16 @@ pub fn open_slowly(address: Str, browser: Str = "tab") -> BrowserTab {
   tab
 }
 
+// A window of this size, whose browser has nothing saved.
+pub fn open_window(address: Str, width: Int, height: Int, has_touch: Bool) -> BrowserTab {
+  tab = open_blank_tab(browser: "{width} by {height}")
+  if has_touch { tab.add_touch_screen() }
+  tab.resize(width, height)
+  tab.set_frame_rate(10)
+  tab.visit(address)
+  tab
+}
+
 pub fn slide_to(tab: BrowserTab, wanted: Int) { tab.type(slider, "{wanted}") }
 
 // The slider's first tick, the one that it's on, and its last.

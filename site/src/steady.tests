@@ -1,0 +1,118 @@
+// The board holds still, whatever the page comes to say.
+import test_tabs { BrowserTab, becomes_true, css, wait }
+
+import ./benches/catalog
+import ./pages {
+  design_on, on_canvas, open_window, pegboard, readout, skip_to_verdict, tap_with, verdict,
+}
+import ./rules/code
+import ./rules/design { Design }
+import ./rules/samples { cell }
+
+with test_tabs
+
+// A place in the window, which stays where it is if the board moves.
+data Spot { x: F64, y: F64 }
+
+fn spot_of(tab: BrowserTab, name: Str, right: F64 = 0.0) -> Spot {
+  (board, (x, y)) = (tab.bounding_box(pegboard), on_canvas(tab, name, right, 0.0))
+  Spot { x: board.x + x, y: board.y + y }
+}
+
+type Pointer = mouse | finger
+
+fn Pointer.press(self, tab: BrowserTab, spot: Spot) {
+  board = tab.bounding_box(pegboard)
+  if self is :finger {
+    return tab.finger_down(pegboard, spot.x - board.x, spot.y - board.y)
+  }
+
+  tab.point_at(pegboard, spot.x - board.x, spot.y - board.y)
+  tab.pointer_down()
+}
+
+fn Pointer.move_to(self, tab: BrowserTab, spot: Spot) {
+  board = tab.bounding_box(pegboard)
+  if self is :finger {
+    return tab.finger_move(pegboard, spot.x - board.x, spot.y - board.y)
+  }
+
+  tab.point_at(pegboard, spot.x - board.x, spot.y - board.y)
+}
+
+fn Pointer.lift(self, tab: BrowserTab) {
+  if self is :finger { tab.finger_up() } else { tab.pointer_up() }
+}
+
+fn start_of(id: Str) -> Design { (catalog.find(id) else panic("there's no such bench")).start }
+
+fn erased(take design: Design, names: [Str]) -> Design {
+  for name in names { design.board.put(cell(name), none) }
+  design
+}
+
+fn scroll_to_bottom(tab: BrowserTab) { tab.scroll_by(css("html"), 0.0, 5000.0) }
+
+test "two taps of the Zigzag on one spot leave the machine as it was" {
+  set_time_limit(2m)
+  plait = code.encode(start_of("plait"))
+  (id, name, width, height, pointer) = each(
+    ("loom", "C4", 390, 844, Pointer.finger),
+    (plait, "D5", 375, 667, Pointer.finger),
+    (plait, "D5", 900, 900, Pointer.mouse),
+  )
+  tab = open_window("/#{id}", width, height, pointer is :finger)
+  tab.click("Zigzag")
+  spot = spot_of(tab, name)
+  for _ in 0..2 {
+    pointer.press(tab, spot)
+    pointer.lift(tab)
+  }
+
+  expect tab.is_enabled("Undo") and design_on(tab) == start_of(id)
+}
+
+test "a first seal doesn't move the board under a finger" {
+  set_time_limit(2m)
+  tab = open_window("/#loom", 390, 844, true)
+  tab.click("Eraser")
+  (from, to) = (spot_of(tab, "B4"), spot_of(tab, "E4"))
+  Pointer.finger.press(tab, from)
+  tab.press("s")
+  expect becomes_true(10s, () => tab.is_visible("Best thrill: 833"))
+  Pointer.finger.move_to(tab, to)
+  tab.finger_up()
+  expect design_on(tab) == erased(start_of("loom"), ["B4", "C4", "D4", "E4"])
+}
+
+test "a crash doesn't move the board under the mouse" {
+  set_time_limit(2m)
+  tab = open_window("/#borrowed-time", 1280, 720, false)
+  tab.click("Eraser")
+  (from, to) = (spot_of(tab, "L7", right: 23.0), spot_of(tab, "L9", right: 23.0))
+  Pointer.mouse.press(tab, from)
+  tab.press("s")
+  expect becomes_true(10s, () => tab.is_visible("Crash!"))
+  Pointer.mouse.move_to(tab, to)
+  tab.pointer_up()
+  expect design_on(tab) == erased(start_of("borrowed-time"), ["L7", "L8", "L9"])
+}
+
+test "a shorter readout doesn't drop the board of a page that's scrolled to its bottom" {
+  set_time_limit(2m)
+  tab = open_window("/#workshop", 412, 915, true)
+  tap_with(tab, "Bowl", "H9")
+  built = design_on(tab)
+  skip_to_verdict(tab)
+  tab.press("escape")
+  tab.click("Look")
+  Pointer.finger.press(tab, spot_of(tab, "H8"))
+  tab.finger_up()
+  tab.press("8")
+  scroll_to_bottom(tab)
+  (from, to) = (spot_of(tab, "I10"), spot_of(tab, "L10"))
+  Pointer.finger.press(tab, from)
+  Pointer.finger.move_to(tab, to)
+  tab.finger_up()
+  expect design_on(tab) == erased(built, ["I10", "J10", "K10", "L10"])
+}
