@@ -116,3 +116,51 @@ test "a shorter readout doesn't drop the board of a page that's scrolled to its 
   tab.finger_up()
   expect design_on(tab) == erased(built, ["I10", "J10", "K10", "L10"])
 }
+
+// The keys scroll nothing, so the board has no reason to move.
+fn check_key(tab: BrowserTab, key: Str, is_scrolled: Bool) {
+  if is_scrolled { scroll_to_bottom(tab) }
+  before = tab.bounding_box(pegboard)
+  tab.press(key)
+  expect tab.bounding_box(pegboard) == before
+  expect becomes_true(30s, () => not tab.is_visible("Skipping ahead…"))
+  expect tab.bounding_box(pegboard) == before
+}
+
+test "in any window, scrolled or not, nothing that the page says moves or resizes the board" {
+  set_time_limit(8m)
+  (width, height, has_touch) = each(
+    (320, 568, true),
+    (412, 915, true),
+    (667, 375, true),
+    (900, 900, false),
+    (1000, 500, false),
+  )
+  for is_scrolled in [false, true] {
+    tab = open_window("/", width, height, has_touch)
+    tab.store(:local, "marble-run", none)
+
+    // A change here makes a showpiece one's own, or meets a goal, or ends a crash.
+    for (id, name) in [
+      ("loom", "C4"), ("one-tick-apart", "H1"), (code.encode(start_of("plait")), "D5"),
+    ] {
+      tab.visit("/#{id}")
+      tab.scroll_by(css("html"), 0.0, -5000.0)
+      whole = tab.bounding_box(pegboard)
+      tab.press("3")
+      Pointer.mouse.press(tab, spot_of(tab, name))
+      tab.pointer_up()
+      expect tab.is_enabled("Undo") and tab.bounding_box(pegboard) == whole
+      tab.focus("Share")
+      for key in ["s", "2", "1", "ctrl+z", "s", "b", "4", "ctrl+shift+z", "r", "escape"] {
+        check_key(tab, key, is_scrolled)
+      }
+    }
+
+    tab.set_storage_full(true)
+    check_key(tab, "ctrl+z", is_scrolled)
+    expect tab.has_text(css("body"), "couldn't be saved")
+    tab.set_storage_full(false)
+    tab.close()
+  }
+}
