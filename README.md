@@ -113,6 +113,9 @@ These were decided here.
   replay ends.
 - The picture doesn't follow a hovering mouse, and neither the cursor's keys nor a crash move it
   under a pressed mouse or finger. Meanwhile, a key that would go or build out of sight does nothing.
+- Nothing that the page comes to say moves or resizes the board, in any window, scrolled or not. So
+  in a narrow window, text that can change goes below the board. The scroll bar always has its room,
+  and a scrolled page whose text shrinks keeps blank space at its foot.
 - On a phone that's held sideways, the tools and the run go beside the board. That's any window
   that's wider than it's tall, and under both 960 pixels wide and 480 tall.
 - On a phone, upright or sideways, the slider and the whole board can be seen together.
@@ -233,6 +236,8 @@ These hold for every closed track, beat and number of marbles.
   Undo and Redo are compared with a plain model, as two tabs reload, close and change bench. So is
   what three tabs show and save, as the storage fills and empties.
 - That the cursor's cell is in view after each key, and that the picture holds still under a press.
+- That the board holds still as the page's text changes, in five windows, at the top of the page and
+  at its bottom. site/test/scroll_bars.mjs tries three more, with scroll bars that take up room.
 - That every bench's first screen shows the whole board, at least 260 pixels tall, with the tools,
   Undo, Run, the slider and the verdict's heading, at 800 by 400 and at 667 by 375. The slider and
   the board fit together on five more phones.
@@ -269,7 +274,7 @@ can't be saved.
 ## Comparisons in JavaScript
 
 In Stet 56, JavaScript gets some comparisons such as `piece == some(:crossing)` wrong, though native
-code gets them right. So write `piece is some(:crossing)`. The gate runs two scripts in site/test/:
+code gets them right. So write `piece is some(:crossing)`. Two scripts in site/test/ guard that:
 
 - comparisons.py refuses the ways of writing one that are known to go wrong. It reads the source as
   text, so it could miss a new way.

@@ -15,6 +15,9 @@
   --good: #6fdcb8;
 }
 
+/* Neither a scroll bar's coming nor the browser's own scrolling may shift the board. */
+html { overflow-y: scroll; overflow-anchor: none }
+
 body {
   min-height: 100dvh;
   background: radial-gradient(120% 90% at 35% 20%, #14292f, var(--wall)) var(--wall);
@@ -28,7 +31,7 @@ body {
 
   max-width: calc(var(--board-width) + 23rem);
   margin-inline: auto;
-  padding: 0 1rem 0.5rem;
+  padding: 0 1rem;
   background: none;
   color: var(--cream);
 }
@@ -46,6 +49,7 @@ body {
   grid-template-columns: minmax(0, 1fr) 19.5rem;
   gap: 1.25rem;
   align-items: start;
+  padding-bottom: 0.5rem;
 }
 
 .bench, aside { display: grid; grid-template-columns: minmax(0, 1fr); gap: 0.75rem }
@@ -57,7 +61,8 @@ nav, .extras { display: flex; align-items: center; gap: 0.15rem }
 .extras { margin-inline-start: auto }
 
 .brief h2 { margin: 0; font: 700 1.55rem var(--font-heading) }
-.brief { display: grid; gap: 0.3rem }
+.brief, .opening, .news { display: grid; gap: 0.3rem }
+.news:not(:has(p, li)) { display: none }
 .brief p { margin: 0; color: var(--faint); font-size: 0.88rem; line-height: 1.4 }
 
 .standing {
@@ -84,7 +89,7 @@ nav, .extras { display: flex; align-items: center; gap: 0.15rem }
 
 .standing svg { width: 1em; height: 1em; margin-inline-end: 0.3em }
 .standing .met, .met svg { color: var(--good) }
-.tally { color: var(--brass) }
+.tally { color: var(--brass); font-variant-numeric: tabular-nums }
 
 .next {
   display: flex;
@@ -337,9 +342,9 @@ dialog.help {
     clip-path: inset(50%);
   }
 
-  .bench, aside { display: contents }
-  .brief { order: -1 }
-  .notes, .controls, .verdict, .figures, .settings, .next { order: 1 }
+  .bench, aside, .brief { display: contents }
+  .opening { order: -1 }
+  .notes, .news, .controls, .verdict, .figures, .settings, .next { order: 1 }
   .verdict { min-height: 5.5rem }
   .pegboard { padding: 4px; border-radius: 11px }
   .pegboard .zoomable-buttons { inset: calc(100% + 0.85rem) auto auto 0 }
@@ -375,7 +380,7 @@ dialog.help {
   .controls { grid-area: controls; gap: 0.25rem }
   .verdict { grid-area: verdict; align-items: start; min-height: 0; padding: 0.4rem 0.6rem }
   .notes { grid-area: notes }
-  .brief { grid-area: brief }
+  .brief { display: grid; grid-area: brief }
 
   .pegboard .zoomable-buttons { inset: -4px auto auto calc(100% + 4px + 0.5rem) }
   .tools { display: grid; grid-template-columns: repeat(4, minmax(0, 1fr)) }

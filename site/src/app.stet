@@ -1,4 +1,5 @@
 // The Endless Marble Run: a machine to build, and to time so that it never crashes.
+import browser
 import widgets/toasts
 import widgets/tooltips
 
@@ -8,6 +9,7 @@ import ./views/controls { Controls }
 import ./views/figures { Figures }
 import ./views/help { Help }
 import ./views/masthead { Masthead }
+import ./views/page_height
 import ./views/pegboard { Pegboard }
 import ./views/rewind { Rewind }
 import ./views/settings { Settings }
@@ -15,9 +17,9 @@ import ./views/toolbox { Toolbox }
 import ./views/verdict { Verdict }
 
 view Page() {
-  <div class="page dark" on.keydown={commands.press(event)}>
+  <div class="page dark" style.min-height="{page_height.least}px" on.keydown={commands.press(event)}>
     <Masthead/>
-    <main>
+    <main on.mount={page_height.follow(element)}>
       <section class="bench" aria-label="The machine">
         <Pegboard/>
         <Toolbox/>

@@ -100,7 +100,9 @@ test "a crash doesn't move the board under the mouse" {
 
 test "a shorter readout doesn't drop the board of a page that's scrolled to its bottom" {
   set_time_limit(2m)
-  tab = open_window("/#workshop", 412, 915, true)
+
+  // A test's finger first scrolls the whole board into view, so the window has to be this tall.
+  tab = open_window("/#workshop", 412, 1120, true)
   tap_with(tab, "Bowl", "H9")
   built = design_on(tab)
   skip_to_verdict(tab)

@@ -4,7 +4,8 @@
 import assert from "node:assert/strict"
 import { spawn } from "node:child_process"
 import { once } from "node:events"
-import { mkdtempSync, readFile, rmSync } from "node:fs"
+import { mkdtempSync, readFile } from "node:fs"
+import { rm } from "node:fs/promises"
 import { createServer } from "node:http"
 import { tmpdir } from "node:os"
 import { extname, join } from "node:path"
@@ -93,8 +94,8 @@ async function check(width, height) {
 try {
   for (const [width, height] of [[1280, 720], [1536, 730], [1100, 740]]) await check(width, height)
 } finally {
-  chromium.kill()
+  send("Browser.close")
   await once(chromium, "close")
   server.close()
-  rmSync(profile, { recursive: true, force: true, maxRetries: 10 })
+  await rm(profile, { recursive: true, force: true, maxRetries: 10 })
 }

@@ -6,25 +6,35 @@ import ../rules/bench { count_slow_pieces }
 import ../shelf
 import ../workbench
 
+// In a narrow window the opening goes above the board, so anything that can change is in the news.
 pub view Brief() {
   <div class="brief">
-    <h2>{workbench.bench.title}</h2>
-    if workbench.bench.is_showpiece and workbench.is_changed {
-      <p>
-        "You've made this one your own. "
-        <button class="link" on.click={workbench.start_over()}>"Bring back the original"</button>
-      </p>
-      if workbench.bench.is_shared {
-        <p>
-          "The link that it came in leads back to these changes in this browser. "
-          "Share makes a link to the changed machine."
-        </p>
-      }
-    } else {
-      <p>{workbench.bench.blurb}</p>
-    }
-    <Standing/>
+    <div class="opening">
+      <h2>{workbench.bench.title}</h2>
+      if not workbench.bench.is_showpiece { <p>{workbench.bench.blurb}</p> }
+    </div>
+    <div class="news">
+      if workbench.bench.is_showpiece { <AboutShowpiece/> }
+      <Standing/>
+    </div>
   </div>
+}
+
+view AboutShowpiece() {
+  if workbench.is_changed {
+    <p>
+      "You've made this one your own. "
+      <button class="link" on.click={workbench.start_over()}>"Bring back the original"</button>
+    </p>
+    if workbench.bench.is_shared {
+      <p>
+        "The link that it came in leads back to these changes in this browser. "
+        "Share makes a link to the changed machine."
+      </p>
+    }
+  } else {
+    <p>{workbench.bench.blurb}</p>
+  }
 }
 
 view Standing() {

@@ -29,11 +29,7 @@ pub fn can_show(cell: Cell) -> Bool {
   @pointers_down.is_empty() or (pan_for(cell) == (0.0, 0.0) and scroll_for(cell) == (0.0, 0.0))
 }
 
-pub action show_cursor() {
-  restart if running
-
-  // What the key did may have changed the text above the board, and so moved it.
-  await next_draw()
+pub fn show_cursor() {
   cell = hand.cursor else return
   if not @pointers_down.is_empty() { return }
   pan(pan_for(cell))
