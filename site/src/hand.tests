@@ -1,4 +1,4 @@
-import test_tabs { open_blank_tab, open_tab, wait }
+import test_tabs { css, open_blank_tab, open_tab, wait }
 
 import ./benches/catalog
 import ./pages {
@@ -25,6 +25,34 @@ test "one drag splits the track, crosses it and joins it again" {
   skip_to_verdict(tab)
   expect verdict(tab)[0] == "Endless · thrill 166"
   expect readout(tab, "H7") == "H7: Crossing, 1 tick, above leads by 1, right by 5"
+}
+
+test "stray ramps beside the track don't keep a drag from splitting or crossing it" {
+  set_time_limit(2m)
+  tab = open_tab("/#workshop")
+  drag_through(tab, ["F3", "G3"])
+  drag_through(tab, ["H3", "D3", "D10", "H10"])
+  expect readout(tab, "H3") == "H3: Rocker, 1 tick, down then left"
+  skip_to_verdict(tab)
+  expect verdict(tab)[1] == "Two marbles met in the spiral at L10, on tick 68."
+  expect tab.has_text(css(".ways"), "They parted at the rocker at H3.")
+
+  tab.click("Start over")
+  drag_through(tab, ["J3", "I3"])
+  drag_through(tab, ["C1", "C3", "K3", "K10"])
+  expect readout(tab, "H3").starts_with("H3: Crossing")
+  skip_to_verdict(tab)
+  expect verdict(tab)[1] == "Two marbles met in the ramp at K10, on tick 55."
+}
+
+test "a drag still crosses and splits track that no marble can reach" {
+  tab = open_tab("/#workshop")
+  tap_with(tab, "Eraser", "H2")
+  tab.click("Ramp")
+  drag_through(tab, ["F6", "J6"])
+  drag_through(tab, ["H8", "J8"])
+  expect readout(tab, "H6").starts_with("H6: Crossing")
+  expect readout(tab, "H8") == "H8: Rocker, 1 tick, down then right"
 }
 
 test "an open track can't be run, and the page says and shows where it's open" {
