@@ -1,7 +1,11 @@
-import ../rules/grid { all_cells, first_cell, last_cell }
+import random
+
+import ../benches/catalog
+import ../rules/grid { all_cells, cell_at, first_cell, last_cell }
+import ../rules/piece { all_pieces }
 import ../rules/samples { cell }
 import ../rules/sketch
-import ../rules/track { Track }
+import ../rules/track { Track, reachable_lanes }
 
 // The board after a drag through the cells that are named.
 fn dragged(before: Str, names: [Str]) -> Board {
@@ -52,4 +56,49 @@ test "any drag from the first cell to the last closes an empty board" (wandering
   board = stroke.laid_on(Board())
   expect Track.of(board) is some(track)
     and track.lanes.size == all_cells.count(place => board.at(place) is not none)
+}
+
+// It wanders a few cells at a time, so that it meets the track from every side.
+fn random_stroke(edit rng: random.Rng) -> Stroke {
+  var stroke = Stroke(all_cells[rng.below(all_cells.size)])
+  for _ in 0..=rng.below(6) {
+    target = cell_at(stroke.end.column + rng.below(9) - 4, stroke.end.row + rng.below(3))
+    stroke.reach(target else continue)
+  }
+
+  stroke
+}
+
+test "on track that marbles can reach, strays make no difference to a drag" (seed: u32) {
+  var rng = random.new(seed)
+  var littered = copy [catalog.workshop, catalog.first][rng.below(2)].start.board
+  for _ in 0..rng.below(120) {
+    place = all_cells[rng.below(all_cells.size)]
+    if littered.at(place) is none { littered.put(place, all_pieces[rng.below(all_pieces.size)]) }
+  }
+
+  // A gap leaves whole stretches out of reach.
+  if rng.below(3) == 0 { littered.put(all_cells[rng.below(all_cells.size)], none) }
+  reached = reachable_lanes(littered).map(lane => lane.cell)
+  var tidy = copy littered
+  for place in all_cells {
+    if not reached.has(place) { tidy.put(place, none) }
+  }
+
+  stroke = random_stroke(edit rng)
+  (with_strays, without) = (stroke.laid_on(littered), stroke.laid_on(tidy))
+  for place in reached { expect with_strays.at(place) == without.at(place) }
+}
+
+test "a drag does the same to a track whether or not marbles can reach it" (seed: u32) {
+  var rng = random.new(seed)
+  whole = [catalog.workshop, catalog.first][rng.below(2)].start.board
+  var cut_off = copy whole
+  cut_off.put(first_cell, none)
+  stroke = random_stroke(edit rng)
+
+  // Beside the gap, the two boards really do differ.
+  if stroke.moves.any(move => move.from.row == 0 and move.from.column <= 1) { return }
+  (reached, unreached) = (stroke.laid_on(whole), stroke.laid_on(cut_off))
+  for move in stroke.moves { expect unreached.at(move.from) == reached.at(move.from) }
 }
