@@ -44,6 +44,9 @@ These were decided here.
 
 - Marbles roll left, right or down. A machine runs only if every way leads from the screw to the
   tray. Pieces that no marble can reach are ignored.
+- On track that marbles can reach as it begins, a drag makes the same rockers and crossings as it
+  would with no unreachable pieces on the board. It splits and crosses unreachable track too, where
+  every piece that points at a cell counts as feeding it.
 - A zigzag takes 2 ticks, a spiral 3, a bowl 5, and any other piece 1. Every piece has room for one
   marble, so rule 3 holds for them all.
 - A rocker sends marbles its two ways in turn, and starts each run on its first.
@@ -227,6 +230,7 @@ These hold for every closed track, beat and number of marbles.
 - That a closed track is never refused, and that each fault is explained.
 - The tools, opening a link, that a bolted bench takes the slow pieces that it should, and that each
   challenge can be met.
+- That unreachable pieces make no difference to a drag on reachable track, on generated boards.
 - Which pieces are joins, and the leads, which are compared with a plain model on generated machines.
 - The rocker where two ways parted, and the ticks that the verdict and the readout take from a trace.
 - That looking back pauses the run and ends a replay, and that a film or a stamp isn't restarted.

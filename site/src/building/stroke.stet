@@ -3,7 +3,7 @@
 import ../rules/board { Board }
 import ../rules/grid { Cell, Direction }
 import ../rules/piece { Fork, Piece }
-import ../rules/track { headings_into }
+import ../rules/track { headings_into, reachable_lanes }
 import ./aiming { best_exit, leads_somewhere, open_exits }
 
 // One move of a stroke, out of a cell.
@@ -40,18 +40,29 @@ fn Stroke.next_exit(self, target: Cell) -> Direction? {
   helpful.max_by(exit => (heading == exit, not (heading else exit).is_opposite(exit)))
 }
 
-// The board with the stroke's track laid on it.
+// The board with the stroke's track laid on it. Track that marbles can reach is split and crossed
+// as if it were alone on the board, since a stray piece that points at it sends no marbles in.
 pub fn Stroke.laid_on(self, before: Board) -> Board {
+  reached = reachable_lanes(before).map(lane => lane.cell)
+  var alone = Board()
+  for cell in reached { alone.put(cell, before.at(cell)) }
+  laid_alone = @moves_made_on(alone)
+  var board = @moves_made_on(before)
+  for cell in reached { board.put(cell, laid_alone.at(cell)) }
+  if not @moves.is_empty() and board.at(@end) is none {
+    board.put(@end, :chute(:ramp, best_exit(board, @end)))
+  }
+
+  board
+}
+
+fn Stroke.moves_made_on(self, before: Board) -> Board {
   var board = before, heading: Direction? = none
   for move in @moves {
     is_new_track = heading is some(way) and not headings_into(before, move.from).has(way)
     crosses = is_new_track and heading == move.exit and can_cross(before, move)
     board.put(move.from, if crosses { :crossing } else { piece_for(board, move, heading) })
     heading = move.exit
-  }
-
-  if heading is not none and board.at(@end) is none {
-    board.put(@end, :chute(:ramp, best_exit(board, @end)))
   }
 
   board
