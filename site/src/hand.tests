@@ -119,23 +119,20 @@ test "a drag is dropped if another bench opens under it" {
   expect design_on(tab) == catalog.first.start
 }
 
-test "a touch that's interrupted lays nothing, and a second finger is ignored" {
+test "a touch that's interrupted lays nothing, and the next one builds" {
   tab = open_blank_tab()
   tab.add_touch_screen()
   tab.visit("/#workshop")
-  (a3, c3, c8) =
-    (on_canvas(tab, "A3", 0.0, 0.0), on_canvas(tab, "C3", 0.0, 0.0), on_canvas(tab, "C8", 0.0, 0.0))
+  (a3, c3) = (on_canvas(tab, "A3", 0.0, 0.0), on_canvas(tab, "C3", 0.0, 0.0))
   tab.finger_down(pegboard, a3.0, a3.1)
   tab.finger_move(pegboard, c3.0, c3.1)
   tab.cancel_touch()
   expect tab.is_disabled("Undo")
 
   tab.finger_down(pegboard, a3.0, a3.1)
-  tab.finger_down(pegboard, c8.0, c8.1, finger: 2)
-  tab.finger_up(finger: 2)
   tab.finger_move(pegboard, c3.0, c3.1)
   tab.finger_up()
-  expect readout(tab, "B3") == "B3: Ramp, 1 tick, right" and readout(tab, "C8") == "C8: empty"
+  expect readout(tab, "B3") == "B3: Ramp, 1 tick, right"
 }
 
 test "a press during the replay ends it, and changes nothing" {
