@@ -19,6 +19,7 @@ The page opens on one of three showpieces. There are also eight challenges, and 
 
 - **Build** by dragging with the Ramp tool. Drag out of a track to split it with a rocker, over one
   to make a crossing, and into one to join it.
+- **Zoom** with two fingers, whichever tool you hold, or with the zoom's buttons.
 - **Time it** by tapping zigzags, spirals and bowls onto the track.
 - **Run it,** or skip to the verdict. The diamond on each crossing shows the fewest ticks that have
   come between marbles on its two paths, and which side came first. A gold 1 is a near miss. Each
@@ -94,6 +95,9 @@ These were decided here.
 - Looking back never changes a verdict, a score or what happens next, and stores no step of Undo.
 - Any change to a machine ends its run, and so do Undo and Redo. A drag isn't a change until it's
   let go. It follows only the mouse, finger or keys that began it, and Escape drops it.
+- With any tool, two fingers on the board zoom and move the picture as they do with Look. The second
+  drops the first one's drag, and nothing more is built, by any device, until every finger has lifted.
+  But fingers neither drop a drag by the mouse or the keys, nor move the picture during one.
 - Each bench, a shared machine's too, keeps its own last 100 steps of Undo and Redo. They outlast a
   change of bench, a reload and closing the tab. Start over is one step, and doesn't ask first. A new
   change empties Redo, and just opening a bench or a link stores no step.
@@ -240,6 +244,7 @@ These hold for every closed track, beat and number of marbles.
   Undo and Redo are compared with a plain model, as two tabs reload, close and change bench. So is
   what three tabs show and save, as the storage fills and empties.
 - That the cursor's cell is in view after each key, and that the picture holds still under a press.
+- That a pinch builds nothing, and moves the picture alike with every tool, for random fingers.
 - That the board holds still as the page's text changes, in five windows, at the top of the page and
   at its bottom. site/test/scroll_bars.mjs tries three more, with scroll bars that take up room.
 - That every bench's first screen shows the whole board, at least 260 pixels tall, with the tools,
@@ -270,8 +275,8 @@ No test listens to the sounds, or watches the seal's animation.
 | playback, replay, chimes, commands | A run between ticks or looked back at, the film of a crash, the sounds and the keys |
 | views/ | The markup, and the part of the board that's in view |
 
-It uses Stet's look, icons, menus, dialog, toasts, tooltips, shortcuts and extra/zoomable. It leaves
-out widgets/tabs, since a dozen benches need menus and each has its own address, extra/data_table,
+It uses Stet's look, icons, menus, dialog, toasts, tooltips, shortcuts, extra/zoomable and
+extra/gestures. It leaves out widgets/tabs, since a dozen benches need menus and each has its own address, extra/data_table,
 since it has no table, widgets/range_slider, which is for two thumbs, and extra/undo, whose history
 can't be saved.
 

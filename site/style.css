@@ -122,8 +122,8 @@ a.next:hover { border-color: var(--good) }
 .pegboard :is(.zoomable-fit, .zoomable-picture) { width: 100% }
 .pegboard .zoomable-frame { border-radius: 8px }
 
-/* A glide would lag behind a held arrow, and go on under the next press. */
-.pegboard .follows-keys .zoomable-picture { transition: none }
+/* A glide would lag behind a held arrow or a pinch, and go on under the next press. */
+.pegboard .steered .zoomable-picture { transition: none }
 
 .replay-tag {
   position: absolute;

@@ -10,8 +10,8 @@ import ./rules/grid { Cell, cell_at, first_cell }
 import ./rules/junction { junctions }
 import ./workbench
 
-// The mouse, and each finger, is a pointer of its own.
-pub type Device = keyboard | pointer(id: Int)
+// A pointer is a mouse or a pen.
+pub type Device = keyboard | pointer(id: Int) | finger(id: Int)
 
 pub var tool = Tool.look
 pub var cursor: Cell? = none
@@ -19,6 +19,9 @@ var gesture: Gesture? = none
 
 // The device that began the gesture.
 var holder = Device.keyboard
+
+// A pinch lasts from when a second finger lands until every finger has lifted.
+pub var is_pinching = false
 
 // A gesture counts only while the board is still the one that it began on. An undo, another bench
 // or another tab may have changed that.
@@ -59,8 +62,17 @@ pub fn press(device: Device, point: Point) {
   if player.is_replaying { return player.end_replay() }
   @cursor = cell_under(point)
   @holder = device
-  if @cursor is some(cell) and @tool != :look { @gesture = Gesture(@tool, @board, cell) }
+  if @tool == :look or @is_pinching { return }
+  if @cursor is some(cell) { @gesture = Gesture(@tool, @board, cell) }
 }
+
+// This drops a finger's drag, but not one by the mouse or the keys.
+pub fn begin_pinch() {
+  @is_pinching = true
+  if @holder is :finger(_) { cancel() }
+}
+
+pub fn end_pinch() { @is_pinching = false }
 
 pub fn move_to(device: Device, point: Point) {
   if is_ignored(device) { return }

@@ -1,7 +1,7 @@
 // The canvas.
 import browser
 
-import ../hand
+import ../hand { Device }
 import ../picture/layout
 import ../picture/painter { Painter }
 import ../picture/point { Point }
@@ -54,7 +54,12 @@ fn point_of(event: PointerEvent) -> Point {
   Point { x: event.x, y: event.y }.times(layout.width / event.width)
 }
 
-// With the Look tool, a drag or a pinch moves the picture. With any other, it builds.
+fn device_of(event: PointerEvent) -> Device {
+  if event.touch { :finger(event.id) } else { :pointer(event.id) }
+}
+
+// With the Look tool, the zoom follows every drag and pinch by itself. With any other, a drag
+// builds, so the zoom is told only of a pinch.
 fn keep_from_zoom(event: PointerEvent) {
   if hand.tool != :look { event.stop_propagation() }
 }
@@ -62,8 +67,13 @@ fn keep_from_zoom(event: PointerEvent) {
 fn press(event: PointerEvent) {
   keep_from_zoom(event)
   if event.button != 0 { return }
-  viewport.hold(event.id)
-  hand.press(:pointer(event.id), point_of(event))
+  viewport.hold(event)
+  hand.press(device_of(event), point_of(event))
+}
+
+fn move(event: PointerEvent) {
+  hand.move_to(device_of(event), point_of(event))
+  if hand.tool != :look { viewport.follow_pinch(event) }
 }
 
 fn nudge(across: Int, down: Int, is_dragging: Bool) {
@@ -112,10 +122,10 @@ view Canvas() {
     class.building={hand.tool != :look}
     on.mount={await keep_painting(element)}
     on.pointerdown={press(event)}
-    on.pointermove={hand.move_to(:pointer(event.id), point_of(event))}
-    on.pointerup={hand.release(:pointer(event.id))}
-    on.pointercancel={hand.interrupt(:pointer(event.id))}
-    on.pointerleave={if not event.touch { hand.leave(:pointer(event.id)) }}
+    on.pointermove={move(event)}
+    on.pointerup={hand.release(device_of(event))}
+    on.pointercancel={hand.interrupt(device_of(event))}
+    on.pointerleave={if not event.touch { hand.leave(device_of(event)) }}
     on.dblclick={keep_from_zoom(event)}
     on.keydown={press_key(event)}
     on.keyup={if event.key == "Shift" { release_shift() }}

@@ -1,6 +1,7 @@
 // The part of the board that's in view: its zoom, and how far the page is scrolled.
 import browser
 import page { Rect }
+import extra/gestures
 import extra/zoomable { Zoom, Zoomable }
 import extra/zoomable/zoom { Extent, drawn_at, point_at }
 
@@ -13,13 +14,18 @@ import ../workbench
 // A cell that's brought into view is left this many pixels from the edge.
 const margin = 4.0
 
+const largest_scale = 3.0
+
 var current = Zoom.new()
 
-// Where the keys last took the picture.
-var last_panned: Zoom? = none
+// Where the keys or a pinch last took the picture.
+var last_steered: Zoom? = none
 
 // The pointers that are down on the board, whether or not they're building.
 var pointers_down = Set<Int>()
+
+// Those of them that are fingers.
+var fingers = gestures.Pointers.new()
 
 // A crash may come in the middle of a press, and then the cells have to stay under the pointer.
 pub live follows_film = player.is_filming and not hand.is_pressing and @pointers_down.is_empty()
@@ -94,13 +100,38 @@ fn pan(way: (F64, F64)) {
     x: point_at(width / 2.0 - way.0, @current.x, @current.scale, Extent(width, width)),
     y: point_at(height / 2.0 - way.1, @current.y, @current.scale, Extent(height, height)),
   )
-  @last_panned = @current
+  @last_steered = @current
 }
 
 // The canvas reports each press, since it keeps some of them from bubbling.
-pub fn hold(pointer: Int) { @pointers_down.add(pointer) }
+pub fn hold(event: PointerEvent) {
+  @pointers_down.add(event.id)
+  if not event.touch { return }
+  @fingers.press(in_frame(event))
+  if @fingers.count() > 1 { hand.begin_pinch() }
+}
 
-fn let_go(pointer: Int) { _ = @pointers_down.swap_remove(pointer) }
+// The picture holds still for a drag by the mouse or the keys.
+pub fn follow_pinch(event: PointerEvent) {
+  if not event.touch { return }
+  motion = @fingers.move(in_frame(event)) else return
+  if not hand.is_pinching or hand.is_pressing { return }
+  Rect { width, height, .. } = frame()
+  @current.follow(motion, Extent(width, width), Extent(height, height), largest_scale)
+  @last_steered = @current
+}
+
+// The canvas moves as it's zoomed, so fingers are measured from its frame.
+fn in_frame(event: PointerEvent) -> PointerEvent {
+  Rect { x, y, width, height } = frame()
+  PointerEvent { ..event, x: event.client_x - x, y: event.client_y - y, width, height }
+}
+
+fn let_go(event: PointerEvent) {
+  _ = @pointers_down.swap_remove(event.id)
+  @fingers.cancel(event)
+  if @fingers.count() == 0 { hand.end_pinch() }
+}
 
 pub view Viewport(children: view()) {
   task show_whole_bench {
@@ -117,10 +148,10 @@ pub view Viewport(children: view()) {
 
   // The zoom takes a pointer over as it pans, so the canvas may not hear it lift.
   <div
-    class.follows-keys={@last_panned == @current}
-    on.pointerup={let_go(event.id)}
-    on.pointerleave={let_go(event.id)}
+    class.steered={@last_steered == @current}
+    on.pointerup={let_go(event)}
+    on.pointerleave={let_go(event)}
   >
-    <Zoomable label="Zoom" zoom={edit @current} most={3.0}>children()</Zoomable>
+    <Zoomable label="Zoom" zoom={edit @current} most={largest_scale}>children()</Zoomable>
   </div>
 }
