@@ -4,7 +4,7 @@ import test_tabs { BoundingBox, BrowserTab, becomes_true, css, open_blank_tab }
 import ./benches/catalog
 import ./benches/challenges
 import ./benches/showpieces
-import ./pages { is_inside, pegboard, slider, tap_with, tick }
+import ./pages { is_inside, open_window, pegboard, slider, tap_with, tick }
 import ./rules/code
 
 with test_tabs
@@ -49,6 +49,21 @@ test "a crash can be looked back from without scrolling" {
   check_first_screen(tab, 667, 375)
   tap_with(tab, "Zigzag", "H1")
   expect tab.is_disabled(slider) and tab.is_disabled("One tick back")
+}
+
+test "with a touch screen, the Loom's verdict shows, and so do Stop and Fast at a wreck" {
+  set_time_limit(2m)
+  (width, height) = each((800, 400), (667, 375))
+  screen = BoundingBox { x: 0.0, y: 0.0, width: F64(width), height: F64(height) }
+  tab = open_window("/#loom", width, height, true)
+  expect is_inside(tab.bounding_box(css(".verdict h3")), screen)
+  tab.visit("/#one-tick-apart")
+  for (key, main_button) in [("s", "Run again"), ("b", "Resume")] {
+    tab.press(key)
+    expect becomes_true(10s, () => tab.is_visible(main_button))
+    expect ["Stop", "Fast"].all(button => is_inside(tab.bounding_box(button), screen))
+    check_first_screen(tab, width, height)
+  }
 }
 
 test "on any phone, the slider and the whole board can be seen together" {
