@@ -9,8 +9,10 @@ import ./rules/code
 
 with test_tabs
 
-fn open_sideways(width: Int, height: Int) -> BrowserTab {
+// A touch screen has larger buttons.
+fn open_sideways(width: Int, height: Int, has_touch: Bool) -> BrowserTab {
   tab = open_blank_tab()
+  if has_touch { tab.add_touch_screen() }
   tab.resize(width, height)
   tab.set_frame_rate(4)
   tab
@@ -29,8 +31,18 @@ fn check_first_screen(tab: BrowserTab, width: Int, height: Int) {
   for index, part in parts { expect not parts[..index].any(other => other.overlaps(part)) }
 }
 
+// The speeds' buttons are inset in their group, so it's the group that's 44 pixels tall.
+fn check_easy_to_tap(tab: BrowserTab) {
+  for box in tab.bounding_boxes(css(".toolbox button, .controls > *")) {
+    expect box.width >= 44.0 and box.height >= 44.0
+  }
+
+  for box in tab.bounding_boxes(css(".segmented button")) { expect box.width >= 44.0 }
+  expect not tab.overflows_horizontally(css(".toolbox button, .controls button"))
+}
+
 test "a crash can be seen without scrolling, with the tools, Undo and Run again" {
-  tab = open_sideways(800, 400)
+  tab = open_sideways(800, 400, each(false, true))
   tab.visit("/#one-tick-apart")
   tab.press("s")
   expect becomes_true(10s, () => tab.is_visible("Crash!"))
@@ -39,7 +51,7 @@ test "a crash can be seen without scrolling, with the tools, Undo and Run again"
 }
 
 test "a crash can be looked back from without scrolling" {
-  tab = open_sideways(667, 375)
+  tab = open_sideways(667, 375, each(false, true))
   tab.visit("/#one-tick-apart")
   tab.press("s")
   expect becomes_true(10s, () => tab.is_visible("Crash!"))
@@ -69,6 +81,7 @@ test "with a touch screen, the Loom's verdict shows, and so do Stop and Fast at 
 test "on any phone, the slider and the whole board can be seen together" {
   set_time_limit(2m)
   tab = open_blank_tab()
+  if each(false, true) { tab.add_touch_screen() }
   tab.set_frame_rate(4)
   for (width, height) in [(390, 664), (360, 640), (320, 480), (568, 320), (844, 340)] {
     tab.resize(width, height)
@@ -83,7 +96,8 @@ test "on any phone, the slider and the whole board can be seen together" {
 test "every bench fits its first screen as it opens, at its verdict and after a change" {
   set_time_limit(4m)
   (width, height) = each((800, 400), (667, 375))
-  tab = open_sideways(width, height)
+  has_touch = each(false, true)
+  tab = open_sideways(width, height, has_touch)
   ids = (showpieces.all + challenges.all + [catalog.workshop]).map(bench => bench.id)
   for id in ids + [code.encode(catalog.first.start)] {
     tab.visit("/#{id}")
@@ -91,6 +105,7 @@ test "every bench fits its first screen as it opens, at its verdict and after a 
     tab.press("s")
     expect becomes_true(30s, () => not tab.is_visible("Skipping ahead…"))
     check_first_screen(tab, width, height)
+    if has_touch { check_easy_to_tap(tab) }
     tap_with(tab, "Zigzag", "A1")
     check_first_screen(tab, width, height)
   }
