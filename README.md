@@ -124,7 +124,8 @@ These were decided here.
   in a narrow window, text that can change goes below the board. The scroll bar always has its room,
   and a scrolled page whose text shrinks keeps blank space at its foot.
 - On a phone that's held sideways, the tools and the run go beside the board. That's any window
-  that's wider than it's tall, and under both 960 pixels wide and 480 tall.
+  that's wider than it's tall, and under both 960 pixels wide and 480 tall. With a touch screen the
+  buttons keep their larger size, and the page still never scrolls sideways.
 - On a phone, upright or sideways, the slider and the whole board can be seen together.
 - A bench's best thrill is the highest that a seal has earned there, whichever design earned it.
   One that's edited by hand in the browser's storage is believed.
@@ -246,10 +247,10 @@ These hold for every closed track, beat and number of marbles.
 - That the cursor's cell is in view after each key, and that the picture holds still under a press.
 - That a pinch builds nothing, and moves the picture alike with every tool, for random fingers.
 - That the board holds still as the page's text changes, in five windows, at the top of the page and
-  at its bottom. site/test/scroll_bars.mjs tries three more, with scroll bars that take up room.
+  at its bottom. site/test/scroll_bars.mjs tries four, with scroll bars that take up room.
 - That every bench's first screen shows the whole board, at least 260 pixels tall, with the tools,
   Undo, Run, the slider and the verdict's heading, at 800 by 400 and at 667 by 375. The slider and
-  the board fit together on five more phones.
+  the board fit together on five more phones. Each is tried with a mouse and with a touch screen.
 - That a crash or a seal outlasts the other keys and buttons, and that a drag isn't disturbed by
   another device or by a crash.
 - The page's controls and figures. After each step of a long visit, the verdict, the wax seals and

@@ -386,6 +386,20 @@ dialog.help {
   .tools { display: grid; grid-template-columns: repeat(4, minmax(0, 1fr)) }
   .tool { max-width: none; height: 2.75rem; font-size: 0.7rem }
   .tool svg { width: 1.1rem; height: 1.1rem }
+  .controls .play { padding-inline: 0.25rem }
   .verdict h3 { font-size: 1.05rem }
   .verdict .wax-seal { font-size: 0.55rem }
+}
+
+/* A touch screen's buttons are larger, so there the skip and the speeds share a row. */
+@media (width < 60rem) and (height < 30rem) and (orientation: landscape) and (pointer: coarse) {
+  .page > header { padding-block: 0 }
+  .pegboard .zoomable-buttons { top: 2px; gap: 2px }
+  .controls { grid-template-columns: minmax(0, 1fr) auto auto auto }
+  .controls button { gap: 0.25rem; font-size: 0.8rem; line-height: 1.1 }
+  .controls button.whole-row { grid-column: 1; padding: 0 0.5rem; white-space: normal }
+  .controls button.whole-row svg { display: none }
+  .controls .segmented { grid-column: 2 / -1; contain: inline-size }
+  .controls .segmented button { min-width: 0; padding-inline: 0; font-size: 0.75rem }
+  .verdict { padding-top: 0.25rem }
 }

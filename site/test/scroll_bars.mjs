@@ -1,6 +1,6 @@
 #!/usr/bin/env node
 // Page tests have no scroll bars that take up room, so this opens the built site in a Chromium that
-// has them. A crash makes the page longer than these windows, and mustn't move or resize the board.
+// has them. After a crash the page is longer than these windows, and the board mustn't have moved.
 import assert from "node:assert/strict"
 import { spawn } from "node:child_process"
 import { once } from "node:events"
@@ -73,6 +73,7 @@ async function check(width, height) {
 
   // The Eraser is held 6 pixels inside the right edge of L7 until the crash, and dragged to row 9.
   const before = await board(), scale = before.width / 1080
+  assert.ok(before.height >= 260, "the board is too small")
   const x = before.x + (96 + 12 * 60) * scale - 6
   const row = number => before.y + (24 + (number - 0.5) * 60) * scale
   await mouse("mousePressed", x, row(7))
@@ -92,7 +93,7 @@ async function check(width, height) {
 }
 
 try {
-  for (const [width, height] of [[1280, 720], [1536, 730], [1100, 740]]) await check(width, height)
+  for (const size of [[1280, 720], [1536, 730], [1100, 740], [667, 375]]) await check(...size)
 } finally {
   send("Browser.close")
   await once(chromium, "close")
