@@ -96,8 +96,8 @@ These were decided here.
 - Any change to a machine ends its run, and so do Undo and Redo. A drag isn't a change until it's
   let go. It follows only the mouse, finger or keys that began it, and Escape drops it.
 - With any tool, two fingers on the board zoom and move the picture as they do with Look. The second
-  drops the first one's drag, and nothing more is built, by any device, until every finger has lifted.
-  But fingers neither drop a drag by the mouse or the keys, nor move the picture during one.
+  drops the first one's drag, and no device can begin to build until every finger has lifted. But
+  fingers neither drop a drag by the mouse or the keys, nor move the picture during one.
 - Each bench, a shared machine's too, keeps its own last 100 steps of Undo and Redo. They outlast a
   change of bench, a reload and closing the tab. Start over is one step, and doesn't ask first. A new
   change empties Redo, and just opening a bench or a link stores no step.
@@ -277,9 +277,9 @@ No test listens to the sounds, or watches the seal's animation.
 | views/ | The markup, and the part of the board that's in view |
 
 It uses Stet's look, icons, menus, dialog, toasts, tooltips, shortcuts, extra/zoomable and
-extra/gestures. It leaves out widgets/tabs, since a dozen benches need menus and each has its own address, extra/data_table,
-since it has no table, widgets/range_slider, which is for two thumbs, and extra/undo, whose history
-can't be saved.
+extra/gestures. It leaves out widgets/tabs, since a dozen benches need menus and each has its own
+address, extra/data_table, since it has no table, widgets/range_slider, which is for two thumbs, and
+extra/undo, whose history can't be saved.
 
 ## Comparisons in JavaScript
 

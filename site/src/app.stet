@@ -17,7 +17,11 @@ import ./views/toolbox { Toolbox }
 import ./views/verdict { Verdict }
 
 view Page() {
-  <div class="page dark" style.min-height="{page_height.least}px" on.keydown={commands.press(event)}>
+  <div
+    class="page dark"
+    style.min-height="{page_height.least}px"
+    on.keydown={commands.press(event)}
+  >
     <Masthead/>
     <main on.mount={page_height.follow(element)}>
       <section class="bench" aria-label="The machine">

@@ -1,4 +1,4 @@
-// Keeps a scrolled page from getting so short that the browser scrolls it back, and moves the board.
+// Keeps a scrolled page long enough that the browser won't scroll it back, and move the board.
 import browser
 
 // This holds the page at its last height while its text changes, so that no frame shows a jump.
