@@ -149,7 +149,7 @@ pub fn Backlog.new(stored: Savings, own: Savings) -> Backlog {
   claim every id: Text {
     result.drafts.get(id)
       == if own.histories.has(id) and own.entry(id) != stored.entry(id) {
-        some(Draft { began_on: stored.entry(id), entry: own.entry(id) })
+        Draft { began_on: stored.entry(id), entry: own.entry(id) }
       } else {
         none
       }
