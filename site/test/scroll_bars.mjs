@@ -11,7 +11,7 @@ import { tmpdir } from "node:os"
 import { extname, join } from "node:path"
 import { setTimeout as sleep } from "node:timers/promises"
 
-const { SITE, PORT, CHROME, CHROME_PATH, STET_NO_BROWSER_SANDBOX } = process.env
+const { SITE, CHROME, CHROME_PATH, STET_NO_BROWSER_SANDBOX } = process.env
 const types = { ".html": "text/html", ".css": "text/css", ".js": "text/javascript" }
 
 const server = createServer((request, response) => {
@@ -19,7 +19,8 @@ const server = createServer((request, response) => {
   readFile(join(SITE, path), (error, body) => {
     response.writeHead(error ? 404 : 200, { "content-type": types[extname(path)] ?? "" }).end(body)
   })
-}).listen(PORT, "127.0.0.1")
+}).listen(0, "127.0.0.1")
+await once(server, "listening")
 
 const profile = mkdtempSync(join(tmpdir(), "scroll-bars-"))
 const flags = ["--headless", "--remote-debugging-pipe", `--user-data-dir=${profile}`]
@@ -66,7 +67,7 @@ async function check(width, height) {
   }
 
   await tell("Emulation.setDeviceMetricsOverride", { width, height, deviceScaleFactor: 1, mobile: false })
-  await tell("Page.navigate", { url: `http://127.0.0.1:${PORT}/#borrowed-time` })
+  await tell("Page.navigate", { url: `http://127.0.0.1:${server.address().port}/#borrowed-time` })
   await waitFor("No crash yet")
   await press("8")
   await waitFor("take pieces off")
