@@ -47,7 +47,8 @@ These were decided here.
   tray. Pieces that no marble can reach are ignored.
 - On track that marbles can reach as it begins, a drag makes the same rockers and crossings as it
   would with no unreachable pieces on the board. It splits and crosses unreachable track too, where
-  every piece that points at a cell counts as feeding it.
+  every piece that points at a cell counts as feeding it. A tap with the Ramp or the Rocker does heed
+  unreachable neighbors when it chooses a direction.
 - A zigzag takes 2 ticks, a spiral 3, a bowl 5, and any other piece 1. Every piece has room for one
   marble, so rule 3 holds for them all.
 - A rocker sends marbles its two ways in turn, and starts each run on its first.
@@ -71,8 +72,9 @@ These were decided here.
 - A crash is traced for the two marbles that its replay rings, on their present trips. The *leader*
   entered A1 first, and the *follower* later. The verdict gives the tick when each did, the ticks
   that each then took to enter the crash's piece, and the rocker where their ways first parted.
-- Both ways stay on the board until the run ends, and pointing at a piece on one gives the ticks
-  when those marbles entered it. A drag that alters the board hides them, as it does the marbles.
+- Both ways stay on the board until the run ends. Except during a replay, pointing at a piece on one
+  gives the ticks when those marbles entered it. A drag that alters the board hides them, as it does
+  the marbles.
 - A *join* is any piece but a crossing that marbles can enter from two or three sides. A track that
   no marble can reach doesn't count as a side.
 - At a crossing or a join, a side's *lead* is the fewest ticks so far from a marble's last tick there,
@@ -81,7 +83,7 @@ These were decided here.
 - A crossing's diamond, or a join's square, shows the least lead and marks the sides that have it. A
   join is never gold, and scores nothing.
 - Leads outlast their run, faded, wherever there's still a crossing or a join. After a change, an
-  Undo or a Redo, the readout says that they're from before it, until the next run.
+  Undo or a Redo in this tab, the readout says that they're from before it, until the next run.
 - One tick back and the slider pause the run, end any replay, and reach 1,000 ticks back from the
   run's *furthest* tick, or to tick 0. Skipped ticks and a showpiece's head start count. Just pressing
   the slider pauses too, so that its range holds still.
@@ -103,8 +105,8 @@ These were decided here.
   change empties Redo, and just opening a bench or a link stores no step.
 - Undo gives back exactly the machine that the bench had before its latest change, and Redo the one
   after. Neither changes another bench, or lowers a best thrill.
-- Undo and Redo stop at a saved step that's damaged, or that the bench wouldn't allow. Worse damage
-  can cost the other steps too, but never a saved design or a best thrill.
+- Undo and Redo stop at a saved step that's damaged, or that the bench wouldn't allow. Worse damage to
+  the steps can cost the other steps too, but never a saved design or a best thrill.
 - Building, Undo and Redo go on while the storage is full, in that tab alone. Once there's room, the
   tab's next change, Undo, Redo or seal saves that work, its steps and its thrills, and keeps what
   other tabs have saved. The storage holds about 300 benches of 100 steps each.
@@ -113,8 +115,7 @@ These were decided here.
   Savings that have been wiped don't count as a change.
 - Tabs on one bench share its design and its steps, so Undo takes back its latest change, whichever
   tab made it. A tab that has missed another's change takes it, in place of its own next one, even
-  an Undo or a Redo, and says so. If two tabs save within a few milliseconds, one of the changes may
-  be lost, since the browser's storage has no lock.
+  an Undo or a Redo, and says so.
 - After a key moves the cursor or uses the tool, the cursor's whole cell is in view. If it has to,
   the picture pans at the same scale, clear of the zoom's buttons, the page scrolls, or a crash's
   replay ends.
@@ -126,7 +127,8 @@ These were decided here.
 - On a phone that's held sideways, the tools and the run go beside the board. That's any window
   that's wider than it's tall, and under both 960 pixels wide and 480 tall. With a touch screen the
   buttons keep their larger size, and the page still never scrolls sideways.
-- On a phone, upright or sideways, the slider and the whole board can be seen together.
+- On a phone that's under 960 pixels across, upright or sideways, the slider and the whole board can
+  be seen together.
 - A bench's best thrill is the highest that a seal has earned there, whichever design earned it.
   One that's edited by hand in the browser's storage is believed.
 - Changed shared machines aren't listed. Each says that the link that it came in leads back to the
@@ -140,14 +142,55 @@ These were decided here.
 - **A link's verdict is never taken on trust,** because of rule 4. The page runs the machine again to
   the furthest tick, out of sight, and shows the moment only if it comes to the same verdict. There's
   no limit on the tick. It goes at a skip's pace, which is half a minute for a million ticks at best.
-  Meanwhile the page shows how far it has got. Stop, running, stepping, looking back or a change gives
-  the moment up, and a reload goes to it again.
+  Meanwhile the page shows how far it has got. Stop, running, stepping, looking back, a change or a
+  press on the slider, even while it's disabled, gives the moment up. A reload goes to it again.
 - A moment can't be shown if it's damaged, if the machine's run doesn't have it, or if the machine
   has been changed in this browser, whose changes are kept. The link then opens as one without a
   moment would, and says so.
 - Links to one machine lead to one bench, whatever their moments. Going to another moment in a tab
   shows it. Going to a link that has none leaves that bench's run as it is.
 - On a bolted bench, the only change is to put a limited number of slow pieces in place of ramps.
+
+## Limits
+
+These faults and gaps are known, and are still open.
+
+**Building**
+
+- A crossing has to be drawn in one drag. If you let go beside the track and go on from there, you
+  get a rocker that's also a join.
+- On a zoomed board, a drag past the frame builds or erases out of sight.
+- On a Cyrillic keyboard, Ctrl+Z works but R doesn't.
+
+**Watching a run**
+
+- While a replay has closed in on a crash, pointing at a piece describes another cell.
+- Another tab's change to the bench wipes its leads.
+- A skip waits while its tab is hidden, so a long one has to be kept in sight.
+- If the browser's graphics are reset, the board vanishes and the marbles smear, until a piece is
+  changed.
+
+**Saving**
+
+- If two tabs save within a few milliseconds, one change may be lost, even on different benches. The
+  browser's storage has no lock.
+- One damaged character in a saved thrill, or a save that's cut short before its steps, costs every
+  bench its design. The page says nothing, and offers no way back to the old text, which is kept
+  under `marble-run.unread`.
+
+**Links**
+
+- If the browser won't copy Share's link, the page says so, but doesn't show the link.
+- A late moment is slow to open, however short its loop. A million ticks take half a minute at best.
+- Touching the disabled slider, even to scroll, gives up the search for a moment without a word.
+- Going to the link that's already open doesn't bring its moment back, though a reload does.
+
+**Phones**
+
+- "Next challenge" and "Try a challenge" leave the page scrolled down, so the new challenge's
+  instructions and board can be out of sight.
+- A phone that's 960 pixels or more across gets the desktop's layout, so its board may be too tall to
+  be seen whole.
 
 ## What's proved
 
