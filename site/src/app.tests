@@ -1,15 +1,15 @@
 import random
-import test_tabs { open_blank_tab, open_tab, wait }
+import test_tabs { open_tab, wait }
 
 import ./benches/showpieces
+import ./page_tests/helpers/tabs { link_to, open_page }
 import ./pages { figures, skip_to_verdict, tick, verdict, wax_seals }
 import ./rules/bench { with_only_ramps }
-import ./rules/code
 import ./rules/design { Design }
 import ./rules/grid { all_cells }
 import ./rules/model
 import ./rules/piece { Chute }
-import ./rules/samples { plain_board }
+import ./rules/samples { cell, plain_board }
 
 with test_tabs
 
@@ -40,9 +40,7 @@ test "single ticks load the screw at one marble a turn" {
 test "the figures account for every marble, in the screw, on the track or in the tray" {
   // By tick 90 the screw has accepted 30 marbles, and let out the 20 that it had by tick 60. Of
   // those, the 11 that came out by tick 63 have finished the track's 25 ticks, and are back.
-  tab = open_blank_tab()
-  tab.set_reduced_motion(true)
-  tab.visit("/#{code.encode(Design { board: plain_board() })}")
+  tab = open_page(link_to(Design { board: plain_board() }), wants_less_motion: true)
   expect figures(tab) == ["90", "0", "0", "10", "9", "17"]
 }
 
@@ -95,7 +93,7 @@ test "the page's verdicts agree with the plain model" {
   for _ in 0..16 {
     design = random_design(edit rng)
     story = model.tell(design.board, design.beat, design.marble_count, 99_999)
-    tab.visit("/#{code.encode(design)}")
+    tab.visit(link_to(design))
     if tab.is_visible("Skip to the verdict") and tab.is_enabled("Skip to the verdict") {
       skip_to_verdict(tab)
     }
@@ -136,8 +134,7 @@ fn random_design(edit rng: random.Rng) -> Design {
 test "random clicks and keys break nothing" {
   set_time_limit(2m)
   for address in ["/", "/#close-the-loop"] {
-    tab = open_tab(address)
-    tab.set_frame_rate(10)
+    tab = open_page(address, frame_rate: 10)
     tab.run_random_steps(40)
     tab.close()
   }

@@ -1,8 +1,8 @@
 import test_tabs { css, open_tab, role, wait }
 
+import ./page_tests/helpers/tabs { link_to, open_page }
 import ./pages {
-  open_design, pegboard, point_at_cell, press_through, readout, skip_to_verdict, tap_with, tick,
-  verdict,
+  pegboard, point_at_cell, press_through, readout, skip_to_verdict, tap_with, tick, verdict,
 }
 import ./rules/design { Design }
 import ./rules/samples { crossed_board }
@@ -91,7 +91,7 @@ test "a drag from the keyboard ends with Shift, even after a click with the Look
 
 test "holding T steps as far as a crash, and no further" {
   // This machine crashes on tick 29.
-  tab = open_design(Design { board: crossed_board(:ramp), beat: 2 })
+  tab = open_tab(link_to(Design { board: crossed_board(:ramp), beat: 2 }))
   tab.click("Stop")
   tab.key_down("t")
   for _ in 0..31 { tab.key_repeat("t") }
@@ -105,8 +105,7 @@ test "holding T steps as far as a crash, and no further" {
 test "a crash or a seal stays until someone asks to stop or to run again" {
   set_time_limit(2m)
   for (bench, headline) in [("borrowed-time", "Crash!"), ("loom", "Endless · thrill 833")] {
-    tab = open_tab("/#{bench}")
-    tab.set_frame_rate(10)
+    tab = open_page("/#{bench}", frame_rate: 10)
     skip_to_verdict(tab)
     for key in "abcdefghijklmnopqrstuvwxyz0123456789".chars {
       if key == 'r' and headline == "Crash!" { continue }

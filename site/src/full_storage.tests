@@ -3,9 +3,10 @@ import random
 import test_tabs { BrowserTab, css, wait }
 
 import ./benches/catalog
-import ./pages { design_on, open_slowly, readout, skip_to_verdict, tap_with, toasts }
+import ./page_tests/helpers/tabs { open_page }
+import ./pages { design_on, readout, skip_to_verdict, tap_with, toasts }
 import ./rules/design { Design }
-import ./rules/samples { cell }
+import ./rules/samples { bench_named, cell }
 import ./savings { Savings }
 
 with test_tabs
@@ -20,7 +21,7 @@ fn with_bowls(names: [Str]) -> Design {
 
 // The bowl at B1 is saved, and those at C1, D1 and F1 aren't. By the end there's room again.
 fn open_unsaved_workshop() -> BrowserTab {
-  tab = open_slowly("/#workshop")
+  tab = open_page("/#workshop", frame_rate: 10)
   tap_with(tab, "Bowl", "B1")
   tab.set_storage_full(true)
   for name in ["C1", "D1", "F1"] { tap_with(tab, "Bowl", name) }
@@ -33,7 +34,7 @@ fn shows_warning(tab: BrowserTab) -> Bool { tab.has_text(css("body"), "couldn't 
 
 test "work that had no room is saved with the next change, and costs another tab nothing" {
   set_time_limit(2m)
-  plait = open_slowly("/#plait")
+  plait = open_page("/#plait", frame_rate: 10)
   tab = open_unsaved_workshop()
   skip_to_verdict(plait)
   tap_with(plait, "Zigzag", "B1")
@@ -57,7 +58,7 @@ test "if another tab changed the same bench meanwhile, this one takes that chang
   set_time_limit(2m)
   own = each("a change", "Undo")
   tab = open_unsaved_workshop()
-  other = open_slowly("/#workshop")
+  other = open_page("/#workshop", frame_rate: 10)
   tap_with(other, "Bowl", "A1")
   wait(100ms)
   if own == "a change" { tap_with(tab, "Bowl", "G1") } else { tab.click(own) }
@@ -70,7 +71,7 @@ test "if another tab changed the same bench meanwhile, this one takes that chang
 
 test "unsaved work that gives way on a bench that's no longer open is named" {
   tab = open_unsaved_workshop()
-  tap_with(open_slowly("/#workshop"), "Bowl", "A1")
+  tap_with(open_page("/#workshop", frame_rate: 10), "Bowl", "A1")
   tab.visit("/#plait")
   tap_with(tab, "Zigzag", "B1")
   expect toasts(tab)
@@ -118,11 +119,8 @@ fn Builder.sees(self, saved: [Timeline]) -> Timeline {
 
 test "whatever tabs do as the storage fills and empties, each one's work is saved once it can be" {
   set_time_limit(6m)
-  benches = ["workshop", "cross-your-own-path", "free-hand"].map(
-    id => catalog.find(id) else panic("there's no such bench")
-  )
-  var builders = List.filled_by(3, _ => Builder { tab: open_slowly("/#workshop") })
-  for builder in builders { builder.tab.set_frame_rate(2) }
+  benches = ["workshop", "cross-your-own-path", "free-hand"].map(bench_named)
+  var builders = List.filled_by(3, _ => Builder { tab: open_page("/#workshop", frame_rate: 2) })
   var saved = List.filled(benches.size, Timeline {}), sealed = Set<Int>()
   var rng = random.new(1), is_full = false, late_saves = 0, clashes = 0
   for _ in 0..120 {

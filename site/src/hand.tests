@@ -1,6 +1,7 @@
-import test_tabs { css, open_blank_tab, open_tab, wait }
+import test_tabs { css, open_tab, wait }
 
 import ./benches/catalog
+import ./page_tests/helpers/tabs { open_page, touch_desktop }
 import ./pages {
   color_near, design_on, drag_through, figures, on_canvas, pegboard, press_through, readout,
   skip_to_verdict, tap_with, verdict,
@@ -120,9 +121,7 @@ test "a drag is dropped if another bench opens under it" {
 }
 
 test "a touch that's interrupted lays nothing, and the next one builds" {
-  tab = open_blank_tab()
-  tab.add_touch_screen()
-  tab.visit("/#workshop")
+  tab = open_page("/#workshop", screen: touch_desktop)
   (a3, c3) = (on_canvas(tab, "A3", 0.0, 0.0), on_canvas(tab, "C3", 0.0, 0.0))
   tab.finger_down(pegboard, a3.0, a3.1)
   tab.finger_move(pegboard, c3.0, c3.1)

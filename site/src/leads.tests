@@ -1,6 +1,7 @@
 // The leads at crossings and joins, as the page shows them.
-import test_tabs { BrowserTab, css, open_blank_tab, open_tab, wait }
+import test_tabs { BrowserTab, css, wait }
 
+import ./page_tests/helpers/tabs { open_page, sharp, touch_desktop }
 import ./pages { color_near, on_canvas, pegboard, readout, skip_to_verdict, tap_with, verdict }
 
 with test_tabs
@@ -8,14 +9,6 @@ with test_tabs
 const gold = (255, 212, 94)
 const gray = (185, 205, 209)
 const cream = (251, 241, 220)
-
-fn open_sharp(address: Str) -> BrowserTab {
-  tab = open_blank_tab()
-  tab.resize(1280, 800, pixel_ratio: 2.5)
-  tab.set_frame_rate(10)
-  tab.visit(address)
-  tab
-}
 
 // The color at some distance from the middle of a cell's badge.
 fn on_badge(tab: BrowserTab, name: Str, x: F64, y: F64) -> (Int, Int, Int) {
@@ -42,7 +35,7 @@ fn badge(tab: BrowserTab, name: Str) -> (Text, (Int, Int, Int), List<Text>) {
 
 test "the Plait's crossings and join say which stream leads, before and after a change" {
   set_time_limit(2m)
-  tab = open_sharp("/#plait")
+  tab = open_page("/#plait", screen: sharp, frame_rate: 10)
   skip_to_verdict(tab)
   expect verdict(tab)[0] == "Endless · thrill 333"
   expect readout(tab, "F3") == "F3: Crossing, 1 tick, above leads by 3, right by 3"
@@ -69,7 +62,7 @@ const three_way_join = "/#5-36-bbbbbbbc_______________nbc____________co_c_______
 
 test "a join of three streams has a lead for each" {
   set_time_limit(2m)
-  tab = open_sharp(three_way_join)
+  tab = open_page(three_way_join, screen: sharp, frame_rate: 10)
   skip_to_verdict(tab)
   expect verdict(tab)[0] == "Endless · thrill 0"
   expect badge(tab, "H4") == ("square", gray, ["right"])
@@ -78,7 +71,7 @@ test "a join of three streams has a lead for each" {
 }
 
 test "leads outlast the run, faded, until their piece is no longer a crossing or a join" {
-  tab = open_sharp(three_way_join)
+  tab = open_page(three_way_join, screen: sharp, frame_rate: 10)
   skip_to_verdict(tab)
   tab.click("Stop")
   expect readout(tab, "H4").ends_with("right by 1")
@@ -95,9 +88,7 @@ test "leads outlast the run, faded, until their piece is no longer a crossing or
 }
 
 test "a side that hasn't been followed yet says so, to a finger and to the keys" {
-  tab = open_blank_tab()
-  tab.add_touch_screen()
-  tab.visit("/#plait")
+  tab = open_page("/#plait", screen: touch_desktop)
   tab.tap("Look")
 
   // The first marble goes down through F3 on tick 40, and the third on 46. The second crosses

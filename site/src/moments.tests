@@ -1,12 +1,12 @@
 // Opening a link that has a moment.
 import test_tabs { BrowserTab, becomes_true, css, open_tab, wait }
 
-import ./benches/catalog
+import ./page_tests/helpers/tabs { link_to, open_page }
 import ./pages {
-  figures, is_looking_back, open_slowly, readout, slider_ticks, tap_with, tick, title, toasts,
-  verdict, wax_seals,
+  figures, is_looking_back, readout, slider_ticks, tap_with, tick, title, toasts, verdict,
+  wax_seals,
 }
-import ./rules/code
+import ./rules/samples { start_of }
 
 with test_tabs
 
@@ -15,12 +15,6 @@ const not_shown = "That link's machine is whole, but its moment can't be shown."
 // A true moment of the Plait, which nobody would wait for.
 const far_off = "/999999999999/999999999999/endless-333/paused"
 
-// The link to one of the page's own machines, with no moment.
-fn link_to(id: Str) -> Text {
-  bench = catalog.find(id) else panic("there's no such bench")
-  "/#{code.encode(bench.start)}"
-}
-
 fn is_searching(tab: BrowserTab) -> Bool { tab.count(css(".verdict progress")) == 1 }
 
 fn ticks_run(tab: BrowserTab) -> Int {
@@ -28,8 +22,8 @@ fn ticks_run(tab: BrowserTab) -> Int {
 }
 
 test "a link to the wreck plays its film, and one that looks back from it doesn't" {
-  link = link_to("borrowed-time")
-  tab = open_slowly("{link}/195/195/crash-E5/paused")
+  link = link_to(start_of("borrowed-time"))
+  tab = open_page("{link}/195/195/crash-E5/paused", frame_rate: 10)
   expect figures(tab) == ["195", "73", "730", "10", "19", "5"] and title(tab) == "A Shared Machine"
   wait(1500ms)
   expect tab.is_visible("Slow replay")
@@ -42,7 +36,7 @@ test "a link to the wreck plays its film, and one that looks back from it doesn'
 }
 
 test "a link that was looking back with no verdict leaves the crash its film" {
-  tab = open_slowly("{link_to("borrowed-time")}/192/193/undecided/playing")
+  tab = open_page("{link_to(start_of("borrowed-time"))}/192/193/undecided/playing", frame_rate: 10)
   expect tab.is_visible("Looking back from tick 193") and verdict(tab)[0] == "No crash yet"
   wait(2s)
   expect tick(tab) == 195 and tab.is_visible("Slow replay")
@@ -61,7 +55,7 @@ test "a moment that's damaged or untrue opens with the head start, says so, and 
     ("borrowed-time", "150/150/endless-500/paused"),
     ("borrowed-time", "196/196/crash-E5/paused"),
   )
-  tab = open_slowly("{link_to(id)}/{moment}")
+  tab = open_page("{link_to(start_of(id))}/{moment}", frame_rate: 10)
   expect becomes_true(1s, () => tab.is_visible(not_shown))
   expect title(tab) == "A Shared Machine" and verdict(tab)[0] == "No crash yet"
   expect 90 <= tick(tab) <= 91 and wax_seals(tab) == (0, 0)
@@ -70,7 +64,7 @@ test "a moment that's damaged or untrue opens with the head start, says so, and 
 
 test "an open track has no moment, and a broken machine or a bench's name takes none" {
   moment = "5/5/undecided/paused"
-  tab = open_tab("{link_to("close-the-loop")}/{moment}")
+  tab = open_tab("{link_to(start_of("close-the-loop"))}/{moment}")
   expect toasts(tab) == [not_shown] and verdict(tab)[0] == "The track is open"
   for id in ["3-36-bbbb", "workshop"] {
     other = open_tab("/#{id}/{moment}")
@@ -80,11 +74,11 @@ test "an open track has no moment, and a broken machine or a bench's name takes 
 }
 
 test "a changed machine is kept, without the moment, until the original is back" {
-  link = link_to("borrowed-time")
-  tab = open_slowly("{link}/150/195/crash-E5/paused")
+  link = link_to(start_of("borrowed-time"))
+  tab = open_page("{link}/150/195/crash-E5/paused", frame_rate: 10)
   tap_with(tab, "Crossing", "P1")
   saved = tab.stored(:local, "marble-run")
-  other = open_slowly("{link}/191/195/crash-E5/paused")
+  other = open_page("{link}/191/195/crash-E5/paused", frame_rate: 10)
   expect other.is_visible("You've changed this machine, so the link's moment can't be shown.")
   expect tick(other) == 90 and readout(other, "P1").starts_with("P1: Crossing")
   expect other.stored(:local, "marble-run") == saved
@@ -94,8 +88,8 @@ test "a changed machine is kept, without the moment, until the original is back"
 }
 
 test "a link to the same bench that has no moment, or a false one, leaves its run alone" {
-  link = link_to("plait")
-  tab = open_slowly("{link}/41/50/undecided/paused")
+  link = link_to(start_of("plait"))
+  tab = open_page("{link}/41/50/undecided/paused", frame_rate: 10)
   for moment in ["", "/41/50", "/700/750/endless-334/playing"] {
     tab.visit(link + moment)
     wait(1s)
@@ -106,7 +100,7 @@ test "a link to the same bench that has no moment, or a false one, leaves its ru
 }
 
 test "a late moment is found out of sight, and has the slider's full reach" {
-  tab = open_slowly("{link_to("plait")}/19000/20000/endless-333/paused")
+  tab = open_page("{link_to(start_of("plait"))}/19000/20000/endless-333/paused", frame_rate: 10)
 
   // The hidden run has its seal on tick 750.
   expect becomes_true(1s, () => ticks_run(tab) > 5000)
@@ -120,8 +114,8 @@ test "a late moment is found out of sight, and has the slider's full reach" {
 
 test "using the run gives up the search, and its moment doesn't come later" {
   (control, expected) = each(("Stop", 0), ("One tick", 61), ("One tick back", 59))
-  link = link_to("plait")
-  tab = open_slowly("{link}/60/60/undecided/paused")
+  link = link_to(start_of("plait"))
+  tab = open_page("{link}/60/60/undecided/paused", frame_rate: 10)
   tab.visit("{link}/6000/6000/endless-333/paused")
   expect is_searching(tab)
   tab.click(control)
@@ -130,8 +124,8 @@ test "using the run gives up the search, and its moment doesn't come later" {
 }
 
 test "a search that would never end gives way to Stop, a change, another tab or another link" {
-  link = link_to("plait")
-  tab = open_slowly(link + far_off)
+  link = link_to(start_of("plait"))
+  tab = open_page(link + far_off, frame_rate: 10)
   tab.click("Stop")
   expect verdict(tab)[0] == "Ready to run"
   for (address, expected) in [(link, 90), ("{link}/5/9/undecided/paused", 5), ("/#workshop", 0)] {
@@ -142,7 +136,7 @@ test "a search that would never end gives way to Stop, a change, another tab or 
   }
 
   tab.visit(link + far_off)
-  other = open_slowly(link + far_off)
+  other = open_page(link + far_off, frame_rate: 10)
   expect is_searching(tab) and is_searching(other)
   tab.type("Marbles", "20")
   wait(200ms)

@@ -1,7 +1,5 @@
 // Helpers for the page tests.
-import test_tabs {
-  BoundingBox, BrowserTab, becomes_true, css, open_blank_tab, open_tab, TestColor, wait,
-}
+import test_tabs { BoundingBox, BrowserTab, TestColor, becomes_true, css, wait }
 
 import ./picture/layout
 import ./rules/code
@@ -48,8 +46,6 @@ pub fn design_on(tab: BrowserTab) -> Design {
   code.decode(share(tab).cut('/').0) else panic("the link holds no design")
 }
 
-pub fn open_design(design: Design) -> BrowserTab { open_tab("/#{code.encode(design)}") }
-
 // Where a point is on the canvas, given in the picture's units from the center of a cell.
 pub fn on_canvas(tab: BrowserTab, name: Str, x: F64, y: F64) -> (F64, F64) {
   scale = tab.bounding_box(pegboard).width / layout.width
@@ -88,23 +84,6 @@ pub fn tap_with(tab: BrowserTab, tool: Str, name: Str) {
 pub fn readout(tab: BrowserTab, name: Str) -> Text {
   point_at_cell(tab, name)
   tab.texts(css(".readout")).join("")
-}
-
-pub fn open_slowly(address: Str, browser: Str = "tab") -> BrowserTab {
-  tab = open_blank_tab(browser: browser)
-  tab.set_frame_rate(10)
-  tab.visit(address)
-  tab
-}
-
-// A window of this size, whose browser has nothing saved.
-pub fn open_window(address: Str, width: Int, height: Int, has_touch: Bool) -> BrowserTab {
-  tab = open_blank_tab(browser: "{width} by {height}")
-  if has_touch { tab.add_touch_screen() }
-  tab.resize(width, height)
-  tab.set_frame_rate(10)
-  tab.visit(address)
-  tab
 }
 
 pub fn slide_to(tab: BrowserTab, wanted: Int) { tab.type(slider, "{wanted}") }

@@ -4,14 +4,11 @@ import test_tabs { BoundingBox, BrowserTab, css, wait }
 
 import ./benches/catalog
 import ./building/tool { Tool }
-import ./pages {
-  design_on, on_canvas, open_window, pegboard, point_at_cell, press_through, readout, tick,
-}
+import ./page_tests/helpers/tabs { open_page, phone }
+import ./pages { design_on, on_canvas, pegboard, point_at_cell, press_through, readout, tick }
 import ./rules/samples { cell }
 
 with test_tabs
-
-fn open_phone() -> BrowserTab { open_window("/#workshop", 390, 844, true) }
 
 fn touch(tab: BrowserTab, name: Str, finger: Int = 1) {
   (x, y) = on_canvas(tab, name, 0.0, 0.0)
@@ -28,7 +25,7 @@ const frame = css(".zoomable-frame")
 
 test "a pinch zooms, and leaves the tool, the run and the steps of Undo as they were" {
   set_time_limit(2m)
-  tab = open_phone()
+  tab = open_page("/#workshop", screen: phone, frame_rate: 10)
   whole = tab.bounding_box(pegboard).width
   (g4, k4) = (on_canvas(tab, "G4", 0.0, 0.0), on_canvas(tab, "K4", 0.0, 0.0))
   tab.click("Run")
@@ -55,7 +52,7 @@ test "a pinch zooms, and leaves the tool, the run and the steps of Undo as they 
 }
 
 test "a second finger drops the first one's drag, and nothing is built until both have lifted" {
-  tab = open_phone()
+  tab = open_page("/#workshop", screen: phone, frame_rate: 10)
   touch(tab, "A3")
   slide(tab, "C3")
   touch(tab, "C8", finger: 2)
@@ -100,7 +97,7 @@ fn wander(tab: BrowserTab, seed: u64) -> List<BoundingBox> {
 
 test "with any tool, several fingers move the picture as they do with Look, and build nothing" {
   set_time_limit(4m)
-  tab = open_phone()
+  tab = open_page("/#workshop", screen: phone, frame_rate: 10)
   for tool in Tool.all.filter(it => it != :look) {
     var ways = List<List<BoundingBox>>()
     for held in [Tool.look, tool] {
@@ -125,7 +122,7 @@ test "with any tool, several fingers move the picture as they do with Look, and 
 }
 
 test "the mouse and the keys build nothing while a finger of a pinch is still down" {
-  tab = open_phone()
+  tab = open_page("/#workshop", screen: phone, frame_rate: 10)
   touch(tab, "H4")
   touch(tab, "J4", finger: 2)
   tab.finger_up()
@@ -139,7 +136,7 @@ test "the mouse and the keys build nothing while a finger of a pinch is still do
 test "two fingers neither drop a drag by the mouse or the keys, nor move the picture under it" {
   set_time_limit(2m)
   is_by_keys = each(false, true)
-  tab = open_phone()
+  tab = open_page("/#workshop", screen: phone, frame_rate: 10)
   whole = tab.bounding_box(pegboard)
   point_at_cell(tab, "A3")
   tab.focus(pegboard)

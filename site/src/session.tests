@@ -1,13 +1,14 @@
 // Takes the page through a long visit, and compares it with a plain model after every step.
 import random
-import test_tabs { BrowserTab, css, open_tab }
+import test_tabs { BrowserTab, css }
 
+import ./page_tests/helpers/tabs { open_page }
 import ./pages { design_on, skip_to_verdict, tap_with, verdict, wax_seals }
-import ./rules/code
 import ./rules/design { Design }
 import ./rules/model
 import ./rules/piece { Chute }
-import ./rules/samples { cell, crossed_board }
+import ./rules/samples { crossed_board }
+import ./rules/code
 
 with test_tabs
 
@@ -97,8 +98,7 @@ test "the verdict, the wax seal and the best thrill always belong to the design 
   set_time_limit(4m)
   var rng = random.new(1), visit = Visit { design: Design { board: crossed_board(:zigzag) } }
   var seen = Set<Text>()
-  tab = open_tab("/#workshop")
-  tab.set_frame_rate(10)
+  tab = open_page("/#workshop", frame_rate: 10)
   tab.store(:local, "marble-run", `{"designs": {"workshop": "` + code.encode(visit.design) + `"}}`)
   tab.reload()
   for _ in 0..120 {

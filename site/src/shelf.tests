@@ -2,11 +2,11 @@ import json
 import test_tabs { BrowserTab, becomes_true, css, open_tab, wait }
 
 import ./benches/catalog
-import ./benches/challenges
-import ./pages { design_on, open_design, readout, skip_to_verdict, tap_with, verdict }
+import ./page_tests/helpers/tabs { link_to }
+import ./pages { design_on, readout, skip_to_verdict, tap_with, verdict }
 import ./rules/code
 import ./rules/design { Design }
-import ./rules/samples { cell, plain_board }
+import ./rules/samples { cell, plain_board, start_of }
 
 with test_tabs
 
@@ -60,10 +60,10 @@ test "the best thrill outlasts a worse one, and belongs to its bench" {
 test "two benches in a row that open with the same seal are each given its thrill" {
   // This one earns its seal in the head start that a shared machine is given.
   var design = Design { board: plain_board(), beat: 6, marble_count: 12 }
-  tab = open_design(design)
+  tab = open_tab(link_to(design))
   expect verdict(tab)[0] == "Endless · thrill 0" and tab.is_visible("Best thrill: 0")
   design.board.put(cell("H3"), :crossing)
-  tab.visit("/#{code.encode(design)}")
+  tab.visit(link_to(design))
   expect verdict(tab)[0] == "Endless · thrill 0" and tab.is_visible("Best thrill: 0")
 }
 
@@ -167,7 +167,7 @@ fn stored_text(tab: BrowserTab) -> Text { tab.stored(:local, "marble-run") else 
 test "a step that's damaged or not allowed stays off the board, and costs no design or thrill" {
   set_time_limit(2m)
   is_reloaded = each(false, true)
-  start = challenges.all[1].start
+  start = start_of("one-tick-apart")
   tab = open_tab("/#one-tick-apart")
   tap_with(tab, "Zigzag", "H1")
   skip_to_verdict(tab)

@@ -1,27 +1,18 @@
 // The page on a phone, mostly one that's held sideways.
-import test_tabs { BoundingBox, BrowserTab, becomes_true, css, open_blank_tab }
+import test_tabs { BrowserTab, becomes_true, css }
 
 import ./benches/catalog
 import ./benches/challenges
 import ./benches/showpieces
-import ./pages { is_inside, open_window, pegboard, slider, tap_with, tick }
+import ./page_tests/helpers/tabs { Screen, open_page }
+import ./pages { is_inside, pegboard, slider, tap_with, tick }
 import ./rules/code
 
 with test_tabs
 
-// A touch screen has larger buttons.
-fn open_sideways(width: Int, height: Int, has_touch: Bool) -> BrowserTab {
-  tab = open_blank_tab()
-  if has_touch { tab.add_touch_screen() }
-  tab.resize(width, height)
-  tab.set_frame_rate(4)
-  tab
-}
-
-fn check_first_screen(tab: BrowserTab, width: Int, height: Int) {
-  screen = BoundingBox { x: 0.0, y: 0.0, width: F64(width), height: F64(height) }
+fn check_first_screen(tab: BrowserTab, screen: Screen) {
   needed = css("h1, canvas, .tool, [aria-label=Undo], .play, .rewind, .verdict h3")
-  for box in tab.bounding_boxes(needed) { expect is_inside(box, screen) }
+  for box in tab.bounding_boxes(needed) { expect is_inside(box, screen.box()) }
 
   expect tab.bounding_box(pegboard).height >= 260.0
   expect not tab.overflows_horizontally(css("html"))
@@ -42,23 +33,23 @@ fn check_easy_to_tap(tab: BrowserTab) {
 }
 
 test "a crash can be seen without scrolling, with the tools, Undo and Run again" {
-  tab = open_sideways(800, 400, each(false, true))
-  tab.visit("/#one-tick-apart")
+  screen = Screen { width: 800, height: 400, has_touch: each(false, true) }
+  tab = open_page("/#one-tick-apart", screen: screen, frame_rate: 4)
   tab.press("s")
   expect becomes_true(10s, () => tab.is_visible("Crash!"))
   expect tab.count(css(".tool")) == 4 and tab.is_visible("Run again")
-  check_first_screen(tab, 800, 400)
+  check_first_screen(tab, screen)
 }
 
 test "a crash can be looked back from without scrolling" {
-  tab = open_sideways(667, 375, each(false, true))
-  tab.visit("/#one-tick-apart")
+  screen = Screen { width: 667, height: 375, has_touch: each(false, true) }
+  tab = open_page("/#one-tick-apart", screen: screen, frame_rate: 4)
   tab.press("s")
   expect becomes_true(10s, () => tab.is_visible("Crash!"))
   tab.press("b")
   expect tick(tab) == 69 and tab.count(css(".tool")) == 4
   expect tab.is_visible("Resume") and tab.is_visible("Crash!")
-  check_first_screen(tab, 667, 375)
+  check_first_screen(tab, screen)
   tap_with(tab, "Zigzag", "H1")
   expect tab.is_disabled(slider) and tab.is_disabled("One tick back")
 }
@@ -66,30 +57,28 @@ test "a crash can be looked back from without scrolling" {
 test "with a touch screen, the Loom's verdict shows, and so do Stop and Fast at a wreck" {
   set_time_limit(2m)
   (width, height) = each((800, 400), (667, 375))
-  screen = BoundingBox { x: 0.0, y: 0.0, width: F64(width), height: F64(height) }
-  tab = open_window("/#loom", width, height, true)
-  expect is_inside(tab.bounding_box(css(".verdict h3")), screen)
+  screen = Screen { width, height, has_touch: true }
+  tab = open_page("/#loom", screen: screen, frame_rate: 10)
+  expect is_inside(tab.bounding_box(css(".verdict h3")), screen.box())
   tab.visit("/#one-tick-apart")
   for (key, main_button) in [("s", "Run again"), ("b", "Resume")] {
     tab.press(key)
     expect becomes_true(10s, () => tab.is_visible(main_button))
-    expect ["Stop", "Fast"].all(button => is_inside(tab.bounding_box(button), screen))
-    check_first_screen(tab, width, height)
+    expect ["Stop", "Fast"].all(button => is_inside(tab.bounding_box(button), screen.box()))
+    check_first_screen(tab, screen)
   }
 }
 
 test "on any phone, the slider and the whole board can be seen together" {
   set_time_limit(2m)
-  tab = open_blank_tab()
-  if each(false, true) { tab.add_touch_screen() }
-  tab.set_frame_rate(4)
+  has_touch = each(false, true)
   for (width, height) in [(390, 664), (360, 640), (320, 480), (568, 320), (844, 340)] {
-    tab.resize(width, height)
-    tab.visit("/#borrowed-time")
+    tab = open_page("/#borrowed-time", screen: Screen { width, height, has_touch }, frame_rate: 4)
     tab.press("b")
     (board, bar) = (tab.bounding_box(pegboard), tab.bounding_box(slider))
     expect max(board.y + board.height, bar.y + bar.height) - min(board.y, bar.y) <= F64(height)
     expect bar.width > 200.0 and not tab.overflows_horizontally(css("html"))
+    tab.close()
   }
 }
 
@@ -97,16 +86,17 @@ test "every bench fits its first screen as it opens, at its verdict and after a 
   set_time_limit(4m)
   (width, height) = each((800, 400), (667, 375))
   has_touch = each(false, true)
-  tab = open_sideways(width, height, has_touch)
+  screen = Screen { width, height, has_touch }
+  tab = open_page("/", screen: screen, frame_rate: 4)
   ids = (showpieces.all + challenges.all + [catalog.workshop]).map(bench => bench.id)
   for id in ids + [code.encode(catalog.first.start)] {
     tab.visit("/#{id}")
-    check_first_screen(tab, width, height)
+    check_first_screen(tab, screen)
     tab.press("s")
     expect becomes_true(30s, () => not tab.is_visible("Skipping ahead…"))
-    check_first_screen(tab, width, height)
+    check_first_screen(tab, screen)
     if has_touch { check_easy_to_tap(tab) }
     tap_with(tab, "Zigzag", "A1")
-    check_first_screen(tab, width, height)
+    check_first_screen(tab, screen)
   }
 }

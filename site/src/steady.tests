@@ -1,13 +1,11 @@
 // The board holds still, whatever the page comes to say.
-import test_tabs { BrowserTab, becomes_true, css, wait }
+import test_tabs { BrowserTab, becomes_true, css }
 
-import ./benches/catalog
-import ./pages {
-  design_on, on_canvas, open_window, pegboard, readout, skip_to_verdict, tap_with, verdict,
-}
+import ./page_tests/helpers/tabs { Screen, desktop, open_page, phone }
+import ./pages { design_on, on_canvas, pegboard, skip_to_verdict, tap_with }
 import ./rules/code
 import ./rules/design { Design }
-import ./rules/samples { cell }
+import ./rules/samples { cell, start_of }
 
 with test_tabs
 
@@ -44,8 +42,6 @@ fn Pointer.lift(self, tab: BrowserTab) {
   if self is :finger { tab.finger_up() } else { tab.pointer_up() }
 }
 
-fn start_of(id: Str) -> Design { (catalog.find(id) else panic("there's no such bench")).start }
-
 fn erased(take design: Design, names: [Str]) -> Design {
   for name in names { design.board.put(cell(name), none) }
   design
@@ -61,7 +57,11 @@ test "two taps of the Zigzag on one spot leave the machine as it was" {
     (plait, "D5", 375, 667, Pointer.finger),
     (plait, "D5", 900, 900, Pointer.mouse),
   )
-  tab = open_window("/#{id}", width, height, pointer is :finger)
+  tab = open_page(
+    "/#{id}",
+    screen: Screen { width, height, has_touch: pointer is :finger },
+    frame_rate: 10,
+  )
   tab.click("Zigzag")
   spot = spot_of(tab, name)
   for _ in 0..2 {
@@ -74,7 +74,7 @@ test "two taps of the Zigzag on one spot leave the machine as it was" {
 
 test "a first seal doesn't move the board under a finger" {
   set_time_limit(2m)
-  tab = open_window("/#loom", 390, 844, true)
+  tab = open_page("/#loom", screen: phone, frame_rate: 10)
   tab.click("Eraser")
   (from, to) = (spot_of(tab, "B4"), spot_of(tab, "E4"))
   Pointer.finger.press(tab, from)
@@ -87,7 +87,7 @@ test "a first seal doesn't move the board under a finger" {
 
 test "a crash doesn't move the board under the mouse" {
   set_time_limit(2m)
-  tab = open_window("/#borrowed-time", 1280, 720, false)
+  tab = open_page("/#borrowed-time", screen: Screen { ..desktop, height: 720 }, frame_rate: 10)
   tab.click("Eraser")
   (from, to) = (spot_of(tab, "L7", right: 23.0), spot_of(tab, "L9", right: 23.0))
   Pointer.mouse.press(tab, from)
@@ -102,7 +102,11 @@ test "a shorter readout doesn't drop the board of a page that's scrolled to its 
   set_time_limit(2m)
 
   // A test's finger first scrolls the whole board into view, so the window has to be this tall.
-  tab = open_window("/#workshop", 412, 1120, true)
+  tab = open_page(
+    "/#workshop",
+    screen: Screen { ..phone, width: 412, height: 1120 },
+    frame_rate: 10,
+  )
   tap_with(tab, "Bowl", "H9")
   built = design_on(tab)
   skip_to_verdict(tab)
@@ -139,7 +143,7 @@ test "in any window, scrolled or not, nothing that the page says moves or resize
     (1000, 500, false),
   )
   for is_scrolled in [false, true] {
-    tab = open_window("/", width, height, has_touch)
+    tab = open_page("/", screen: Screen { width, height, has_touch }, frame_rate: 10)
     tab.store(:local, "marble-run", none)
 
     // A change here makes a showpiece one's own, or meets a goal, or ends a crash.

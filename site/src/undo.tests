@@ -1,11 +1,13 @@
 // Undo and Redo, through reloads, other benches and other tabs.
 import random
-import test_tabs { BrowserTab, open_tab, wait }
+import test_tabs { open_tab, wait }
 
 import ./benches/catalog
+import ./page_tests/helpers/tabs { link_to, open_page }
 import ./pages { design_on, readout, skip_to_verdict, tap_with, verdict }
 import ./rules/code
 import ./rules/design { Design }
+import ./rules/samples { start_of }
 
 with test_tabs
 
@@ -89,7 +91,7 @@ test "a bench keeps 100 steps" {
 
 test "a shared machine's steps are its own, and its link leads back to them" {
   tab = open_tab("/#workshop")
-  link = "/#{code.encode(design_on(tab))}"
+  link = link_to(design_on(tab))
   tab.visit(link)
   tap_with(tab, "Zigzag", "C1")
   tab.click("Workshop")
@@ -112,21 +114,14 @@ fn Timeline.change(edit self, take design: Design) {
   @designs.push(design)
 }
 
-// Few frames are drawn, since a showpiece's run would slow the test.
-fn Timeline.open(self) -> BrowserTab {
-  tab = open_tab(@address)
-  tab.set_frame_rate(2)
-  tab
-}
-
 test "Undo and Redo go through a bench's own machines, whatever is opened in between" {
   set_time_limit(6m)
   var timelines = ["workshop", "loom", code.encode(catalog.workshop.start)].map(id => {
-    bench = catalog.find(id) else panic("there's no such bench")
-    Timeline { address: "/#{id}", designs: [bench.start] }
+    Timeline { address: "/#{id}", designs: [start_of(id)] }
   })
 
-  var rng = random.new(1), tabs = [timelines[0].open(), timelines[0].open()], benches = [0, 0]
+  var tabs = List.filled_by(2, _ => open_page("/#workshop", frame_rate: 2))
+  var rng = random.new(1), benches = [0, 0]
   var undos = 0, redos = 0
   for _ in 0..100 {
     which = rng.below(2)
@@ -159,7 +154,7 @@ test "Undo and Redo go through a bench's own machines, whatever is opened in bet
       }
       :close_and_reopen => {
         tab.close()
-        tabs[which] = timeline.open()
+        tabs[which] = open_page(timeline.address, frame_rate: 2)
       }
     }
 

@@ -1,8 +1,10 @@
-import test_tabs { open_blank_tab, open_tab, role, wait }
+import test_tabs { open_tab, role, wait }
 
 import ./benches/showpieces
+import ./page_tests/helpers/tabs { open_page }
 import ./pages { design_on, figures, readout, skip_to_verdict, tap_with, tick, title, verdict }
 import ./rules/code
+import ./rules/samples { start_of }
 
 with test_tabs
 
@@ -13,9 +15,7 @@ test "the page opens on a showpiece that's already running" {
 }
 
 test "it waits to be played, for someone who has asked for less motion" {
-  tab = open_blank_tab()
-  tab.set_reduced_motion(true)
-  tab.visit("/")
+  tab = open_page("/", wants_less_motion: true)
   wait(1s)
   expect tick(tab) == 90 and verdict(tab)[0] == "Paused"
 }
@@ -32,7 +32,7 @@ test "the menu opens another bench, and Back returns from it" {
 
 test "a shared link opens the same machine in another browser" {
   tab = open_tab("/#borrowed-time")
-  expect design_on(tab) == showpieces.all[2].start
+  expect design_on(tab) == start_of("borrowed-time")
   link = tab.copied() else ""
   friend = open_tab("/#{link.cut('#').1 else ""}", browser: "friend")
   skip_to_verdict(friend)

@@ -1,26 +1,17 @@
+// With less motion, a run waits on tick 90 and the camera stays put.
 import math { pi }
-import test_tabs { BrowserTab, TestColor, open_blank_tab, wait }
+import test_tabs { BrowserTab, TestColor, wait }
 
 import ../benches/showpieces
+import ../page_tests/helpers/tabs { link_to, open_page, sharp }
 import ../pages { figures, pegboard, slider }
-import ../rules/code
 import ../rules/design { Design }
 import ../rules/samples { crossed_board, machine_for, run_until }
 import ./layout
 import ./motion { moment_of_impact, positions, resting_positions }
+import ./point { Point }
 
 with test_tabs
-
-// The screen is a sharp one, so that a pixel is close to the point that's asked for. With less
-// motion, a run waits on tick 90 and the camera stays put.
-fn open_still(design: Design) -> BrowserTab {
-  tab = open_blank_tab()
-  tab.resize(1280, 800, pixel_ratio: 2.5)
-  tab.set_frame_rate(10)
-  tab.set_reduced_motion(true)
-  tab.visit("/#{code.encode(design)}")
-  tab
-}
 
 fn colors_at(tab: BrowserTab, points: [Point]) -> List<TestColor> {
   wait(200ms)
@@ -61,7 +52,8 @@ fn stop_and_look(tab: BrowserTab) -> List<TestColor> {
 test "the tray shows just the machine's marbles, and no two in one color" {
   set_time_limit(2m)
   for marble_count in [12, 35, 36] {
-    tab = open_still(Design { ..showpieces.loom.start, marble_count })
+    link = link_to(Design { ..showpieces.loom.start, marble_count })
+    tab = open_page(link, screen: sharp, frame_rate: 10, wants_less_motion: true)
     colors = stop_and_look(tab)
     for place, color in colors { expect is_marble(color) == (place < marble_count) }
     for place, color in colors[..marble_count] {
@@ -74,7 +66,8 @@ test "the tray shows just the machine's marbles, and no two in one color" {
 
 test "a run draws all 36 marbles where they are, each still in its own color" {
   set_time_limit(2m)
-  tab = open_still(showpieces.loom.start)
+  link = link_to(showpieces.loom.start)
+  tab = open_page(link, screen: sharp, frame_rate: 10, wants_less_motion: true)
   tab.click("One tick")
 
   // By now the marbles have overtaken each other, and some are in each part of the machine.
@@ -88,7 +81,8 @@ test "a run draws all 36 marbles where they are, each still in its own color" {
 
 test "looking back draws all 36 marbles where they were" {
   set_time_limit(2m)
-  tab = open_still(showpieces.loom.start)
+  link = link_to(showpieces.loom.start)
+  tab = open_page(link, screen: sharp, frame_rate: 10, wants_less_motion: true)
   tab.type(slider, "61")
   run = run_until(machine_for(showpieces.loom.start.board), 61)
   colors = marbles_at(tab, positions(run.machine, run.state, 0.5))
@@ -99,7 +93,8 @@ test "looking back draws all 36 marbles where they were" {
 
 test "a crash leaves the two marbles that had it in the crossing, with a ring round each" {
   set_time_limit(2m)
-  tab = open_still(Design { board: crossed_board(:ramp), beat: 2 })
+  link = link_to(Design { board: crossed_board(:ramp), beat: 2 })
+  tab = open_page(link, screen: sharp, frame_rate: 10, wants_less_motion: true)
   wait(8s)
 
   // The second marble came from the right, and the third from above.

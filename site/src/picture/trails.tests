@@ -1,19 +1,15 @@
-import test_tabs { BrowserTab, TestColor, open_blank_tab, wait }
+import test_tabs { BrowserTab, TestColor, wait }
 
-import ../pages { color_near, press_through, share, skip_to_verdict, slider, tap_with }
+import ../page_tests/helpers/tabs { open_page, sharp }
+import ../pages { color_near, press_through, share, skip_to_verdict, slider, tap_with, tick }
 
 with test_tabs
 
 // It looks back by a tick, since a wreck dims the board.
-fn open_crashed(address: Str) -> BrowserTab {
-  tab = open_blank_tab()
-  tab.resize(1280, 800, pixel_ratio: 2.0)
-  tab.set_frame_rate(10)
-  tab.visit(address)
+fn skip_to_trails(tab: BrowserTab) {
   skip_to_verdict(tab)
   tab.press("b")
   wait(200ms)
-  tab
 }
 
 fn is_leaders(color: TestColor) -> Bool { (color.r, color.g, color.b) == (143, 243, 255) }
@@ -40,7 +36,8 @@ fn lines_at(tab: BrowserTab, name: Str, is_upright: Bool) -> List<Text> {
 
 test "the leader's way is solid, the follower's is dashed, and a shared stretch has both" {
   set_time_limit(2m)
-  tab = open_crashed("/#one-tick-apart")
+  tab = open_page("/#one-tick-apart", screen: sharp, frame_rate: 10)
+  skip_to_trails(tab)
   expect lines_at(tab, "D1", false) == ["solid", "dashed"]
   expect lines_at(tab, "M3", true) == ["solid"] and lines_at(tab, "J5", false) == ["solid"]
   expect lines_at(tab, "G3", true) == ["dashed"]
@@ -49,17 +46,17 @@ test "the leader's way is solid, the follower's is dashed, and a shared stretch 
 
 test "a link to a crash has both ways drawn" {
   set_time_limit(2m)
-  link = share(open_crashed("/#one-tick-apart"))
-  friend = open_blank_tab(browser: "friend")
-  friend.resize(1280, 800, pixel_ratio: 2.0)
-  friend.visit("/#{link}")
+  tab = open_page("/#one-tick-apart", screen: sharp, frame_rate: 10)
+  skip_to_trails(tab)
+  friend = open_page("/#{share(tab)}", screen: sharp, browser: "friend")
   wait(200ms)
   expect lines_at(friend, "M3", true) == ["solid"] and lines_at(friend, "G3", true) == ["dashed"]
 }
 
 test "the ways stay until the run ends, but not under a drag that alters the board" {
   set_time_limit(2m)
-  tab = open_crashed("/#one-tick-apart")
+  tab = open_page("/#one-tick-apart", screen: sharp, frame_rate: 10)
+  skip_to_trails(tab)
   tab.type(slider, "0")
   wait(200ms)
   expect lines_at(tab, "M3", true) == ["solid"]
@@ -92,7 +89,8 @@ fn label_at(tab: BrowserTab, tick: Int, name: Str) -> TestColor {
 
 test "the leader and the follower are marked on their trips to the crash, and no other marble is" {
   set_time_limit(2m)
-  tab = open_crashed("/#borrowed-time")
+  tab = open_page("/#borrowed-time", screen: sharp, frame_rate: 10)
+  skip_to_trails(tab)
 
   // They enter A1 on ticks 165 and 174.
   expect is_leaders(label_at(tab, 165, "A1")) and is_followers(label_at(tab, 174, "A1"))

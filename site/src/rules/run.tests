@@ -1,7 +1,8 @@
-import ../benches/showpieces
 import ./machine { Beat, MarbleCount }
 import ./model
-import ./samples { Tile, cell, crossed_board, machine_for, plain_board, run_until, tiled_board }
+import ./samples {
+  Tile, cell, crossed_board, machine_for, plain_board, run_until, start_of, tiled_board,
+}
 
 test "a plain loop is sealed when every marble is back in its own place" {
   // The tray never runs dry, so the same places are filled every 3 ticks. But it takes 36 turns for
@@ -54,7 +55,7 @@ test "a sealed machine runs on, and keeps its seal" {
 
 test "Borrowed Time crashes because its screw turns empty, which two more marbles would prevent" {
   for (marble_count, is_short) in [(34, true), (36, false)] {
-    var run = Run(machine_for(showpieces.all[2].start.board, marble_count: marble_count))
+    var run = Run(machine_for(start_of("borrowed-time").board, marble_count: marble_count))
     var has_turned_empty = false
     while run.verdict is :undecided {
       _ = run.advance()

@@ -1,11 +1,19 @@
-// Boards for the tests to share.
+// Benches and boards for the tests to share.
+import ../benches/catalog
+import ./bench { Bench }
 import ./board { Board }
+import ./design { Design }
 import ./grid { Cell, Direction, cell_at, columns, rows }
 import ./machine { Beat, Machine, MarbleCount }
 import ./piece { Chute, Fork, Piece }
 import ./run { Run }
 import ./sketch
 import ./track { Track }
+
+// The bench that has this after the # in its address, such as "one-tick-apart".
+pub fn bench_named(id: Str) -> Bench { catalog.find(id) else panic("there's no such bench") }
+
+pub fn start_of(id: Str) -> Design { bench_named(id).start }
 
 // The cell with a name such as "C4".
 pub fn cell(name: Str) -> Cell {

@@ -1,10 +1,11 @@
 import test_tabs { BrowserTab, css, open_tab }
 
 import ../benches/catalog
-import ../benches/challenges
-import ../pages { drag_through, open_design, readout, skip_to_verdict, tap_with, title, verdict }
+import ../page_tests/helpers/tabs { link_to }
+import ../pages { drag_through, readout, skip_to_verdict, tap_with, title, verdict }
 import ../rules/code
 import ../rules/design { Design }
+import ../rules/samples { start_of }
 
 with test_tabs
 
@@ -70,7 +71,7 @@ test "a bolted bench refuses what it doesn't allow, and says why" {
 
 test "a saved design that breaks its bench's limits is passed over" {
   tab = open_tab("/#one-tick-apart")
-  faster = code.encode(Design { ..challenges.all[1].start, beat: 2 })
+  faster = code.encode(Design { ..start_of("one-tick-apart"), beat: 2 })
   tab.store(:local, "marble-run", `{"designs": {"one-tick-apart": "` + faster + `"}}`)
   tab.reload()
   expect tab.value("The screw turns every") == "4"
@@ -79,7 +80,7 @@ test "a saved design that breaks its bench's limits is passed over" {
 test "only a shared machine that has been changed says how to get back to it" {
   way_back = "The link that it came in leads back to these changes in this browser. "
     + "Share makes a link to the changed machine."
-  tab = open_design(catalog.workshop.start)
+  tab = open_tab(link_to(catalog.workshop.start))
   expect not tab.is_visible(way_back)
   tap_with(tab, "Zigzag", "C1")
   expect tab.is_visible("Bring back the original") and tab.is_visible(way_back)

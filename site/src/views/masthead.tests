@@ -1,32 +1,27 @@
 // Sharing a link, and what a friend sees there.
-import test_tabs { BrowserTab, becomes_true, css, open_blank_tab, open_tab, wait }
+import test_tabs { BrowserTab, becomes_true, css, open_tab, wait }
 
 import ../benches/catalog
+import ../page_tests/helpers/tabs { open_page }
 import ../pages {
-  figures, is_looking_back, open_slowly, readout, share, shows_wreck, skip_to_verdict, slide_to,
-  slider_ticks, tap_with, tick, title, toasts, verdict, wax_seals,
+  figures, is_looking_back, readout, share, shows_wreck, skip_to_verdict, slide_to, slider_ticks,
+  tap_with, tick, title, toasts, verdict, wax_seals,
 }
 import ../rules/code
 
 with test_tabs
 
-fn arrive(friend: BrowserTab, fragment: Str) {
-  friend.visit("/#{fragment}")
+// Waits for a tab that has just followed a link to get there, with no warning.
+fn arrive(friend: BrowserTab) {
   expect becomes_true(10s, () => not friend.is_visible("Skipping ahead…"))
   expect title(friend) == "A Shared Machine" and toasts(friend).is_empty()
 }
 
-fn open_as_friend(fragment: Str, wants_less_motion: Bool = false) -> BrowserTab {
-  friend = open_blank_tab(browser: if wants_less_motion { "calm friend" } else { "friend" })
-  if wants_less_motion { friend.set_reduced_motion(true) }
-  arrive(friend, fragment)
-  friend
-}
-
 test "a friend sees my crash, with its trace" {
-  tab = open_slowly("/#one-tick-apart")
+  tab = open_page("/#one-tick-apart", frame_rate: 10)
   skip_to_verdict(tab)
-  friend = open_as_friend(share(tab))
+  friend = open_page("/#{share(tab)}", browser: "friend")
+  arrive(friend)
   expect toasts(tab) == ["A link to this moment is on your clipboard."]
   expect verdict(friend) == ["Crash!", "Two marbles met in the crossing at G5, on tick 70."]
   expect figures(friend) == ["70", "0", "0", "10", "6", "20"]
@@ -39,10 +34,11 @@ test "a friend sees my crash, with its trace" {
 
 test "a friend looks back as I was, and then goes to another moment in the same tab" {
   set_time_limit(2m)
-  tab = open_slowly("/#borrowed-time")
+  tab = open_page("/#borrowed-time", frame_rate: 10)
   skip_to_verdict(tab)
   slide_to(tab, 150)
-  friend = open_as_friend(share(tab))
+  friend = open_page("/#{share(tab)}", browser: "friend")
+  arrive(friend)
   expect not shows_wreck(friend) and figures(friend) == ["150", "44", "440", "9", "18", "7"]
   expect friend.is_visible("Looking back from tick 195")
   expect verdict(friend) == ["Crash!", "Two marbles met in the crossing at E5, on tick 195."]
@@ -53,17 +49,19 @@ test "a friend looks back as I was, and then goes to another moment in the same 
   expect slider_ticks(tab) == [0, 150, 195] and tab.is_visible("Resume")
 
   slide_to(tab, 191)
-  arrive(friend, share(tab))
+  friend.visit("/#{share(tab)}")
+  arrive(friend)
   wait(500ms)
   expect figures(friend) == ["191", "72", "720", "10", "17", "7"] and friend.is_visible("Resume")
 }
 
 test "a friend sees my seal and my leads, from the same furthest tick" {
-  tab = open_slowly("/#plait")
+  tab = open_page("/#plait", frame_rate: 10)
   skip_to_verdict(tab)
   wait(1s)
   slide_to(tab, 700)
-  friend = open_as_friend(share(tab))
+  friend = open_page("/#{share(tab)}", browser: "friend")
+  arrive(friend)
   expect figures(friend) == ["700", "207", "2,070", "10", "16", "10"]
   expect verdict(friend)[0] == "Endless · thrill 333" and wax_seals(friend) == (1, 1)
   expect verdict(friend)[1].starts_with("Tick 750 was exactly like tick 120.")
@@ -75,7 +73,8 @@ test "a friend gets my paused run that has no verdict, and can go on with it" {
   set_time_limit(2m)
   tab = open_tab("/#workshop")
   for _ in 0..41 { tab.click("One tick") }
-  friend = open_as_friend(share(tab))
+  friend = open_page("/#{share(tab)}", browser: "friend")
+  arrive(friend)
   wait(1s)
   expect verdict(friend)[0] == "Paused" and not is_looking_back(friend)
   expect figures(friend) == ["41", "0", "0", "10", "3", "23"]
@@ -85,13 +84,15 @@ test "a friend gets my paused run that has no verdict, and can go on with it" {
 
 test "a run that's moving plays on for both of us, unless my friend has asked for less motion" {
   set_time_limit(2m)
-  tab = open_slowly("/#three-streams")
+  tab = open_page("/#three-streams", frame_rate: 10)
   skip_to_verdict(tab)
   shared_tick = tick(tab)
   link = share(tab)
-  friend = open_as_friend(link)
+  friend = open_page("/#{link}", browser: "friend")
+  arrive(friend)
   expect shared_tick >= 18_072 and tick(friend) == shared_tick
-  calm = open_as_friend(link, wants_less_motion: true)
+  calm = open_page("/#{link}", wants_less_motion: true, browser: "calm friend")
+  arrive(calm)
   wait(1s)
   for each_tab in [tab, friend, calm] { expect verdict(each_tab)[0] == "Endless · thrill 166" }
   for moving in [tab, friend] {
@@ -106,7 +107,9 @@ test "with no run, the link has just the machine, and opens with its head start"
   tab = open_tab("/#workshop")
   link = code.encode(catalog.workshop.start)
   expect share(tab) == link and toasts(tab) == ["A link to this machine is on your clipboard."]
-  expect tick(open_as_friend(link)) == 90
+  friend = open_page("/#{link}", browser: "friend")
+  arrive(friend)
+  expect tick(friend) == 90
   tab.click("Run")
   wait(1s)
   tab.click("Stop")
@@ -114,7 +117,7 @@ test "with no run, the link has just the machine, and opens with its head start"
 }
 
 test "sharing leaves a skip going, and a film playing" {
-  tab = open_slowly("/#three-streams")
+  tab = open_page("/#three-streams", frame_rate: 10)
   tab.click("Skip to the verdict")
   wait(100ms)
   expect share(tab).ends_with("/undecided/playing") and verdict(tab)[0] == "Skipping ahead…"
@@ -125,15 +128,17 @@ test "sharing leaves a skip going, and a film playing" {
 }
 
 test "a friend can pass the moment on, or share one of the changed machine" {
-  tab = open_slowly("/#one-tick-apart")
+  tab = open_page("/#one-tick-apart", frame_rate: 10)
   skip_to_verdict(tab)
   first = share(tab)
-  friend = open_as_friend(first)
+  friend = open_page("/#{first}", browser: "friend")
+  arrive(friend)
   expect share(friend) == first
   tap_with(friend, "Zigzag", "G3")
   skip_to_verdict(friend)
   friend.click("Pause")
   wait(5s)  // My own toast has gone by then.
-  arrive(tab, share(friend))
+  tab.visit("/#{share(friend)}")
+  arrive(tab)
   expect verdict(tab)[0] == "Endless · thrill 125" and figures(tab) == figures(friend)
 }

@@ -1,12 +1,9 @@
-import test_tabs { BrowserTab, TestColor, css, open_blank_tab, open_tab, wait }
+import test_tabs { BrowserTab, TestColor, css, open_tab, wait }
 
-import ../benches/showpieces
-import ../pages {
-  color_near, design_on, figures, on_canvas, open_design, pegboard, press_through, tick,
-}
-import ../rules/code
+import ../page_tests/helpers/tabs { Screen, link_to, open_page, phone }
+import ../pages { color_near, design_on, figures, on_canvas, pegboard, press_through, tick }
 import ../rules/design { Design }
-import ../rules/samples { cell, crossed_board }
+import ../rules/samples { cell, crossed_board, start_of }
 
 with test_tabs
 
@@ -20,7 +17,7 @@ fn is_bright(color: TestColor) -> Bool { max(color.r, max(color.g, color.b)) > 1
 test "a marble is drawn in the cell that it has reached" {
   // A shared machine opens on tick 90. Marbles go down through the crossing on ticks 90, 96 and so
   // on, and across it one tick before each of those.
-  tab = open_design(Design { board: crossed_board(:ramp) })
+  tab = open_tab(link_to(Design { board: crossed_board(:ramp) }))
   tab.click("Pause")
   step_to(tab, 94)
   expect not is_bright(color_near(tab, "B2", 0.0, 0.0))
@@ -30,7 +27,7 @@ test "a marble is drawn in the cell that it has reached" {
 }
 
 test "a drag hides the run until it's dropped, since the marbles aren't on the track that it shows" {
-  tab = open_design(Design { board: crossed_board(:ramp) })
+  tab = open_tab(link_to(Design { board: crossed_board(:ramp) }))
   tab.click("Pause")
   step_to(tab, 95)
   tab.click("Eraser")
@@ -56,7 +53,7 @@ test "the screw is drawn turning, once in each beat" {
 }
 
 test "a rocker's arrow points the way that its next marble will go" {
-  tab = open_design(Design { board: crossed_board(:ramp) })
+  tab = open_tab(link_to(Design { board: crossed_board(:ramp) }))
   tab.click("Pause")
 
   // On tick 95, a marble has just gone down.
@@ -72,9 +69,7 @@ test "a rocker's arrow points the way that its next marble will go" {
 test "the replay draws the marbles coming together, and leaves them touching" {
   // With less motion the camera stays put. The two marbles meet at B3, from above and from the
   // right.
-  tab = open_blank_tab()
-  tab.set_reduced_motion(true)
-  tab.visit("/#{code.encode(Design { board: crossed_board(:ramp), beat: 2 })}")
+  tab = open_page(link_to(Design { board: crossed_board(:ramp), beat: 2 }), wants_less_motion: true)
   tab.click("Replay the crash")
   wait(3600ms)
   expect is_bright(color_near(tab, "B2", 0.0, 0.0))
@@ -86,8 +81,7 @@ test "the replay draws the marbles coming together, and leaves them touching" {
 }
 
 test "the replay closes in on the crash, and dims the rest of the board" {
-  tab = open_design(Design { board: crossed_board(:ramp), beat: 2 })
-  tab.set_frame_rate(10)
+  tab = open_page(link_to(Design { board: crossed_board(:ramp), beat: 2 }), frame_rate: 10)
   tab.click("Replay the crash")
   wait(5200ms)
 
@@ -103,7 +97,7 @@ test "the replay closes in on the crash, and dims the rest of the board" {
 
 test "a near miss lights its crossing, and adds 10 points" {
   // The near misses come on ticks 42, 48 and so on, which makes 9 by tick 90.
-  tab = open_design(Design { board: crossed_board(:ramp) })
+  tab = open_tab(link_to(Design { board: crossed_board(:ramp) }))
   tab.click("Pause")
   step_to(tab, 95)
   expect figures(tab)[..3] == ["95", "9", "90"] and color_near(tab, "B3", 0.0, -20.0).r < 40
@@ -117,7 +111,7 @@ test "a crossing's diamond is gold for a gap of 1, gray for more, and red for a 
     (Design { board: crossed_board(:zigzag) }, (185, 205, 209)),
     (Design { board: crossed_board(:ramp), beat: 2 }, (255, 92, 77)),
   ] {
-    tab = open_design(design)
+    tab = open_tab(link_to(design))
     if design.beat == 3 {
       tab.click("Pause")
       step_to(tab, 95)
@@ -131,10 +125,7 @@ test "a crossing's diamond is gold for a gap of 1, gray for more, and red for a 
 }
 
 test "on a phone the page fits, and a tap finds its cell on a zoomed board" {
-  tab = open_blank_tab()
-  tab.add_touch_screen()
-  tab.resize(360, 740)
-  tab.visit("/#workshop")
+  tab = open_page("/#workshop", screen: Screen { ..phone, width: 360, height: 740 })
   expect not tab.overflows_horizontally(css("html"))
   whole = tab.bounding_box(pegboard).width
   tab.tap("Zoom in")
@@ -175,8 +166,7 @@ test "a crash and a new bench are each shown whole" {
 }
 
 test "a crash during a drag on a zoomed board doesn't send the eraser across it" {
-  tab = open_tab("/#borrowed-time")
-  tab.set_frame_rate(10)
+  tab = open_page("/#borrowed-time", frame_rate: 10)
   tab.double_click(pegboard)
   wait(1s)
   tab.click("Eraser")
@@ -190,7 +180,7 @@ test "a crash during a drag on a zoomed board doesn't send the eraser across it"
   now = tab.bounding_box(pegboard)
   tab.point_at(pegboard, pressed.x + x + 1.0 - now.x, pressed.y + y - now.y)
   tab.pointer_up()
-  var expected = showpieces.all[2].start
+  var expected = start_of("borrowed-time")
   expected.board.put(cell("E7"), none)
   expect design_on(tab) == expected
 }
@@ -198,8 +188,7 @@ test "a crash during a drag on a zoomed board doesn't send the eraser across it"
 test "the cell that's held stays under the pointer, all through a crash and its replay" {
   set_time_limit(2m)
   is_zoomed = each(false, true)
-  tab = open_tab("/#borrowed-time")
-  tab.set_frame_rate(4)
+  tab = open_page("/#borrowed-time", frame_rate: 4)
   if is_zoomed { tab.double_click(pegboard) }
   wait(1s)
   tab.click("Bowl")

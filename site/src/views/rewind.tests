@@ -1,7 +1,8 @@
-import test_tabs { becomes_true, css, open_blank_tab, open_tab, wait }
+import test_tabs { becomes_true, css, open_tab, wait }
 
+import ../page_tests/helpers/tabs { Screen, open_page, phone }
 import ../pages {
-  figures, is_looking_back, open_slowly, readout, shows_wreck, skip_to_verdict, slide_to, slider,
+  figures, is_looking_back, readout, share, shows_wreck, skip_to_verdict, slide_to, slider,
   slider_ticks, tap_with, tick, verdict, wax_seals,
 }
 
@@ -9,7 +10,7 @@ with test_tabs
 
 test "a crash can be stepped back from, slid back from, and run into again" {
   set_time_limit(2m)
-  tab = open_slowly("/#borrowed-time")
+  tab = open_page("/#borrowed-time", frame_rate: 10)
   skip_to_verdict(tab)
   crashed = tab.texts(css(".verdict"))
   expect shows_wreck(tab) and not is_looking_back(tab)
@@ -34,7 +35,7 @@ test "a crash can be stepped back from, slid back from, and run into again" {
 
 test "the slider reaches 1,000 ticks back from the furthest, however long the run" {
   set_time_limit(2m)
-  tab = open_slowly("/#three-streams")
+  tab = open_page("/#three-streams", frame_rate: 10)
   skip_to_verdict(tab)
   tab.click("Pause")
   (furthest, noted, sealed) = (tick(tab), figures(tab), verdict(tab))
@@ -68,7 +69,7 @@ test "with no run there's nothing to look back at" {
 }
 
 test "looking back pauses the run, and leaves a crash that's still to come its film" {
-  tab = open_slowly("/#borrowed-time")
+  tab = open_page("/#borrowed-time", frame_rate: 10)
   slide_to(tab, 10)
   wait(1s)
   expect tick(tab) == 10 and verdict(tab)[0] == "Paused"
@@ -83,7 +84,7 @@ test "looking back pauses the run, and leaves a crash that's still to come its f
 }
 
 test "a replay and a skip first return to the furthest tick" {
-  tab = open_slowly("/#borrowed-time")
+  tab = open_page("/#borrowed-time", frame_rate: 10)
   skip_to_verdict(tab)
   slide_to(tab, 100)
   tab.click("Replay the crash")
@@ -100,7 +101,7 @@ test "a replay and a skip first return to the furthest tick" {
 }
 
 test "the slider follows the run while it has the focus, after the mouse or its own keys" {
-  tab = open_slowly("/#loom")
+  tab = open_page("/#loom", frame_rate: 10)
   wait(1s)
   tab.point_at(slider, tab.bounding_box(slider).width / 2.0, 10.0)
   tab.pointer_down()
@@ -119,10 +120,7 @@ test "the slider follows the run while it has the focus, after the mouse or its 
 }
 
 test "a finger can pause the run on the slider's thumb, and drag it back" {
-  tab = open_blank_tab()
-  tab.add_touch_screen()
-  tab.resize(390, 664)
-  tab.visit("/#loom")
+  tab = open_page("/#loom", screen: Screen { ..phone, height: 664 })
   width = tab.bounding_box(slider).width
   tab.finger_down(slider, width - 8.0, 12.0)
   pressed = tick(tab)

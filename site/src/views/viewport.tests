@@ -1,13 +1,12 @@
 import random
-import test_tabs { BoundingBox, BrowserTab, css, open_blank_tab, open_tab, wait }
+import test_tabs { BoundingBox, BrowserTab, css, open_tab, wait }
 
 import ../benches/catalog
+import ../page_tests/helpers/tabs { Screen, desktop, open_page, touch_desktop }
 import ../pages { design_on, is_inside, on_canvas, pegboard, point_at_cell, press_through }
-import ../rules/samples
+import ../rules/samples { cell }
 
 with test_tabs
-
-const desktop = BoundingBox { x: 0.0, y: 0.0, width: 1280.0, height: 800.0 }
 
 // It leaves the focus on the board.
 fn zoom_in(tab: BrowserTab) {
@@ -29,16 +28,18 @@ fn Layout.of(tab: BrowserTab) -> Layout {
 }
 
 // Whether all of a cell is in the board's frame and on the screen, and clear of the zoom's buttons.
-fn Layout.shows(self, name: Str, screen: BoundingBox) -> Bool {
-  (cell, scale) = (samples.cell(name), @canvas.width / 1080.0)
+fn Layout.shows(self, name: Str, screen: Screen) -> Bool {
+  (place, scale) = (cell(name), @canvas.width / 1080.0)
   box = BoundingBox {
-    x: @canvas.x + (96.0 + 60.0 * F64(cell.column)) * scale,
-    y: @canvas.y + (24.0 + 60.0 * F64(cell.row)) * scale,
+    x: @canvas.x + (96.0 + 60.0 * F64(place.column)) * scale,
+    y: @canvas.y + (24.0 + 60.0 * F64(place.row)) * scale,
     width: 60.0 * scale,
     height: 60.0 * scale,
   }
 
-  is_inside(box, @frame) and is_inside(box, screen) and not @buttons.any(it => it.overlaps(box))
+  is_inside(box, @frame)
+    and is_inside(box, screen.box())
+    and not @buttons.any(it => it.overlaps(box))
 }
 
 fn can_see(tab: BrowserTab, name: Str) -> Bool { Layout.of(tab).shows(name, desktop) }
@@ -64,14 +65,13 @@ test "on a zoomed board, the keys erase only what can be seen" {
   tab.key_up("shift")
   expect tab.bounding_box(pegboard).width.round() == width
   var expected = catalog.workshop.start
-  expected.board.put(samples.cell("B1"), none)
-  for row in 2..=9 { expected.board.put(samples.cell("H{row}"), none) }
+  expected.board.put(cell("B1"), none)
+  for row in 2..=9 { expected.board.put(cell("H{row}"), none) }
   expect design_on(tab) == expected
 }
 
 test "an arrow ends a crash's replay, which would hide the cursor" {
-  tab = open_tab("/#one-tick-apart")
-  tab.set_frame_rate(10)
+  tab = open_page("/#one-tick-apart", frame_rate: 10)
   tab.press_in(pegboard, "s")
   wait(2s)
   expect tab.is_visible("Slow replay")
@@ -84,10 +84,9 @@ test "after any key the cursor's cell can be seen, and the picture has moved onl
 
   // The second window is shorter than the board, so there the page has to scroll too.
   (width, height) = each((1280, 800), (1000, 300), (390, 800))
-  screen = BoundingBox { x: 0.0, y: 0.0, width: F64(width), height: F64(height) }
+  screen = Screen { width, height }
   var rng = random.new(1), moves = 0
-  tab = open_tab("/#workshop")
-  tab.resize(width, height)
+  tab = open_page("/#workshop", screen: screen)
 
   // The mouse hovers over the board all the while.
   tab.focus(pegboard)
@@ -133,9 +132,7 @@ type Hold = building | looking | dropped_drag | finger
 test "the keys never move the picture under a pressed mouse or finger, or go out of sight" {
   set_time_limit(2m)
   hold = each(Hold.building, Hold.looking, Hold.dropped_drag, Hold.finger)
-  tab = open_blank_tab()
-  tab.add_touch_screen()
-  tab.visit("/#workshop")
+  tab = open_page("/#workshop", screen: touch_desktop)
   if hold is :looking | :finger { tab.click("Look") }
   zoom_in(tab)
   (x, y) = on_canvas(tab, "F4", 0.0, 0.0)
@@ -168,8 +165,7 @@ test "the picture doesn't follow a hovering mouse, until a key uses its cell" {
 
 test "a resting mouse doesn't take the cursor as the keys scroll the board under it" {
   set_time_limit(2m)
-  tab = open_tab("/#workshop")
-  tab.resize(1000, 300)
+  tab = open_page("/#workshop", screen: Screen { width: 1000, height: 300 })
   tab.focus(pegboard)
 
   // The board slides out from under a mouse that's near its top edge.
@@ -186,8 +182,7 @@ test "a resting mouse doesn't take the cursor as the keys scroll the board under
 }
 
 test "a crash doesn't move the picture under a press with the Look tool, until it's let go" {
-  tab = open_tab("/#one-tick-apart")
-  tab.set_frame_rate(10)
+  tab = open_page("/#one-tick-apart", frame_rate: 10)
   tab.click("Look")
   whole = tab.bounding_box(pegboard)
   zoom_in(tab)
