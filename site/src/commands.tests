@@ -1,9 +1,8 @@
 import test_tabs { css, open_tab, role, wait }
 
+import ./page_tests/helpers/pointers { mouse, readout, tap_with }
 import ./page_tests/helpers/tabs { link_to, open_page }
-import ./pages {
-  pegboard, point_at_cell, press_through, readout, skip_to_verdict, tap_with, tick, verdict,
-}
+import ./pages { pegboard, skip_to_verdict, tick, verdict }
 import ./rules/design { Design }
 import ./rules/samples { crossed_board }
 
@@ -37,10 +36,10 @@ test "the first challenge can be met from the keyboard alone" {
 
 test "Escape drops a drag" {
   tab = open_tab("/#workshop")
-  press_through(tab, ["A3", "D3"])
+  mouse.press_through(tab, ["A3", "D3"])
   expect tab.texts(css(".readout")) == ["D3: Ramp, 1 tick, right"]
   tab.press("escape")
-  tab.pointer_up()
+  mouse.lift(tab)
   expect readout(tab, "B3") == "B3: empty" and tab.is_disabled("Undo")
 }
 
@@ -128,7 +127,7 @@ test "a crash or a seal stays until someone asks to stop or to run again" {
 test "a drag from the keyboard goes on from its own cell when the mouse leaves the board" {
   tab = open_tab("/#workshop")
   tab.click("Eraser")
-  point_at_cell(tab, "H1")
+  mouse.move_to(tab, "H1")
   tab.focus(pegboard)
   tab.key_down("shift")
   tab.press("down")

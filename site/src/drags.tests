@@ -5,7 +5,8 @@ import test_tabs { BrowserTab, open_tab }
 import ./benches/catalog
 import ./building/gesture { Gesture }
 import ./building/tool { Tool }
-import ./pages { design_on, pegboard, point_at_cell }
+import ./page_tests/helpers/pointers { mouse }
+import ./pages { design_on, pegboard }
 import ./picture/layout { center_of }
 import ./rules/board { Board }
 import ./rules/grid { Cell, all_cells, cell_at }
@@ -60,7 +61,7 @@ fn Drag.make_with_keys(self, tab: BrowserTab, edit rng: random.Rng) {
 
     // Until an arrow has gone somewhere there's no drag, and the mouse is free to take the cursor.
     if Drag { ..self, arrows: @arrows[..=index] }.path().is_empty() { continue }
-    point_at_cell(tab, all_cells[rng.below(all_cells.size)].name())
+    mouse.move_to(tab, all_cells[rng.below(all_cells.size)].name())
     if rng.below(2) == 0 {
       tab.hover("Share")
     } else {
@@ -79,7 +80,7 @@ fn Drag.make_with_mouse(self, tab: BrowserTab, edit rng: random.Rng) {
   tab.pointer_down()
   for place in @path() {
     tab.press(keys[rng.below(keys.size)])
-    point_at_cell(tab, place.name())
+    mouse.move_to(tab, place.name())
   }
 
   if @is_dropped { tab.press(["escape", "shift+escape"][rng.below(2)]) }
@@ -94,7 +95,7 @@ test "a drag does just what its own path asks, whatever another device does mean
   for round in 0..24 {
     drag = random_drag(edit rng)
     tab.click(drag.tool.title)
-    point_at_cell(tab, drag.start.name())
+    mouse.move_to(tab, drag.start.name())
     tab.focus(pegboard)
 
     // A mouse that goes nowhere makes a tap, and not a drag.

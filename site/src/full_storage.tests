@@ -3,8 +3,9 @@ import random
 import test_tabs { BrowserTab, css, wait }
 
 import ./benches/catalog
+import ./page_tests/helpers/pointers { readout, tap_with }
 import ./page_tests/helpers/tabs { open_page }
-import ./pages { design_on, readout, skip_to_verdict, tap_with, toasts }
+import ./pages { design_on, skip_to_verdict, toasts }
 import ./rules/design { Design }
 import ./rules/samples { bench_named, cell }
 import ./savings { Savings }

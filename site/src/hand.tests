@@ -1,17 +1,15 @@
 import test_tabs { css, open_tab, wait }
 
 import ./benches/catalog
+import ./page_tests/helpers/pointers { finger, mouse, readout, tap_with }
 import ./page_tests/helpers/tabs { open_page, touch_desktop }
-import ./pages {
-  color_near, design_on, drag_through, figures, on_canvas, pegboard, press_through, readout,
-  skip_to_verdict, tap_with, verdict,
-}
+import ./pages { color_near, design_on, figures, skip_to_verdict, verdict }
 
 with test_tabs
 
 test "one drag splits the track, crosses it and joins it again" {
   tab = open_tab("/#workshop")
-  drag_through(tab, ["H2", "J2", "J7", "G7", "G10", "H10"])
+  mouse.drag_through(tab, ["H2", "J2", "J7", "G7", "G10", "H10"])
   expect readout(tab, "H2") == "H2: Rocker, 1 tick, down then right"
   expect readout(tab, "H7") == "H7: Crossing, 1 tick, not timed yet"
   expect readout(tab, "G10") == "G10: Ramp, 1 tick, right"
@@ -31,16 +29,16 @@ test "one drag splits the track, crosses it and joins it again" {
 test "stray ramps beside the track don't keep a drag from splitting or crossing it" {
   set_time_limit(2m)
   tab = open_tab("/#workshop")
-  drag_through(tab, ["F3", "G3"])
-  drag_through(tab, ["H3", "D3", "D10", "H10"])
+  mouse.drag_through(tab, ["F3", "G3"])
+  mouse.drag_through(tab, ["H3", "D3", "D10", "H10"])
   expect readout(tab, "H3") == "H3: Rocker, 1 tick, down then left"
   skip_to_verdict(tab)
   expect verdict(tab)[1] == "Two marbles met in the spiral at L10, on tick 68."
   expect tab.has_text(css(".ways"), "They parted at the rocker at H3.")
 
   tab.click("Start over")
-  drag_through(tab, ["J3", "I3"])
-  drag_through(tab, ["C1", "C3", "K3", "K10"])
+  mouse.drag_through(tab, ["J3", "I3"])
+  mouse.drag_through(tab, ["C1", "C3", "K3", "K10"])
   expect readout(tab, "H3").starts_with("H3: Crossing")
   skip_to_verdict(tab)
   expect verdict(tab)[1] == "Two marbles met in the ramp at K10, on tick 55."
@@ -50,8 +48,8 @@ test "a drag still crosses and splits track that no marble can reach" {
   tab = open_tab("/#workshop")
   tap_with(tab, "Eraser", "H2")
   tab.click("Ramp")
-  drag_through(tab, ["F6", "J6"])
-  drag_through(tab, ["H8", "J8"])
+  mouse.drag_through(tab, ["F6", "J6"])
+  mouse.drag_through(tab, ["H8", "J8"])
   expect readout(tab, "H6").starts_with("H6: Crossing")
   expect readout(tab, "H8") == "H8: Rocker, 1 tick, down then right"
 }
@@ -59,7 +57,7 @@ test "a drag still crosses and splits track that no marble can reach" {
 test "an open track can't be run, and the page says and shows where it's open" {
   tab = open_tab("/#workshop")
   tab.click("Eraser")
-  drag_through(tab, ["H3", "H6"])
+  mouse.drag_through(tab, ["H3", "H6"])
   expect readout(tab, "H4") == "H4: empty"
   expect verdict(tab)
     == ["The track is open", "Marbles would fall off at H2. Lead them on to the tray, under P10."]
@@ -68,7 +66,7 @@ test "an open track can't be run, and the page says and shows where it's open" {
   wait(50ms)
   expect color_near(tab, "H2", 7.0, 30.0).r == 255
   tab.click("Ramp")
-  drag_through(tab, ["H2", "H7"])
+  mouse.drag_through(tab, ["H2", "H7"])
   expect verdict(tab)[0] == "Ready to run"
 }
 
@@ -78,8 +76,8 @@ test "the page explains each kind of fault, and counts them" {
   tap_with(tab, "Rocker", "A1")
   expect verdict(tab)[1].ends_with("under P10. That's 1 of 2 red marks.")
   tab.click("Ramp")
-  drag_through(tab, ["C1", "A1"])
-  drag_through(tab, ["A2", "A10", "P10"])
+  mouse.drag_through(tab, ["C1", "A1"])
+  mouse.drag_through(tab, ["A2", "A10", "P10"])
   expect verdict(tab)[1] == "The piece at B1 would send marbles back the way that they came."
 }
 
@@ -94,7 +92,7 @@ test "a change takes away the seal, and puts the marbles back" {
 
 test "a whole drag is one step to undo, and so is starting over" {
   tab = open_tab("/#workshop")
-  drag_through(tab, ["A3", "D3", "D6"])
+  mouse.drag_through(tab, ["A3", "D3", "D6"])
   drawn = design_on(tab)
   tab.click("Undo")
   expect design_on(tab) == catalog.workshop.start and tab.is_disabled("Undo")
@@ -107,30 +105,25 @@ test "a whole drag is one step to undo, and so is starting over" {
 
 test "a drag that goes back to where it began changes nothing" {
   tab = open_tab("/#workshop")
-  drag_through(tab, ["B1", "B3", "B1"])
+  mouse.drag_through(tab, ["B1", "B3", "B1"])
   expect tab.is_disabled("Undo")
 }
 
 test "a drag is dropped if another bench opens under it" {
   tab = open_tab("/")
   tab.click("Workshop")
-  press_through(tab, ["A3", "D3"])
+  mouse.press_through(tab, ["A3", "D3"])
   tab.back()
-  tab.pointer_up()
+  mouse.lift(tab)
   expect design_on(tab) == catalog.first.start
 }
 
 test "a touch that's interrupted lays nothing, and the next one builds" {
   tab = open_page("/#workshop", screen: touch_desktop)
-  (a3, c3) = (on_canvas(tab, "A3", 0.0, 0.0), on_canvas(tab, "C3", 0.0, 0.0))
-  tab.finger_down(pegboard, a3.0, a3.1)
-  tab.finger_move(pegboard, c3.0, c3.1)
+  finger.press_through(tab, ["A3", "C3"])
   tab.cancel_touch()
   expect tab.is_disabled("Undo")
-
-  tab.finger_down(pegboard, a3.0, a3.1)
-  tab.finger_move(pegboard, c3.0, c3.1)
-  tab.finger_up()
+  finger.drag_through(tab, ["A3", "C3"])
   expect readout(tab, "B3") == "B3: Ramp, 1 tick, right"
 }
 

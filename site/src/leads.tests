@@ -1,8 +1,9 @@
 // The leads at crossings and joins, as the page shows them.
 import test_tabs { BrowserTab, css, wait }
 
+import ./page_tests/helpers/pointers { finger, readout, tap_with }
 import ./page_tests/helpers/tabs { open_page, sharp, touch_desktop }
-import ./pages { color_near, on_canvas, pegboard, readout, skip_to_verdict, tap_with, verdict }
+import ./pages { color_near, pegboard, skip_to_verdict, verdict }
 
 with test_tabs
 
@@ -94,9 +95,7 @@ test "a side that hasn't been followed yet says so, to a finger and to the keys"
   // The first marble goes down through F3 on tick 40, and the third on 46. The second crosses
   // on 55.
   for _ in 0..55 { tab.press("t") }
-  (x, y) = on_canvas(tab, "F3", 0.0, 0.0)
-  tab.finger_down(pegboard, x, y)
-  tab.finger_up()
+  finger.tap(tab, "F3")
   expected: List<Text> = ["F3: Crossing, 1 tick, above leads by 3, right not timed yet"]
   expect tab.texts(css(".readout")) == expected
   for key in ["up", "down"] { tab.press_in(pegboard, key) }

@@ -1,11 +1,9 @@
 // Opening a link that has a moment.
 import test_tabs { BrowserTab, becomes_true, css, open_tab, wait }
 
+import ./page_tests/helpers/pointers { readout, tap_with }
 import ./page_tests/helpers/tabs { link_to, open_page }
-import ./pages {
-  figures, is_looking_back, readout, slider_ticks, tap_with, tick, title, toasts, verdict,
-  wax_seals,
-}
+import ./pages { figures, is_looking_back, slider_ticks, tick, title, toasts, verdict, wax_seals }
 import ./rules/samples { start_of }
 
 with test_tabs

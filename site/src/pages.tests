@@ -7,6 +7,10 @@ import ./rules/design { Design }
 import ./rules/samples { cell }
 
 pub const pegboard = css("canvas")
+
+// Unlike the canvas, this stays where it is as the picture is zoomed.
+pub const board_frame = css(".zoomable-frame")
+
 pub const slider = css("input[type=range]")
 
 pub fn verdict(tab: BrowserTab) -> List<Text> { tab.texts(css(".verdict h3, .verdict p")) }
@@ -56,34 +60,6 @@ pub fn on_canvas(tab: BrowserTab, name: Str, x: F64, y: F64) -> (F64, F64) {
 pub fn color_near(tab: BrowserTab, name: Str, x: F64, y: F64) -> TestColor {
   (left, top) = on_canvas(tab, name, x, y)
   tab.color_at(pegboard, left, top)
-}
-
-pub fn point_at_cell(tab: BrowserTab, name: Str) {
-  (left, top) = on_canvas(tab, name, 0.0, 0.0)
-  tab.point_at(pegboard, left, top)
-}
-
-// Presses on the first cell and moves through the others, but doesn't let go.
-pub fn press_through(tab: BrowserTab, names: [Str]) {
-  point_at_cell(tab, names[0])
-  tab.pointer_down()
-  for name in names[1..] { point_at_cell(tab, name) }
-}
-
-pub fn drag_through(tab: BrowserTab, names: [Str]) {
-  press_through(tab, names)
-  tab.pointer_up()
-}
-
-pub fn tap_with(tab: BrowserTab, tool: Str, name: Str) {
-  tab.click(tool)
-  drag_through(tab, [name])
-}
-
-// What the page says about a cell when it's pointed at.
-pub fn readout(tab: BrowserTab, name: Str) -> Text {
-  point_at_cell(tab, name)
-  tab.texts(css(".readout")).join("")
 }
 
 pub fn slide_to(tab: BrowserTab, wanted: Int) { tab.type(slider, "{wanted}") }

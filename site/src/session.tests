@@ -2,8 +2,9 @@
 import random
 import test_tabs { BrowserTab, css }
 
+import ./page_tests/helpers/pointers { tap_with }
 import ./page_tests/helpers/tabs { open_page }
-import ./pages { design_on, skip_to_verdict, tap_with, verdict, wax_seals }
+import ./pages { design_on, skip_to_verdict, verdict, wax_seals }
 import ./rules/design { Design }
 import ./rules/model
 import ./rules/piece { Chute }

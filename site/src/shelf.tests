@@ -2,8 +2,9 @@ import json
 import test_tabs { BrowserTab, becomes_true, css, open_tab, wait }
 
 import ./benches/catalog
+import ./page_tests/helpers/pointers { readout, tap_with }
 import ./page_tests/helpers/tabs { link_to }
-import ./pages { design_on, readout, skip_to_verdict, tap_with, verdict }
+import ./pages { design_on, skip_to_verdict, verdict }
 import ./rules/code
 import ./rules/design { Design }
 import ./rules/samples { cell, plain_board, start_of }

@@ -1,46 +1,14 @@
 // The board holds still, whatever the page comes to say.
 import test_tabs { BrowserTab, becomes_true, css }
 
+import ./page_tests/helpers/pointers { finger, mouse, spot_of, tap_with }
 import ./page_tests/helpers/tabs { Screen, desktop, open_page, phone }
-import ./pages { design_on, on_canvas, pegboard, skip_to_verdict, tap_with }
+import ./pages { design_on, pegboard, skip_to_verdict }
 import ./rules/code
 import ./rules/design { Design }
 import ./rules/samples { cell, start_of }
 
 with test_tabs
-
-// A place in the window, which stays where it is if the board moves.
-data Spot { x: F64, y: F64 }
-
-fn spot_of(tab: BrowserTab, name: Str, right: F64 = 0.0) -> Spot {
-  (board, (x, y)) = (tab.bounding_box(pegboard), on_canvas(tab, name, right, 0.0))
-  Spot { x: board.x + x, y: board.y + y }
-}
-
-type Pointer = mouse | finger
-
-fn Pointer.press(self, tab: BrowserTab, spot: Spot) {
-  board = tab.bounding_box(pegboard)
-  if self is :finger {
-    return tab.finger_down(pegboard, spot.x - board.x, spot.y - board.y)
-  }
-
-  tab.point_at(pegboard, spot.x - board.x, spot.y - board.y)
-  tab.pointer_down()
-}
-
-fn Pointer.move_to(self, tab: BrowserTab, spot: Spot) {
-  board = tab.bounding_box(pegboard)
-  if self is :finger {
-    return tab.finger_move(pegboard, spot.x - board.x, spot.y - board.y)
-  }
-
-  tab.point_at(pegboard, spot.x - board.x, spot.y - board.y)
-}
-
-fn Pointer.lift(self, tab: BrowserTab) {
-  if self is :finger { tab.finger_up() } else { tab.pointer_up() }
-}
 
 fn erased(take design: Design, names: [Str]) -> Design {
   for name in names { design.board.put(cell(name), none) }
@@ -53,19 +21,19 @@ test "two taps of the Zigzag on one spot leave the machine as it was" {
   set_time_limit(2m)
   plait = code.encode(start_of("plait"))
   (id, name, width, height, pointer) = each(
-    ("loom", "C4", 390, 844, Pointer.finger),
-    (plait, "D5", 375, 667, Pointer.finger),
-    (plait, "D5", 900, 900, Pointer.mouse),
+    ("loom", "C4", 390, 844, finger),
+    (plait, "D5", 375, 667, finger),
+    (plait, "D5", 900, 900, mouse),
   )
   tab = open_page(
     "/#{id}",
-    screen: Screen { width, height, has_touch: pointer is :finger },
+    screen: Screen { width, height, has_touch: pointer is :finger(_) },
     frame_rate: 10,
   )
   tab.click("Zigzag")
   spot = spot_of(tab, name)
   for _ in 0..2 {
-    pointer.press(tab, spot)
+    pointer.press_spot(tab, spot)
     pointer.lift(tab)
   }
 
@@ -77,11 +45,11 @@ test "a first seal doesn't move the board under a finger" {
   tab = open_page("/#loom", screen: phone, frame_rate: 10)
   tab.click("Eraser")
   (from, to) = (spot_of(tab, "B4"), spot_of(tab, "E4"))
-  Pointer.finger.press(tab, from)
+  finger.press_spot(tab, from)
   tab.press("s")
   expect becomes_true(10s, () => tab.is_visible("Best thrill: 833"))
-  Pointer.finger.move_to(tab, to)
-  tab.finger_up()
+  finger.move_to_spot(tab, to)
+  finger.lift(tab)
   expect design_on(tab) == erased(start_of("loom"), ["B4", "C4", "D4", "E4"])
 }
 
@@ -90,11 +58,11 @@ test "a crash doesn't move the board under the mouse" {
   tab = open_page("/#borrowed-time", screen: Screen { ..desktop, height: 720 }, frame_rate: 10)
   tab.click("Eraser")
   (from, to) = (spot_of(tab, "L7", right: 23.0), spot_of(tab, "L9", right: 23.0))
-  Pointer.mouse.press(tab, from)
+  mouse.press_spot(tab, from)
   tab.press("s")
   expect becomes_true(10s, () => tab.is_visible("Crash!"))
-  Pointer.mouse.move_to(tab, to)
-  tab.pointer_up()
+  mouse.move_to_spot(tab, to)
+  mouse.lift(tab)
   expect design_on(tab) == erased(start_of("borrowed-time"), ["L7", "L8", "L9"])
 }
 
@@ -112,14 +80,13 @@ test "a shorter readout doesn't drop the board of a page that's scrolled to its 
   skip_to_verdict(tab)
   tab.press("escape")
   tab.click("Look")
-  Pointer.finger.press(tab, spot_of(tab, "H8"))
-  tab.finger_up()
+  finger.tap(tab, "H8")
   tab.press("8")
   scroll_to_bottom(tab)
   (from, to) = (spot_of(tab, "I10"), spot_of(tab, "L10"))
-  Pointer.finger.press(tab, from)
-  Pointer.finger.move_to(tab, to)
-  tab.finger_up()
+  finger.press_spot(tab, from)
+  finger.move_to_spot(tab, to)
+  finger.lift(tab)
   expect design_on(tab) == erased(built, ["I10", "J10", "K10", "L10"])
 }
 
@@ -154,8 +121,7 @@ test "in any window, scrolled or not, nothing that the page says moves or resize
       tab.scroll_by(css("html"), 0.0, -5000.0)
       whole = tab.bounding_box(pegboard)
       tab.press("3")
-      Pointer.mouse.press(tab, spot_of(tab, name))
-      tab.pointer_up()
+      mouse.tap(tab, name)
       expect tab.is_enabled("Undo") and tab.bounding_box(pegboard) == whole
       tab.focus("Share")
       for key in ["s", "2", "1", "ctrl+z", "s", "b", "4", "ctrl+shift+z", "r", "escape"] {

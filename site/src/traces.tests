@@ -1,7 +1,8 @@
 // The trace of a crash, as the page shows it.
 import test_tabs { BrowserTab, css, open_tab }
 
-import ./pages { press_through, readout, skip_to_verdict, tap_with, verdict }
+import ./page_tests/helpers/pointers { mouse, readout, tap_with }
+import ./pages { skip_to_verdict, verdict }
 
 with test_tabs
 
@@ -51,7 +52,7 @@ test "a drag that alters the board has no ticks from the crash, until it's dropp
   tap_with(tab, "Bowl", "H3")
   skip_to_verdict(tab)
   tab.click("Ramp")
-  press_through(tab, ["G1", "G2", "H2"])
+  mouse.press_through(tab, ["G1", "G2", "H2"])
   expect tab.texts(css(".readout")) == ["H2: Ramp, 1 tick, down, a join, not timed yet"]
   tab.press("escape")
   expect tab.texts(css(".readout"))

@@ -3,8 +3,9 @@ import random
 import test_tabs { open_tab, wait }
 
 import ./benches/catalog
+import ./page_tests/helpers/pointers { readout, tap_with }
 import ./page_tests/helpers/tabs { link_to, open_page }
-import ./pages { design_on, readout, skip_to_verdict, tap_with, verdict }
+import ./pages { design_on, skip_to_verdict, verdict }
 import ./rules/code
 import ./rules/design { Design }
 import ./rules/samples { start_of }

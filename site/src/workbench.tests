@@ -1,8 +1,9 @@
 import test_tabs { open_tab, role, wait }
 
 import ./benches/showpieces
+import ./page_tests/helpers/pointers { readout, tap_with }
 import ./page_tests/helpers/tabs { open_page }
-import ./pages { design_on, figures, readout, skip_to_verdict, tap_with, tick, title, verdict }
+import ./pages { design_on, figures, skip_to_verdict, tick, title, verdict }
 import ./rules/code
 import ./rules/samples { start_of }
 

@@ -1,7 +1,8 @@
 import test_tabs { BrowserTab, TestColor, wait }
 
+import ../page_tests/helpers/pointers { mouse, tap_with }
 import ../page_tests/helpers/tabs { open_page, sharp }
-import ../pages { color_near, press_through, share, skip_to_verdict, slider, tap_with, tick }
+import ../pages { color_near, share, skip_to_verdict, slider, tick }
 
 with test_tabs
 
@@ -68,13 +69,13 @@ test "the ways stay until the run ends, but not under a drag that alters the boa
   skip_to_verdict(tab)
   tab.press("b")
   tab.click("Eraser")
-  press_through(tab, ["K8", "J8"])
+  mouse.press_through(tab, ["K8", "J8"])
   wait(200ms)
   expect lines_at(tab, "F2", false).is_empty()
   tab.press("escape")
   wait(200ms)
   expect lines_at(tab, "F2", false).size == 2
-  tab.pointer_up()
+  mouse.lift(tab)
   tab.click("Stop")
   wait(200ms)
   expect lines_at(tab, "F2", false).is_empty()

@@ -1,8 +1,9 @@
 import test_tabs { BrowserTab, css, open_tab }
 
 import ../benches/catalog
+import ../page_tests/helpers/pointers { mouse, readout, tap_with }
 import ../page_tests/helpers/tabs { link_to }
-import ../pages { drag_through, readout, skip_to_verdict, tap_with, title, verdict }
+import ../pages { skip_to_verdict, title, verdict }
 import ../rules/code
 import ../rules/design { Design }
 import ../rules/samples { start_of }
@@ -16,7 +17,7 @@ test "a newcomer is led through the first two challenges" {
   tab = open_tab("/")
   tab.click(css("a.next"))
   expect title(tab) == "Close the Loop" and standing(tab) == ["Goal: earn the seal"]
-  drag_through(tab, ["H3", "D3", "D7"])
+  mouse.drag_through(tab, ["H3", "D3", "D7"])
   expect tally(tab) == ["0/8"] and tab.count(css("a.next")) == 0
   skip_to_verdict(tab)
   expect standing(tab) == ["Met: earn the seal", "Best thrill: 0"] and tally(tab) == ["1/8"]

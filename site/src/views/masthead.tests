@@ -2,10 +2,11 @@
 import test_tabs { BrowserTab, becomes_true, css, open_tab, wait }
 
 import ../benches/catalog
+import ../page_tests/helpers/pointers { readout, tap_with }
 import ../page_tests/helpers/tabs { open_page }
 import ../pages {
-  figures, is_looking_back, readout, share, shows_wreck, skip_to_verdict, slide_to, slider_ticks,
-  tap_with, tick, title, toasts, verdict, wax_seals,
+  figures, is_looking_back, share, shows_wreck, skip_to_verdict, slide_to, slider_ticks, tick,
+  title, toasts, verdict, wax_seals,
 }
 import ../rules/code
 

@@ -1,7 +1,8 @@
 import test_tabs { BrowserTab, TestColor, css, open_tab, wait }
 
+import ../page_tests/helpers/pointers { Spot, finger, mouse, spot_of }
 import ../page_tests/helpers/tabs { Screen, link_to, open_page, phone }
-import ../pages { color_near, design_on, figures, on_canvas, pegboard, press_through, tick }
+import ../pages { color_near, design_on, figures, pegboard, tick }
 import ../rules/design { Design }
 import ../rules/samples { cell, crossed_board, start_of }
 
@@ -31,7 +32,7 @@ test "a drag hides the run until it's dropped, since the marbles aren't on the t
   tab.click("Pause")
   step_to(tab, 95)
   tab.click("Eraser")
-  press_through(tab, ["C1"])
+  mouse.press(tab, "C1")
   wait(50ms)
   expect not is_bright(color_near(tab, "B2", 0.0, 0.0))
   tab.press("escape")
@@ -132,9 +133,7 @@ test "on a phone the page fits, and a tap finds its cell on a zoomed board" {
   wait(1s)
   expect tab.bounding_box(pegboard).width > 1.9 * whole
   tab.tap("Bowl")
-  (x, y) = on_canvas(tab, "H6", 0.0, 0.0)
-  tab.finger_down(pegboard, x, y)
-  tab.finger_up()
+  finger.tap(tab, "H6")
   expect tab.texts(css(".readout")) == ["H6: Bowl, 5 ticks, down"]
 }
 
@@ -170,16 +169,14 @@ test "a crash during a drag on a zoomed board doesn't send the eraser across it"
   tab.double_click(pegboard)
   wait(1s)
   tab.click("Eraser")
-  press_through(tab, ["E7"])
-  (x, y) = on_canvas(tab, "E7", 0.0, 0.0)
-  pressed = tab.bounding_box(pegboard)
+  mouse.press(tab, "E7")
+  pressed = spot_of(tab, "E7")
   tab.press("s")
   wait(500ms)
 
   // The mouse moves by one pixel on the screen.
-  now = tab.bounding_box(pegboard)
-  tab.point_at(pegboard, pressed.x + x + 1.0 - now.x, pressed.y + y - now.y)
-  tab.pointer_up()
+  mouse.move_to_spot(tab, Spot { ..pressed, x: pressed.x + 1.0 })
+  mouse.lift(tab)
   var expected = start_of("borrowed-time")
   expected.board.put(cell("E7"), none)
   expect design_on(tab) == expected
@@ -192,7 +189,7 @@ test "the cell that's held stays under the pointer, all through a crash and its 
   if is_zoomed { tab.double_click(pegboard) }
   wait(1s)
   tab.click("Bowl")
-  press_through(tab, ["I6"])
+  mouse.press(tab, "I6")
   pressed = tab.bounding_box(pegboard)
   tab.press("s")
   var has_replayed = false

@@ -1,9 +1,10 @@
 import test_tabs { becomes_true, css, open_tab, wait }
 
+import ../page_tests/helpers/pointers { readout, tap_with }
 import ../page_tests/helpers/tabs { Screen, open_page, phone }
 import ../pages {
-  figures, is_looking_back, readout, share, shows_wreck, skip_to_verdict, slide_to, slider,
-  slider_ticks, tap_with, tick, verdict, wax_seals,
+  figures, is_looking_back, share, shows_wreck, skip_to_verdict, slide_to, slider, slider_ticks,
+  tick, verdict, wax_seals,
 }
 
 with test_tabs

@@ -2,8 +2,9 @@ import random
 import test_tabs { BoundingBox, BrowserTab, css, open_tab, wait }
 
 import ../benches/catalog
+import ../page_tests/helpers/pointers { finger, mouse, spot_of }
 import ../page_tests/helpers/tabs { Screen, desktop, open_page, touch_desktop }
-import ../pages { design_on, is_inside, on_canvas, pegboard, point_at_cell, press_through }
+import ../pages { board_frame, design_on, is_inside, pegboard }
 import ../rules/samples { cell }
 
 with test_tabs
@@ -22,7 +23,7 @@ fn Layout.of(tab: BrowserTab) -> Layout {
   buttons = css(".zoomable-buttons")
   Layout {
     canvas: tab.bounding_box(pegboard),
-    frame: tab.bounding_box(css(".zoomable-frame")),
+    frame: tab.bounding_box(board_frame),
     buttons: if tab.is_visible(buttons) { tab.bounding_boxes(buttons) } else { [] },
   }
 }
@@ -90,7 +91,7 @@ test "after any key the cursor's cell can be seen, and the picture has moved onl
 
   // The mouse hovers over the board all the while.
   tab.focus(pegboard)
-  point_at_cell(tab, "H1")
+  mouse.move_to(tab, "H1")
   for heading in [["down", "right"], ["up", "left"], ["right", "down"]] {
     for _ in 0..45 {
       arrow = if rng.below(5) == 0 {
@@ -135,8 +136,8 @@ test "the keys never move the picture under a pressed mouse or finger, or go out
   tab = open_page("/#workshop", screen: touch_desktop)
   if hold is :looking | :finger { tab.click("Look") }
   zoom_in(tab)
-  (x, y) = on_canvas(tab, "F4", 0.0, 0.0)
-  if hold is :finger { tab.finger_down(pegboard, x, y) } else { press_through(tab, ["F4"]) }
+  pointer = if hold is :finger { finger } else { mouse }
+  pointer.press(tab, "F4")
   tab.focus(pegboard)
   if hold is :dropped_drag { tab.press("escape") }
   pressed = tab.bounding_box(pegboard)
@@ -145,7 +146,7 @@ test "the keys never move the picture under a pressed mouse or finger, or go out
     expect tab.bounding_box(pegboard) == pressed and can_see(tab, cursor(tab))
   }
 
-  if hold is :finger { tab.finger_up() } else { tab.pointer_up() }
+  pointer.lift(tab)
   for _ in 0..5 { tab.press_in(pegboard, "left") }
   expect cursor(tab).starts_with("A") and can_see(tab, cursor(tab))
 }
@@ -154,8 +155,7 @@ test "the picture doesn't follow a hovering mouse, until a key uses its cell" {
   tab = open_tab("/#workshop")
   zoom_in(tab)
   zoomed = tab.bounding_box(pegboard)
-  (x, y) = on_canvas(tab, "H3", 0.0, 20.0)
-  tab.point_at(pegboard, x, y)
+  mouse.move_to_spot(tab, spot_of(tab, "H3", down: 20.0))
   tab.key_down("shift")
   tab.key_up("shift")
   expect cursor(tab) == "H3" and not can_see(tab, "H3") and tab.bounding_box(pegboard) == zoomed
@@ -171,7 +171,7 @@ test "a resting mouse doesn't take the cursor as the keys scroll the board under
   // The board slides out from under a mouse that's near its top edge.
   tab.scroll_by(css("html"), 0.0, -1000.0)
   tab.scroll_by(css("html"), 0.0, 55.0)
-  point_at_cell(tab, "H1")
+  mouse.move_to(tab, "H1")
   for (key, rows) in [("down", [2, 3, 4, 5, 6, 7, 8, 9, 10]), ("up", [9, 8, 7, 6, 5, 4, 3, 2, 1])] {
     for row in rows {
       tab.press(key)
@@ -186,11 +186,11 @@ test "a crash doesn't move the picture under a press with the Look tool, until i
   tab.click("Look")
   whole = tab.bounding_box(pegboard)
   zoom_in(tab)
-  press_through(tab, ["F4"])
+  mouse.press(tab, "F4")
   pressed = tab.bounding_box(pegboard)
   tab.press("s")
   wait(1s)
   expect tab.is_visible("Crash!") and tab.bounding_box(pegboard) == pressed
-  tab.pointer_up()
+  mouse.lift(tab)
   expect tab.bounding_box(pegboard) == whole
 }
