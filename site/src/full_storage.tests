@@ -4,15 +4,17 @@ import test_tabs { BrowserTab, css, wait }
 
 import ./benches/catalog
 import ./page_tests/helpers/pointers { readout, tap_with }
+import ./page_tests/helpers/saves {
+  missed_a_change, store_text, stored_text, unread_text, warns_of_unsaved_work,
+}
 import ./page_tests/helpers/tabs { open_page }
-import ./pages { design_on, skip_to_verdict, toasts }
+import ./page_tests/helpers/timeline { Timeline }
+import ./pages { design_on, press_shortcut, skip_to_verdict, toasts }
 import ./rules/design { Design }
 import ./rules/samples { bench_named, cell }
 import ./savings { Savings }
 
 with test_tabs
-
-const missed_a_change = "Another tab had changed this machine, so your last change wasn't made."
 
 fn with_bowls(names: [Str]) -> Design {
   var design = catalog.workshop.start
@@ -26,12 +28,10 @@ fn open_unsaved_workshop() -> BrowserTab {
   tap_with(tab, "Bowl", "B1")
   tab.set_storage_full(true)
   for name in ["C1", "D1", "F1"] { tap_with(tab, "Bowl", name) }
-  expect shows_warning(tab)
+  expect warns_of_unsaved_work(tab)
   tab.set_storage_full(false)
   tab
 }
-
-fn shows_warning(tab: BrowserTab) -> Bool { tab.has_text(css("body"), "couldn't be saved") }
 
 test "work that had no room is saved with the next change, and costs another tab nothing" {
   set_time_limit(2m)
@@ -40,7 +40,7 @@ test "work that had no room is saved with the next change, and costs another tab
   skip_to_verdict(plait)
   tap_with(plait, "Zigzag", "B1")
   tap_with(tab, "Bowl", "G1")
-  expect not shows_warning(tab) and toasts(tab).is_empty()
+  expect not warns_of_unsaved_work(tab) and toasts(tab).is_empty()
   tab.reload()
   plait.reload()
   bowls = ["B1", "C1", "D1", "F1", "G1"]
@@ -63,7 +63,7 @@ test "if another tab changed the same bench meanwhile, this one takes that chang
   tap_with(other, "Bowl", "A1")
   wait(100ms)
   if own == "a change" { tap_with(tab, "Bowl", "G1") } else { tab.click(own) }
-  expect toasts(tab) == [missed_a_change] and not shows_warning(tab)
+  expect toasts(tab) == [missed_a_change] and not warns_of_unsaved_work(tab)
   expect design_on(tab) == with_bowls(["A1", "B1"])
   tap_with(tab, "Bowl", "G1")
   other.reload()
@@ -87,22 +87,14 @@ test "unsaved work is still saved if the savings were wiped or damaged meanwhile
   set_time_limit(2m)
   left = each(none, some("oops"))
   tab = open_unsaved_workshop()
-  tab.store(:local, "marble-run", left)
+  store_text(tab, left)
   tap_with(tab, "Bowl", "G1")
   tab.reload()
   expect design_on(tab) == with_bowls(["B1", "C1", "D1", "F1", "G1"])
-  expect tab.stored(:local, "marble-run.unread") == left
+  expect unread_text(tab) == left
 }
 
 type Errand = change | undo | redo | go_elsewhere | seal | fill_or_make_room | reload
-
-// A plain model of a bench: the numbers of marbles that it has had, and which is on its board.
-data Timeline { counts: List<Int> = [36], at: Int = 0 }
-
-fn Timeline.take_step(edit self, errand: Errand, count: Int) {
-  if errand is :change { @counts = @counts[..=@at] + [count] }
-  @at = (@at + if errand is :undo { -1 } else { 1 }).clamp(0, @counts.size - 1)
-}
 
 // What a tab has built on a bench and not saved, and what was saved there when it began.
 data Unsaved { began_on: Timeline, built: Timeline }
@@ -122,7 +114,7 @@ test "whatever tabs do as the storage fills and empties, each one's work is save
   set_time_limit(6m)
   benches = ["workshop", "cross-your-own-path", "free-hand"].map(bench_named)
   var builders = List.filled_by(3, _ => Builder { tab: open_page("/#workshop", frame_rate: 2) })
-  var saved = List.filled(benches.size, Timeline {}), sealed = Set<Int>()
+  var saved = benches.map(bench => Timeline(bench.start)), sealed = Set<Int>()
   var rng = random.new(1), is_full = false, late_saves = 0, clashes = 0
   for _ in 0..120 {
     errand = Errand.all[rng.below(if rng.below(3) == 0 { 1 } else { Errand.all.size })]
@@ -134,11 +126,11 @@ test "whatever tabs do as the storage fills and empties, each one's work is save
 
     edit builder = builders[rng.below(builders.size)]
     (tab, here, seen) = (copy builder.tab, copy builder.bench, builder.sees(saved))
-    count = 12 + (seen.counts[seen.at] - 11 + rng.below(24)) % 25
+    marble_count = 12 + (seen.design().marble_count - 11 + rng.below(24)) % 25
     match errand {
-      :change => tab.type("Marbles", "{count}")
-      :undo => tab.press_in("Share", "ctrl+z")
-      :redo => tab.press_in("Share", "ctrl+shift+z")
+      :change => tab.type("Marbles", "{marble_count}")
+      :undo => press_shortcut(tab, "ctrl+z")
+      :redo => press_shortcut(tab, "ctrl+shift+z")
       :seal => {
         if tab.is_enabled("Stop") { tab.click("Stop") }
         if tab.is_disabled("Run") { continue }
@@ -164,7 +156,12 @@ test "whatever tabs do as the storage fills and empties, each one's work is save
       if not is_full { late_saves += builder.unsaved.size }
       if errand is not :seal and builder.sees(saved) == seen {
         var built = seen
-        built.take_step(errand, count)
+        match errand {
+          :undo => _ = built.undo()
+          :redo => _ = built.redo()
+          else => built.change(Design { ..seen.design(), marble_count })
+        }
+
         if built != seen {
           builder.unsaved[here] = Unsaved { began_on: saved[here], built }
         }
@@ -174,24 +171,24 @@ test "whatever tabs do as the storage fills and empties, each one's work is save
         for bench, work in builder.unsaved { saved[bench] = work.built }
         for bench in builder.unsaved_seals { sealed.add(bench) }
         builder = Builder { tab, bench: here }
-        expect not shows_warning(tab)
+        expect not warns_of_unsaved_work(tab)
       }
     }
 
     wait(10ms)
-    stored = savings.from_text(tab.stored(:local, "marble-run") else "\{}") else Savings()
+    stored = savings.from_text(stored_text(tab) else "\{}") else Savings()
     for index, bench in benches {
       (work, expected) = (stored.work_on(bench), saved[index])
-      expect work.design.marble_count == expected.counts[expected.at]
-      expect work.history.earlier.size == expected.at
-      expect work.history.later.size == expected.counts.size - expected.at - 1
+      expect work.design == expected.design()
+      expect work.history.earlier.size == expected.steps_to_undo()
+      expect work.history.later.size == expected.steps_to_redo()
       expect (stored.best_thrill(bench) is not none) == sealed.has(index)
     }
 
     for shown in builders {
       expected = shown.sees(saved)
-      expect shown.tab.value("Marbles") == "{expected.counts[expected.at]}"
-      expect shown.tab.is_enabled("Undo") == (expected.at > 0)
+      expect shown.tab.value("Marbles") == "{expected.design().marble_count}"
+      expect shown.tab.is_enabled("Undo") == (expected.steps_to_undo() > 0)
     }
   }
 

@@ -2,6 +2,7 @@
 import test_tabs { BrowserTab, becomes_true, css, open_tab, wait }
 
 import ./page_tests/helpers/pointers { readout, tap_with }
+import ./page_tests/helpers/saves { stored_text }
 import ./page_tests/helpers/tabs { link_to, open_page }
 import ./pages { figures, is_looking_back, slider_ticks, tick, title, toasts, verdict, wax_seals }
 import ./rules/samples { start_of }
@@ -57,7 +58,7 @@ test "a moment that's damaged or untrue opens with the head start, says so, and 
   expect becomes_true(1s, () => tab.is_visible(not_shown))
   expect title(tab) == "A Shared Machine" and verdict(tab)[0] == "No crash yet"
   expect 90 <= tick(tab) <= 91 and wax_seals(tab) == (0, 0)
-  expect tab.stored(:local, "marble-run") is none
+  expect stored_text(tab) is none
 }
 
 test "an open track has no moment, and a broken machine or a bench's name takes none" {
@@ -75,11 +76,11 @@ test "a changed machine is kept, without the moment, until the original is back"
   link = link_to(start_of("borrowed-time"))
   tab = open_page("{link}/150/195/crash-E5/paused", frame_rate: 10)
   tap_with(tab, "Crossing", "P1")
-  saved = tab.stored(:local, "marble-run")
+  saved = stored_text(tab)
   other = open_page("{link}/191/195/crash-E5/paused", frame_rate: 10)
   expect other.is_visible("You've changed this machine, so the link's moment can't be shown.")
   expect tick(other) == 90 and readout(other, "P1").starts_with("P1: Crossing")
-  expect other.stored(:local, "marble-run") == saved
+  expect stored_text(other) == saved
   other.click("Undo")
   other.reload()
   expect tick(other) == 191 and is_looking_back(other) and other.is_enabled("Redo")

@@ -32,6 +32,11 @@ pub fn skip_to_verdict(tab: BrowserTab) {
   expect becomes_true(10s, () => not tab.is_visible("Skipping ahead…"))
 }
 
+// A setting's list keeps the focus after a choice, and takes letters for itself. So this first
+// moves the focus to Share, a button that's always there and never disabled. It doesn't press that
+// button.
+pub fn press_shortcut(tab: BrowserTab, keys: Str) { tab.press_in("Share", keys) }
+
 pub fn toasts(tab: BrowserTab) -> List<Text> {
   tab.texts(css(".toast")).map(text => text.replace(" ×", ""))
 }

@@ -3,13 +3,15 @@ import random
 import test_tabs { BrowserTab, css }
 
 import ./page_tests/helpers/pointers { tap_with }
+import ./page_tests/helpers/saves { saved_text, store_text }
 import ./page_tests/helpers/tabs { open_page }
-import ./pages { design_on, skip_to_verdict, verdict, wax_seals }
+import ./page_tests/helpers/timeline { Timeline }
+import ./pages { design_on, press_shortcut, skip_to_verdict, verdict, wax_seals }
+import ./rules/code
 import ./rules/design { Design }
 import ./rules/model
 import ./rules/piece { Chute }
 import ./rules/samples { crossed_board }
-import ./rules/code
 
 with test_tabs
 
@@ -17,13 +19,7 @@ type Step = slow_down | set_beat | set_marbles | undo | redo | one_tick | skip |
 
 type Progress = not_begun | begun | decided
 
-data Visit {
-  design: Design,
-  earlier: List<Design> = [],
-  later: List<Design> = [],
-  progress: Progress = :not_begun,
-  best_thrill: Int? = none,
-}
+data Visit { timeline: Timeline, progress: Progress = :not_begun, best_thrill: Int? = none }
 
 // This is none if the design crashes.
 fn thrill_of(design: Design) -> Int? {
@@ -35,9 +31,10 @@ fn thrill_of(design: Design) -> Int? {
   }
 }
 
+fn Visit.design(self) -> Design { @timeline.design() }
+
 fn Visit.change(edit self, take design: Design) {
-  @earlier.push(replace(edit @design, design))
-  @later.clear()
+  @timeline.change(design)
   @progress = :not_begun
 }
 
@@ -46,35 +43,33 @@ fn Visit.take_step(edit self, tab: BrowserTab, step: Step) {
   match step {
     :slow_down => {
       tap_with(tab, "Zigzag", "B2")
-      kind = if @design.board == crossed_board(:ramp) { Chute.zigzag } else { Chute.ramp }
-      @change(Design { ..@design, board: crossed_board(kind) })
+      kind = if @design().board == crossed_board(:ramp) { Chute.zigzag } else { Chute.ramp }
+      @change(Design { ..@design(), board: crossed_board(kind) })
     }
     :set_beat => {
-      @change(Design { ..@design, beat: 5 - @design.beat })
-      tab.type("The screw turns every", "{@design.beat} ticks")
+      @change(Design { ..@design(), beat: 5 - @design().beat })
+      tab.type("The screw turns every", "{@design().beat} ticks")
     }
     :set_marbles => {
-      @change(Design { ..@design, marble_count: 48 - @design.marble_count })
-      tab.type("Marbles", "{@design.marble_count}")
+      @change(Design { ..@design(), marble_count: 48 - @design().marble_count })
+      tab.type("Marbles", "{@design().marble_count}")
     }
     :undo => {
-      tab.press_in("Share", "ctrl+z")
-      @later.push(replace(edit @design, @earlier.pop() else return))
-      @progress = :not_begun
+      press_shortcut(tab, "ctrl+z")
+      if @timeline.undo() { @progress = :not_begun }
     }
     :redo => {
-      tab.press_in("Share", "ctrl+shift+z")
-      @earlier.push(replace(edit @design, @later.pop() else return))
-      @progress = :not_begun
+      press_shortcut(tab, "ctrl+shift+z")
+      if @timeline.redo() { @progress = :not_begun }
     }
     :one_tick => {
-      tab.press_in("Share", "t")
+      press_shortcut(tab, "t")
       if @progress == :not_begun { @progress = :begun }
     }
     :skip => if @progress != :decided {
       skip_to_verdict(tab)
       @progress = :decided
-      if thrill_of(@design) is some(thrill) { @best_thrill = max(thrill, @best_thrill else 0) }
+      if thrill_of(@design()) is some(thrill) { @best_thrill = max(thrill, @best_thrill else 0) }
     }
     :stop => if @progress != :not_begun {
       tab.click("Stop")
@@ -91,23 +86,24 @@ fn Visit.headline(self) -> Text {
   match @progress {
     :not_begun => "Ready to run"
     :begun => "Paused"
-    :decided => thrill_of(@design).map(thrill => "Endless · thrill {thrill}") else "Crash!"
+    :decided => thrill_of(@design()).map(thrill => "Endless · thrill {thrill}") else "Crash!"
   }
 }
 
 test "the verdict, the wax seal and the best thrill always belong to the design on the board" {
   set_time_limit(4m)
-  var rng = random.new(1), visit = Visit { design: Design { board: crossed_board(:zigzag) } }
+  start = Design { board: crossed_board(:zigzag) }
+  var rng = random.new(1), visit = Visit { timeline: Timeline(start) }
   var seen = Set<Text>()
   tab = open_page("/#workshop", frame_rate: 10)
-  tab.store(:local, "marble-run", `{"designs": {"workshop": "` + code.encode(visit.design) + `"}}`)
+  store_text(tab, saved_text(designs: [("workshop", code.encode(start))]))
   tab.reload()
   for _ in 0..120 {
     step = if rng.below(3) == 0 { Step.skip } else { Step.all[rng.below(Step.all.size)] }
     visit.take_step(tab, step)
     headline = visit.headline()
     seen.add(headline)
-    expect verdict(tab)[0] == headline and design_on(tab) == visit.design
+    expect verdict(tab)[0] == headline and design_on(tab) == visit.design()
     expect wax_seals(tab) == if headline.starts_with("Endless") { (1, 1) } else { (0, 0) }
     expect tab.texts(css(".standing li")).join("")
       == (visit.best_thrill.map(best => "Best thrill: {best}") else "")

@@ -1,10 +1,11 @@
 import json
-import test_tabs { BrowserTab, becomes_true, css, open_tab, wait }
+import test_tabs { becomes_true, css, open_tab, wait }
 
 import ./benches/catalog
 import ./page_tests/helpers/pointers { readout, tap_with }
+import ./page_tests/helpers/saves { missed_a_change, saved_text, store_text, stored_text }
 import ./page_tests/helpers/tabs { link_to }
-import ./pages { design_on, skip_to_verdict, verdict }
+import ./pages { design_on, press_shortcut, skip_to_verdict, verdict }
 import ./rules/code
 import ./rules/design { Design }
 import ./rules/samples { cell, plain_board, start_of }
@@ -83,11 +84,10 @@ test "two tabs on one bench build on each other's work" {
 test "a tab that missed another's work doesn't save over it" {
   tab = open_tab("/#workshop")
   newer = Design { board: plain_board(), beat: 5 }
-  saved = `{"designs": {"workshop": "` + code.encode(newer) + `"}}`
-  tab.store(:local, "marble-run", saved, is_heard: false)
+  store_text(tab, saved_text(designs: [("workshop", code.encode(newer))]), is_heard: false)
   tap_with(tab, "Zigzag", "B1")
   expect design_on(tab) == newer
-  expect tab.is_visible("Another tab had changed this machine, so your last change wasn't made.")
+  expect tab.is_visible(missed_a_change)
   tab.reload()
   expect design_on(tab) == newer
 }
@@ -137,8 +137,8 @@ test "what an earlier version of the page saved is still read" {
   tab = open_tab("/#workshop")
   design = Design { board: plain_board(), beat: 5 }
   saved =
-    `{"designs": {"workshop": "` + code.encode(design) + `"}, "best_thrills": {"workshop": 250}}`
-  tab.store(:local, "marble-run", saved)
+    saved_text(designs: [("workshop", code.encode(design))], best_thrills: [("workshop", 250)])
+  store_text(tab, saved)
   tab.reload()
   expect design_on(tab) == design and tab.is_visible("Best thrill: 250")
   expect tab.is_disabled("Undo") and tab.is_disabled("Redo")
@@ -150,7 +150,7 @@ test "what an earlier version of the page saved is still read" {
 
 test "a damaged design is passed over" {
   tab = open_tab("/#workshop")
-  tab.store(:local, "marble-run", `{"designs": {"workshop": "3-36-oops"}}`)
+  store_text(tab, saved_text(designs: [("workshop", "3-36-oops")]))
   tab.reload()
   expect design_on(tab) == catalog.workshop.start
 }
@@ -160,10 +160,8 @@ test "a link that's padded with zeros doesn't fill the browser's storage" {
   design = Design { board: plain_board(), beat: 6, marble_count: 12 }
   tab = open_tab("/#" + "0".repeat(100_000) + code.encode(design))
   expect tab.is_visible("Best thrill: 0")
-  expect (tab.stored(:local, "marble-run") else "").size < 300
+  expect (stored_text(tab) else "").size < 300
 }
-
-fn stored_text(tab: BrowserTab) -> Text { tab.stored(:local, "marble-run") else "" }
 
 test "a step that's damaged or not allowed stays off the board, and costs no design or thrill" {
   set_time_limit(2m)
@@ -172,12 +170,12 @@ test "a step that's damaged or not allowed stays off the board, and costs no des
   tab = open_tab("/#one-tick-apart")
   tap_with(tab, "Zigzag", "H1")
   skip_to_verdict(tab)
-  (built, saved) = (design_on(tab), stored_text(tab))
+  (built, saved) = (design_on(tab), stored_text(tab) else panic("nothing was saved"))
   too_fast = json.quote(code.encode(Design { ..start, beat: 2 }))
   for step in [too_fast, `"4-36-oops"`, "null", `{"a": 7}`, `"4-36-"oops`] {
-    tab.store(:local, "marble-run", saved.replace(json.quote(code.encode(start)), step))
+    store_text(tab, saved.replace(json.quote(code.encode(start)), step))
     if is_reloaded { tab.reload() }
-    tab.press_in("Share", "ctrl+z")
+    press_shortcut(tab, "ctrl+z")
     expect design_on(tab) == built and tab.is_visible("Best thrill: 125")
     expect tab.is_disabled("Undo")
 
@@ -203,9 +201,9 @@ test "a tab that has missed a change takes it in place of its own, even an Undo 
 
   (behind, ahead) = (tabs[0], tabs[1])
   for count in missed.split(' ') { ahead.type("Marbles", count) }
-  behind.store(:local, "marble-run", stored_text(ahead), is_heard: false)
+  store_text(behind, stored_text(ahead), is_heard: false)
   if own == "a change" { behind.type("Marbles", "12") } else { behind.click(own) }
-  expect behind.is_visible("Another tab had changed this machine, so your last change wasn't made.")
+  expect behind.is_visible(missed_a_change)
   expect behind.value("Marbles") == ahead.value("Marbles") and behind.is_disabled("Redo")
   expect stored_text(behind) == stored_text(ahead)
   behind.click("Undo")
@@ -236,6 +234,6 @@ test "just opening a bench or a link stores nothing" {
   tab = open_tab("/#workshop")
   for id in ["plait", "loom", code.encode(catalog.first.start)] {
     tab.visit("/#{id}")
-    expect tab.is_disabled("Undo") and tab.is_disabled("Redo") and stored_text(tab) == ""
+    expect tab.is_disabled("Undo") and tab.is_disabled("Redo") and stored_text(tab) is none
   }
 }

@@ -2,6 +2,7 @@
 import test_tabs { BrowserTab, becomes_true, css }
 
 import ./page_tests/helpers/pointers { finger, mouse, spot_of, tap_with }
+import ./page_tests/helpers/saves { store_text, warns_of_unsaved_work }
 import ./page_tests/helpers/tabs { Screen, desktop, open_page, phone }
 import ./pages { design_on, pegboard, skip_to_verdict }
 import ./rules/code
@@ -111,7 +112,7 @@ test "in any window, scrolled or not, nothing that the page says moves or resize
   )
   for is_scrolled in [false, true] {
     tab = open_page("/", screen: Screen { width, height, has_touch }, frame_rate: 10)
-    tab.store(:local, "marble-run", none)
+    store_text(tab, none)
 
     // A change here makes a showpiece one's own, or meets a goal, or ends a crash.
     for (id, name) in [
@@ -123,6 +124,8 @@ test "in any window, scrolled or not, nothing that the page says moves or resize
       tab.press("3")
       mouse.tap(tab, name)
       expect tab.is_enabled("Undo") and tab.bounding_box(pegboard) == whole
+
+      // This takes the focus off the board, and presses nothing.
       tab.focus("Share")
       for key in ["s", "2", "1", "ctrl+z", "s", "b", "4", "ctrl+shift+z", "r", "escape"] {
         check_key(tab, key, is_scrolled)
@@ -131,7 +134,7 @@ test "in any window, scrolled or not, nothing that the page says moves or resize
 
     tab.set_storage_full(true)
     check_key(tab, "ctrl+z", is_scrolled)
-    expect tab.has_text(css("body"), "couldn't be saved")
+    expect warns_of_unsaved_work(tab)
     tab.set_storage_full(false)
     tab.close()
   }

@@ -5,7 +5,8 @@ import test_tabs { open_tab, wait }
 import ./benches/catalog
 import ./page_tests/helpers/pointers { readout, tap_with }
 import ./page_tests/helpers/tabs { link_to, open_page }
-import ./pages { design_on, skip_to_verdict, verdict }
+import ./page_tests/helpers/timeline { Timeline }
+import ./pages { design_on, press_shortcut, skip_to_verdict, verdict }
 import ./rules/code
 import ./rules/design { Design }
 import ./rules/samples { start_of }
@@ -105,22 +106,10 @@ test "a shared machine's steps are its own, and its link leads back to them" {
 
 type Errand = change | start_over | undo | redo | reload | go_elsewhere | close_and_reopen
 
-// A plain model of a bench: the machines that it has had, and which of them is on its board.
-data Timeline { address: Text, designs: List<Design>, at: Int = 0 }
-
-fn Timeline.change(edit self, take design: Design) {
-  if design == @designs[@at] { return }
-  @at += 1
-  @designs.truncate(@at)
-  @designs.push(design)
-}
-
 test "Undo and Redo go through a bench's own machines, whatever is opened in between" {
   set_time_limit(6m)
-  var timelines = ["workshop", "loom", code.encode(catalog.workshop.start)].map(id => {
-    Timeline { address: "/#{id}", designs: [start_of(id)] }
-  })
-
+  ids = ["workshop", "loom", code.encode(catalog.workshop.start)]
+  var timelines = ids.map(id => Timeline(start_of(id)))
   var tabs = List.filled_by(2, _ => open_page("/#workshop", frame_rate: 2))
   var rng = random.new(1), benches = [0, 0]
   var undos = 0, redos = 0
@@ -132,39 +121,37 @@ test "Undo and Redo go through a bench's own machines, whatever is opened in bet
       :change => {
         marble_count = 12 + rng.below(24)
         tab.type("Marbles", "{marble_count}")
-        timeline.change(Design { ..timeline.designs[timeline.at], marble_count })
+        timeline.change(Design { ..timeline.design(), marble_count })
       }
-      :start_over => if timeline.designs[timeline.at] != timeline.designs[0] {
+      :start_over => if timeline.design() != timeline.designs[0] {
         tab.click("Start over")
         timeline.change(timeline.designs[0])
       }
       :undo => {
-        tab.press_in("Share", "ctrl+z")
-        if timeline.at > 0 { (timeline.at, undos) = (timeline.at - 1, undos + 1) }
+        press_shortcut(tab, "ctrl+z")
+        if timeline.undo() { undos += 1 }
       }
       :redo => {
-        tab.press_in("Share", "ctrl+shift+z")
-        if timeline.at + 1 < timeline.designs.size {
-          (timeline.at, redos) = (timeline.at + 1, redos + 1)
-        }
+        press_shortcut(tab, "ctrl+shift+z")
+        if timeline.redo() { redos += 1 }
       }
       :reload => tab.reload()
       :go_elsewhere => {
         benches[which] = rng.below(timelines.size)
-        tab.visit(timelines[benches[which]].address)
+        tab.visit("/#{ids[benches[which]]}")
       }
       :close_and_reopen => {
         tab.close()
-        tabs[which] = open_page(timeline.address, frame_rate: 2)
+        tabs[which] = open_page("/#{ids[benches[which]]}", frame_rate: 2)
       }
     }
 
     wait(10ms)
     for index, shown in tabs {
       expected = timelines[benches[index]]
-      expect shown.value("Marbles") == "{expected.designs[expected.at].marble_count}"
-      expect shown.is_enabled("Undo") == (expected.at > 0)
-      expect shown.is_enabled("Redo") == (expected.at + 1 < expected.designs.size)
+      expect shown.value("Marbles") == "{expected.design().marble_count}"
+      expect shown.is_enabled("Undo") == (expected.steps_to_undo() > 0)
+      expect shown.is_enabled("Redo") == (expected.steps_to_redo() > 0)
     }
   }
 

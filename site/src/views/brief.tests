@@ -2,6 +2,7 @@ import test_tabs { BrowserTab, css, open_tab }
 
 import ../benches/catalog
 import ../page_tests/helpers/pointers { mouse, readout, tap_with }
+import ../page_tests/helpers/saves { saved_text, store_text }
 import ../page_tests/helpers/tabs { link_to }
 import ../pages { skip_to_verdict, title, verdict }
 import ../rules/code
@@ -42,8 +43,8 @@ test "a seal that's short of the goal doesn't meet it" {
 
 test "a goal is met by its own thrill, and not by one less" {
   tab = open_tab("/#plait")
-  for (best, expected) in [("665", "0/8"), ("666", "1/8")] {
-    tab.store(:local, "marble-run", `{"best_thrills": {"plait": ` + best + `}}`)
+  for (best, expected) in [(665, "0/8"), (666, "1/8")] {
+    store_text(tab, saved_text(best_thrills: [("plait", best)]))
     tab.reload()
     expect tally(tab) == [expected]
   }
@@ -73,7 +74,7 @@ test "a bolted bench refuses what it doesn't allow, and says why" {
 test "a saved design that breaks its bench's limits is passed over" {
   tab = open_tab("/#one-tick-apart")
   faster = code.encode(Design { ..start_of("one-tick-apart"), beat: 2 })
-  tab.store(:local, "marble-run", `{"designs": {"one-tick-apart": "` + faster + `"}}`)
+  store_text(tab, saved_text(designs: [("one-tick-apart", faster)]))
   tab.reload()
   expect tab.value("The screw turns every") == "4"
 }
