@@ -2,8 +2,8 @@ import random
 import test_tabs { open_tab, wait }
 
 import ./benches/showpieces
+import ./page_tests/helpers/pages { figures, skip_to_verdict, tick, verdict, wax_seals }
 import ./page_tests/helpers/tabs { link_to, open_page }
-import ./pages { figures, skip_to_verdict, tick, verdict, wax_seals }
 import ./rules/bench { with_only_ramps }
 import ./rules/design { Design }
 import ./rules/grid { all_cells }

@@ -1,8 +1,8 @@
 import test_tabs { css, open_tab, role, wait }
 
+import ./page_tests/helpers/pages { pegboard, skip_to_verdict, tick, verdict }
 import ./page_tests/helpers/pointers { mouse, readout, tap_with }
 import ./page_tests/helpers/tabs { link_to, open_page }
-import ./pages { pegboard, skip_to_verdict, tick, verdict }
 import ./rules/design { Design }
 import ./rules/samples { crossed_board }
 

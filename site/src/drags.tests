@@ -5,8 +5,8 @@ import test_tabs { BrowserTab, open_tab }
 import ./benches/catalog
 import ./building/gesture { Gesture }
 import ./building/tool { Tool }
+import ./page_tests/helpers/pages { design_on, pegboard }
 import ./page_tests/helpers/pointers { mouse }
-import ./pages { design_on, pegboard }
 import ./picture/layout { center_of }
 import ./rules/board { Board }
 import ./rules/grid { Cell, all_cells, cell_at }

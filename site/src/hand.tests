@@ -1,9 +1,9 @@
 import test_tabs { css, open_tab, wait }
 
 import ./benches/catalog
+import ./page_tests/helpers/pages { color_near, design_on, figures, skip_to_verdict, verdict }
 import ./page_tests/helpers/pointers { finger, mouse, readout, tap_with }
 import ./page_tests/helpers/tabs { open_page, touch_desktop }
-import ./pages { color_near, design_on, figures, skip_to_verdict, verdict }
 
 with test_tabs
 
@@ -88,19 +88,6 @@ test "a change takes away the seal, and puts the marbles back" {
   expect verdict(tab)[0] == "Endless · thrill 833"
   tap_with(tab, "Bowl", "C1")
   expect verdict(tab)[0] == "Ready to run" and figures(tab) == ["0", "0", "0", "0", "0", "36"]
-}
-
-test "a whole drag is one step to undo, and so is starting over" {
-  tab = open_tab("/#workshop")
-  mouse.drag_through(tab, ["A3", "D3", "D6"])
-  drawn = design_on(tab)
-  tab.click("Undo")
-  expect design_on(tab) == catalog.workshop.start and tab.is_disabled("Undo")
-  tab.click("Redo")
-  tab.click("Start over")
-  expect design_on(tab) == catalog.workshop.start and tab.is_disabled("Start over")
-  tab.click("Undo")
-  expect design_on(tab) == drawn
 }
 
 test "a drag that goes back to where it began changes nothing" {

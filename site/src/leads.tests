@@ -1,9 +1,9 @@
 // The leads at crossings and joins, as the page shows them.
 import test_tabs { BrowserTab, css, wait }
 
+import ./page_tests/helpers/pages { color_near, pegboard, skip_to_verdict, verdict }
 import ./page_tests/helpers/pointers { finger, readout, tap_with }
 import ./page_tests/helpers/tabs { open_page, sharp, touch_desktop }
-import ./pages { color_near, pegboard, skip_to_verdict, verdict }
 
 with test_tabs
 

@@ -4,9 +4,9 @@ import test_tabs { BoundingBox, BrowserTab, css, wait }
 
 import ./benches/catalog
 import ./building/tool { Tool }
+import ./page_tests/helpers/pages { board_frame, design_on, pegboard, tick }
 import ./page_tests/helpers/pointers { finger, mouse, readout, second_finger, spread }
 import ./page_tests/helpers/tabs { open_page, phone }
-import ./pages { board_frame, design_on, pegboard, tick }
 import ./rules/samples { cell }
 
 with test_tabs

@@ -2,11 +2,11 @@
 import random
 import test_tabs { BrowserTab, css }
 
+import ./page_tests/helpers/pages { design_on, press_shortcut, skip_to_verdict, verdict, wax_seals }
 import ./page_tests/helpers/pointers { tap_with }
 import ./page_tests/helpers/saves { saved_text, store_text }
 import ./page_tests/helpers/tabs { open_page }
 import ./page_tests/helpers/timeline { Timeline }
-import ./pages { design_on, press_shortcut, skip_to_verdict, verdict, wax_seals }
 import ./rules/code
 import ./rules/design { Design }
 import ./rules/model

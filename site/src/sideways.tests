@@ -4,9 +4,9 @@ import test_tabs { BrowserTab, becomes_true, css }
 import ./benches/catalog
 import ./benches/challenges
 import ./benches/showpieces
+import ./page_tests/helpers/pages { is_inside, pegboard, slider, tick }
 import ./page_tests/helpers/pointers { tap_with }
 import ./page_tests/helpers/tabs { Screen, open_page }
-import ./pages { is_inside, pegboard, slider, tick }
 import ./rules/code
 
 with test_tabs

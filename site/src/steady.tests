@@ -1,10 +1,10 @@
 // The board holds still, whatever the page comes to say.
 import test_tabs { BrowserTab, becomes_true, css }
 
+import ./page_tests/helpers/pages { design_on, pegboard, skip_to_verdict }
 import ./page_tests/helpers/pointers { finger, mouse, spot_of, tap_with }
 import ./page_tests/helpers/saves { store_text, warns_of_unsaved_work }
 import ./page_tests/helpers/tabs { Screen, desktop, open_page, phone }
-import ./pages { design_on, pegboard, skip_to_verdict }
 import ./rules/code
 import ./rules/design { Design }
 import ./rules/samples { cell, start_of }

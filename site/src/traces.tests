@@ -1,8 +1,8 @@
 // The trace of a crash, as the page shows it.
 import test_tabs { BrowserTab, css, open_tab }
 
+import ./page_tests/helpers/pages { skip_to_verdict, verdict }
 import ./page_tests/helpers/pointers { mouse, readout, tap_with }
-import ./pages { skip_to_verdict, verdict }
 
 with test_tabs
 

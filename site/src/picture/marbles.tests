@@ -3,8 +3,8 @@ import math { pi }
 import test_tabs { BrowserTab, TestColor, wait }
 
 import ../benches/showpieces
+import ../page_tests/helpers/pages { figures, pegboard, slider }
 import ../page_tests/helpers/tabs { link_to, open_page, sharp }
-import ../pages { figures, pegboard, slider }
 import ../rules/design { Design }
 import ../rules/samples { crossed_board, machine_for, run_until }
 import ./layout

@@ -1,8 +1,8 @@
 import test_tabs { BrowserTab, TestColor, wait }
 
+import ../page_tests/helpers/pages { color_near, share, skip_to_verdict, slider, tick }
 import ../page_tests/helpers/pointers { mouse, tap_with }
 import ../page_tests/helpers/tabs { open_page, sharp }
-import ../pages { color_near, share, skip_to_verdict, slider, tick }
 
 with test_tabs
 

@@ -1,8 +1,8 @@
 import test_tabs { BrowserTab, TestColor, css, open_tab, wait }
 
+import ../page_tests/helpers/pages { color_near, design_on, figures, pegboard, tick }
 import ../page_tests/helpers/pointers { Spot, finger, mouse, spot_of }
 import ../page_tests/helpers/tabs { Screen, link_to, open_page, phone }
-import ../pages { color_near, design_on, figures, pegboard, tick }
 import ../rules/design { Design }
 import ../rules/samples { cell, crossed_board, start_of }
 

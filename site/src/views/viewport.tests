@@ -2,9 +2,9 @@ import random
 import test_tabs { BoundingBox, BrowserTab, css, open_tab, wait }
 
 import ../benches/catalog
+import ../page_tests/helpers/pages { board_frame, design_on, is_inside, pegboard }
 import ../page_tests/helpers/pointers { finger, mouse, spot_of }
 import ../page_tests/helpers/tabs { Screen, desktop, open_page, touch_desktop }
-import ../pages { board_frame, design_on, is_inside, pegboard }
 import ../rules/samples { cell }
 
 with test_tabs

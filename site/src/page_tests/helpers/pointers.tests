@@ -1,7 +1,7 @@
 // Works the board with the mouse or with fingers. A cell goes by its name, such as "C4".
 import test_tabs { BrowserTab, css }
 
-import ../../pages { board_frame, on_canvas, pegboard }
+import ./pages { board_frame, on_canvas, pegboard }
 
 pub type Pointer = mouse | finger(number: Int)
 

@@ -1,17 +1,32 @@
-// Undo and Redo, through reloads, other benches and other tabs.
+// Undo and Redo, through reloads and other benches.
+import json
 import random
-import test_tabs { open_tab, wait }
+import test_tabs { open_tab, role, wait }
 
-import ./benches/catalog
-import ./page_tests/helpers/pointers { readout, tap_with }
-import ./page_tests/helpers/tabs { link_to, open_page }
-import ./page_tests/helpers/timeline { Timeline }
-import ./pages { design_on, press_shortcut, skip_to_verdict, verdict }
-import ./rules/code
-import ./rules/design { Design }
-import ./rules/samples { start_of }
+import ../benches/catalog
+import ../rules/code
+import ../rules/design { Design }
+import ../rules/samples { start_of }
+import ./helpers/pages { design_on, press_shortcut, skip_to_verdict, verdict }
+import ./helpers/pointers { mouse, readout, tap_with }
+import ./helpers/saves { store_text, stored_text }
+import ./helpers/tabs { link_to, open_page }
+import ./helpers/timeline { Timeline }
 
 with test_tabs
+
+test "a whole drag is one step to undo, and so is starting over" {
+  tab = open_tab("/#workshop")
+  mouse.drag_through(tab, ["A3", "D3", "D6"])
+  drawn = design_on(tab)
+  tab.click("Undo")
+  expect design_on(tab) == catalog.workshop.start and tab.is_disabled("Undo")
+  tab.click("Redo")
+  tab.click("Start over")
+  expect design_on(tab) == catalog.workshop.start and tab.is_disabled("Start over")
+  tab.click("Undo")
+  expect design_on(tab) == drawn
+}
 
 test "starting over can be undone after a reload, and redone after another" {
   tab = open_tab("/#workshop")
@@ -56,23 +71,6 @@ test "a machine that Undo brings back can meet its challenge, and Redo doesn't t
   expect tab.is_visible("Met: a seal with thrill 125") and tab.is_visible("Best thrill: 125")
 }
 
-test "two tabs on one bench share its steps" {
-  tabs = [open_tab("/#workshop"), open_tab("/#workshop")]
-  tap_with(tabs[0], "Zigzag", "B1")
-  tap_with(tabs[1], "Spiral", "C1")
-  wait(100ms)
-  tabs[0].click("Undo")
-  wait(100ms)
-  for tab in tabs {
-    expect readout(tab, "B1") == "B1: Zigzag, 2 ticks, right"
-    expect readout(tab, "C1") == "C1: Ramp, 1 tick, right"
-  }
-
-  tabs[1].click("Redo")
-  wait(100ms)
-  for tab in tabs { expect readout(tab, "C1") == "C1: Spiral, 3 ticks, right" }
-}
-
 test "a bench keeps 100 steps" {
   set_time_limit(4m)
   tab = open_tab("/#workshop")
@@ -102,6 +100,49 @@ test "a shared machine's steps are its own, and its link leads back to them" {
   expect readout(tab, "C1") == "C1: Zigzag, 2 ticks, right"
   tab.click("Undo")
   expect readout(tab, "C1") == "C1: Ramp, 1 tick, right"
+}
+
+test "choosing the showpiece that the page opened on leaves its Undo alone" {
+  tab = open_tab("/")
+  tap_with(tab, "Zigzag", "C1")
+  tab.click("Start over")
+  tab.click("Showpieces")
+  tab.click(role(:menuitem, "The Loom"))
+  expect tab.is_enabled("Undo")
+  tab.click("Undo")
+  expect readout(tab, "C1") == "C1: Zigzag, 2 ticks, right"
+}
+
+test "just opening a bench or a link stores nothing" {
+  tab = open_tab("/#workshop")
+  for id in ["plait", "loom", code.encode(catalog.first.start)] {
+    tab.visit("/#{id}")
+    expect tab.is_disabled("Undo") and tab.is_disabled("Redo") and stored_text(tab) is none
+  }
+}
+
+test "a step that's damaged or not allowed stays off the board, and costs no design or thrill" {
+  set_time_limit(2m)
+  is_reloaded = each(false, true)
+  start = start_of("one-tick-apart")
+  tab = open_tab("/#one-tick-apart")
+  tap_with(tab, "Zigzag", "H1")
+  skip_to_verdict(tab)
+  (built, saved) = (design_on(tab), stored_text(tab) else panic("nothing was saved"))
+  too_fast = json.quote(code.encode(Design { ..start, beat: 2 }))
+  for step in [too_fast, `"4-36-oops"`, "null", `{"a": 7}`, `"4-36-"oops`] {
+    store_text(tab, saved.replace(json.quote(code.encode(start)), step))
+    if is_reloaded { tab.reload() }
+    press_shortcut(tab, "ctrl+z")
+    expect design_on(tab) == built and tab.is_visible("Best thrill: 125")
+    expect tab.is_disabled("Undo")
+
+    // New steps can still be made, and saved.
+    tab.click("Start over")
+    tab.reload()
+    tab.click("Undo")
+    expect design_on(tab) == built and tab.is_visible("Best thrill: 125")
+  }
 }
 
 type Errand = change | start_over | undo | redo | reload | go_elsewhere | close_and_reopen

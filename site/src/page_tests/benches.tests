@@ -1,18 +1,39 @@
-import test_tabs { BrowserTab, css, open_tab }
+// The showpieces, the challenges, and their goals and best thrills.
+import test_tabs { BrowserTab, css, open_tab, wait }
 
-import ../benches/catalog
-import ../page_tests/helpers/pointers { mouse, readout, tap_with }
-import ../page_tests/helpers/saves { saved_text, store_text }
-import ../page_tests/helpers/tabs { link_to }
-import ../pages { skip_to_verdict, title, verdict }
-import ../rules/code
 import ../rules/design { Design }
-import ../rules/samples { start_of }
+import ../rules/samples { cell, plain_board }
+import ./helpers/pages { skip_to_verdict, tick, title, verdict }
+import ./helpers/pointers { mouse, readout, tap_with }
+import ./helpers/saves { saved_text, store_text }
+import ./helpers/tabs { link_to, open_page }
 
 with test_tabs
 
 fn standing(tab: BrowserTab) -> List<Text> { tab.texts(css(".standing li")) }
 fn tally(tab: BrowserTab) -> List<Text> { tab.texts(css(".tally")) }
+
+test "the page opens on a showpiece that's already running" {
+  tab = open_tab("/")
+  wait(1s)
+  expect title(tab) == "The Loom" and 97 <= tick(tab) <= 98
+}
+
+test "it waits to be played, for someone who has asked for less motion" {
+  tab = open_page("/", wants_less_motion: true)
+  wait(1s)
+  expect tick(tab) == 90 and verdict(tab)[0] == "Paused"
+}
+
+test "the menu opens another bench, and Back returns from it" {
+  tab = open_tab("/#workshop")
+  tab.click("Showpieces")
+  tab.click("The Staircase")
+  skip_to_verdict(tab)
+  expect title(tab) == "The Staircase" and verdict(tab)[0] == "Endless · thrill 875"
+  tab.back()
+  expect title(tab) == "Your Workshop" and verdict(tab)[0] == "Ready to run"
+}
 
 test "a newcomer is led through the first two challenges" {
   tab = open_tab("/")
@@ -71,22 +92,33 @@ test "a bolted bench refuses what it doesn't allow, and says why" {
   expect standing(tab)[1] == "Slow pieces: 0 of 1"
 }
 
-test "a saved design that breaks its bench's limits is passed over" {
-  tab = open_tab("/#one-tick-apart")
-  faster = code.encode(Design { ..start_of("one-tick-apart"), beat: 2 })
-  store_text(tab, saved_text(designs: [("one-tick-apart", faster)]))
-  tab.reload()
-  expect tab.value("The screw turns every") == "4"
+test "a change that's refused leaves the run going, and nothing to undo" {
+  tab = open_tab("/#plait")
+  skip_to_verdict(tab)
+  tap_with(tab, "Spiral", "F3")
+  expect verdict(tab)[0] == "Endless · thrill 333" and tab.is_visible("Pause")
+  expect tab.is_disabled("Undo")
 }
 
-test "only a shared machine that has been changed says how to get back to it" {
-  way_back = "The link that it came in leads back to these changes in this browser. "
-    + "Share makes a link to the changed machine."
-  tab = open_tab(link_to(catalog.workshop.start))
-  expect not tab.is_visible(way_back)
-  tap_with(tab, "Zigzag", "C1")
-  expect tab.is_visible("Bring back the original") and tab.is_visible(way_back)
-  tab.visit("/#loom")
-  tap_with(tab, "Zigzag", "C1")
-  expect tab.is_visible("Bring back the original") and not tab.is_visible(way_back)
+test "the best thrill outlasts a worse one, and belongs to its bench" {
+  tab = open_tab("/")
+  expect not tab.is_visible("Best thrill: 833")
+  skip_to_verdict(tab)
+  tab.type("The screw turns every", "6 ticks")
+  skip_to_verdict(tab)
+  expect verdict(tab)[0] == "Endless · thrill 0"
+  tab.reload()
+  expect tab.is_visible("Best thrill: 833")
+  tab.click("Workshop")
+  expect not tab.is_visible("Best thrill: 833")
+}
+
+test "two benches in a row that open with the same seal are each given its thrill" {
+  // This one earns its seal in the head start that a shared machine is given.
+  var design = Design { board: plain_board(), beat: 6, marble_count: 12 }
+  tab = open_tab(link_to(design))
+  expect verdict(tab)[0] == "Endless · thrill 0" and tab.is_visible("Best thrill: 0")
+  design.board.put(cell("H3"), :crossing)
+  tab.visit(link_to(design))
+  expect verdict(tab)[0] == "Endless · thrill 0" and tab.is_visible("Best thrill: 0")
 }

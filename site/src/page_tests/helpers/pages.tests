@@ -1,10 +1,10 @@
-// Helpers for the page tests.
+// Reads the page, and works its controls.
 import test_tabs { BoundingBox, BrowserTab, TestColor, becomes_true, css, wait }
 
-import ./picture/layout
-import ./rules/code
-import ./rules/design { Design }
-import ./rules/samples { cell }
+import ../../picture/layout
+import ../../rules/code
+import ../../rules/design { Design }
+import ../../rules/samples { cell }
 
 pub const pegboard = css("canvas")
 

@@ -1,20 +1,63 @@
-// Work that's built while the browser's storage is full, with other tabs open.
+// Work that's built while the browser's storage is full.
 import random
-import test_tabs { BrowserTab, css, wait }
+import test_tabs { BrowserTab, css, open_tab, wait }
 
-import ./benches/catalog
-import ./page_tests/helpers/pointers { readout, tap_with }
-import ./page_tests/helpers/saves {
+import ../benches/catalog
+import ../rules/design { Design }
+import ../rules/samples { bench_named, cell }
+import ../savings { Savings }
+import ./helpers/pages { design_on, press_shortcut, skip_to_verdict, toasts }
+import ./helpers/pointers { readout, tap_with }
+import ./helpers/saves {
   missed_a_change, store_text, stored_text, unread_text, warns_of_unsaved_work,
 }
-import ./page_tests/helpers/tabs { open_page }
-import ./page_tests/helpers/timeline { Timeline }
-import ./pages { design_on, press_shortcut, skip_to_verdict, toasts }
-import ./rules/design { Design }
-import ./rules/samples { bench_named, cell }
-import ./savings { Savings }
+import ./helpers/tabs { open_page }
+import ./helpers/timeline { Timeline }
 
 with test_tabs
+
+test "building goes on when the browser's storage is full" {
+  tab = open_tab("/#workshop")
+  tab.set_storage_full(true)
+  tap_with(tab, "Zigzag", "B1")
+  tap_with(tab, "Spiral", "C1")
+  wait(100ms)
+  expect readout(tab, "B1") == "B1: Zigzag, 2 ticks, right" and tab.is_enabled("Undo")
+}
+
+test "what was built while the storage was full is saved once there's room" {
+  tab = open_tab("/#workshop")
+  tab.set_storage_full(true)
+  tap_with(tab, "Zigzag", "B1")
+  tap_with(tab, "Spiral", "C1")
+  skip_to_verdict(tab)
+  tab.set_storage_full(false)
+  tap_with(tab, "Zigzag", "D1")
+  expect not tab.has_text(css("body"), "Another tab")
+  tab.reload()
+  expect ["B1", "C1", "D1"].map(name => readout(tab, name))
+    == ["B1: Zigzag, 2 ticks, right", "C1: Spiral, 3 ticks, right", "D1: Zigzag, 2 ticks, right"]
+}
+
+test "Undo and Redo work while the storage is full, and their steps are saved once there's room" {
+  tab = open_tab("/#workshop")
+  tab.type("Marbles", "20")
+  tab.set_storage_full(true)
+  tab.type("Marbles", "21")
+  tab.visit("/#plait")
+  tab.back()
+  for (button, count) in [("Undo", "20"), ("Undo", "36"), ("Redo", "20")] {
+    tab.click(button)
+    expect tab.value("Marbles") == count
+  }
+
+  tab.set_storage_full(false)
+  tab.click("Redo")
+  tab.reload()
+  expect tab.value("Marbles") == "21"
+  tab.click("Undo")
+  expect tab.value("Marbles") == "20"
+}
 
 fn with_bowls(names: [Str]) -> Design {
   var design = catalog.workshop.start
