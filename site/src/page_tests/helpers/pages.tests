@@ -92,3 +92,16 @@ pub fn is_inside(box: BoundingBox, outer: BoundingBox) -> Bool {
     and box.x + box.width <= outer.x + outer.width + slack
     and box.y + box.height <= outer.y + outer.height + slack
 }
+
+pub fn step_to(tab: BrowserTab, wanted: Int) {
+  for _ in tick(tab)..wanted { tab.click("One tick") }
+  wait(50ms)
+}
+
+pub fn is_bright(color: TestColor) -> Bool { max(color.r, max(color.g, color.b)) > 150 }
+
+// It leaves the focus on the board.
+pub fn zoom_in(tab: BrowserTab) {
+  tab.press_in(pegboard, "shift+tab")
+  for key in ["+", "tab"] { tab.press(key) }
+}

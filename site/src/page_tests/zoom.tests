@@ -1,15 +1,66 @@
-// Two fingers on the board, with a tool that builds.
+// Zooming by the buttons, the keys, a double click or a pinch.
 import random
-import test_tabs { BoundingBox, BrowserTab, css, wait }
+import test_tabs { BoundingBox, BrowserTab, css, open_tab, wait }
 
-import ./benches/catalog
-import ./building/tool { Tool }
-import ./page_tests/helpers/pages { board_frame, design_on, pegboard, tick }
-import ./page_tests/helpers/pointers { finger, mouse, readout, second_finger, spread }
-import ./page_tests/helpers/tabs { open_page, phone }
-import ./rules/samples { cell }
+import ../benches/catalog
+import ../building/tool { Tool }
+import ../rules/samples { cell }
+import ./helpers/pages { board_frame, design_on, pegboard, tick }
+import ./helpers/pointers { finger, mouse, readout, second_finger, spread }
+import ./helpers/tabs { Screen, open_page, phone }
 
 with test_tabs
+
+test "on a phone the page fits, and a tap finds its cell on a zoomed board" {
+  tab = open_page("/#workshop", screen: Screen { ..phone, width: 360, height: 740 })
+  expect not tab.overflows_horizontally(css("html"))
+  whole = tab.bounding_box(pegboard).width
+  tab.tap("Zoom in")
+  wait(1s)
+  expect tab.bounding_box(pegboard).width > 1.9 * whole
+  tab.tap("Bowl")
+  finger.tap(tab, "H6")
+  expect tab.texts(css(".readout")) == ["H6: Bowl, 5 ticks, down"]
+}
+
+test "a double click with a tool builds twice, and doesn't zoom" {
+  tab = open_tab("/#workshop")
+  whole = tab.bounding_box(pegboard).width
+  tab.double_click(pegboard)
+  wait(1s)
+  expect tab.bounding_box(pegboard).width == whole and tab.is_enabled("Undo")
+  expect not tab.is_visible("Zoom out")
+  tab.click("Look")
+  tab.double_click(pegboard)
+  wait(1s)
+  expect tab.bounding_box(pegboard).width > whole and tab.is_visible("Zoom out")
+}
+
+test "a crash and a new bench are each shown whole" {
+  tab = open_tab("/#borrowed-time")
+  whole = tab.bounding_box(pegboard)
+  for is_crash in [true, false] {
+    tab.double_click(pegboard)
+    wait(500ms)
+    expect tab.bounding_box(pegboard) != whole
+    if is_crash { tab.press("s") } else { tab.visit("/#workshop") }
+    wait(500ms)
+    expect tab.bounding_box(pegboard) == whole
+    tab.press("escape")
+  }
+}
+
+test "the board can be zoomed from the keyboard, as the help says" {
+  tab = open_tab("/#workshop")
+  whole = tab.bounding_box(pegboard)
+  tab.press_in(pegboard, "shift+tab")
+  tab.press("+")
+  wait(1s)
+  expect tab.bounding_box(pegboard).width > whole.width
+  tab.press("0")
+  wait(1s)
+  expect tab.bounding_box(pegboard) == whole
+}
 
 test "a pinch zooms, and leaves the tool, the run and the steps of Undo as they were" {
   set_time_limit(2m)

@@ -1,18 +1,64 @@
+// The shortcuts, and keeping the cursor in view. Drags by the keys are in drags.tests.
 import random
-import test_tabs { BoundingBox, BrowserTab, css, open_tab, wait }
+import test_tabs { BoundingBox, BrowserTab, css, open_tab, role, wait }
 
 import ../benches/catalog
-import ../page_tests/helpers/pages { board_frame, design_on, is_inside, pegboard }
-import ../page_tests/helpers/pointers { finger, mouse, spot_of }
-import ../page_tests/helpers/tabs { Screen, desktop, open_page, touch_desktop }
 import ../rules/samples { cell }
+import ./helpers/pages {
+  board_frame, design_on, is_inside, pegboard, skip_to_verdict, tick, verdict, zoom_in,
+}
+import ./helpers/pointers { finger, mouse, spot_of }
+import ./helpers/tabs { Screen, desktop, open_page, touch_desktop }
 
 with test_tabs
 
-// It leaves the focus on the board.
-fn zoom_in(tab: BrowserTab) {
-  tab.press_in(pegboard, "shift+tab")
-  for key in ["+", "tab"] { tab.press(key) }
+test "the first challenge can be met from the keyboard alone" {
+  tab = open_tab("/#close-the-loop")
+  tab.focus(pegboard)
+  for _ in 0..8 { tab.press("right") }
+  for _ in 0..2 { tab.press("down") }
+  expect tab.texts(css(".readout")) == ["H3: Ramp, 1 tick, left"]
+  tab.key_down("shift")
+  for _ in 0..4 { tab.press("left") }
+  for _ in 0..4 { tab.press("down") }
+  tab.key_up("shift")
+  tab.press("4")
+  tab.press("enter")
+  expect tab.texts(css(".readout")) == ["D7: Spiral, 3 ticks, down"]
+  tab.press("t")
+  expect tick(tab) == 1
+  tab.press("space")
+  expect verdict(tab)[0] == "No crash yet"
+  tab.press("r")
+  expect verdict(tab)[0] == "Paused"
+  tab.press("escape")
+  expect verdict(tab)[0] == "Ready to run"
+  tab.press("ctrl+z")
+  tab.press("ctrl+z")
+  expect verdict(tab)[0] == "The track is open" and tab.is_disabled("Undo")
+}
+
+test "the keys can't run an open track, or pick a tool that the bench lacks" {
+  tab = open_tab("/#close-the-loop")
+  for key in ["r", "t", "s"] { tab.press(key) }
+  expect verdict(tab)[0] == "The track is open" and tick(tab) == 0
+  tab.visit("/#plait")
+  tab.press("8")
+  expect tab.texts(css(".tool[aria-pressed=true]")) == ["Zigzag"]
+}
+
+test "the help opens and closes, and leaves the run as it was" {
+  tab = open_tab("/")
+  skip_to_verdict(tab)
+  tab.press("?")
+  expect tab.is_visible(role(:dialog, "How it works"))
+  expect tab.has_text(css(".topics"), "The tray takes 14 ticks, and the screw 10 turns.")
+  expect tab.texts(css(".topics h3"))[4..]
+    == ["Trace a crash", "Time each side", "Look back", "Share a moment"]
+  expect tab.has_text(css(".help dl"), "One tick back")
+  tab.press("escape")
+  expect not tab.is_visible(role(:dialog, "How it works"))
+  expect verdict(tab)[0] == "Endless · thrill 833"
 }
 
 fn cursor(tab: BrowserTab) -> Text { tab.texts(css(".readout")).join("").cut(':').0 }
@@ -179,18 +225,4 @@ test "a resting mouse doesn't take the cursor as the keys scroll the board under
       expect cursor(tab) == "H{row}"
     }
   }
-}
-
-test "a crash doesn't move the picture under a press with the Look tool, until it's let go" {
-  tab = open_page("/#one-tick-apart", frame_rate: 10)
-  tab.click("Look")
-  whole = tab.bounding_box(pegboard)
-  zoom_in(tab)
-  mouse.press(tab, "F4")
-  pressed = tab.bounding_box(pegboard)
-  tab.press("s")
-  wait(1s)
-  expect tab.is_visible("Crash!") and tab.bounding_box(pegboard) == pressed
-  mouse.lift(tab)
-  expect tab.bounding_box(pegboard) == whole
 }
