@@ -284,6 +284,7 @@ fn Drag.make_with_mouse(self, tab: BrowserTab, edit rng: random.Rng) {
   tab.pointer_up()
 }
 
+// Makes random drags with the mouse and with the keys, and checks what each leaves on the board.
 test "a drag does just what its own path asks, whatever another device does meanwhile" {
   set_time_limit(4m)
   var rng = random.new(1), board = catalog.first.start.board

@@ -1,13 +1,13 @@
 // The board holds still, whatever the page comes to say.
-import test_tabs { BrowserTab, becomes_true, css }
+import test_tabs { BrowserTab, becomes_true, css, open_tab }
 
-import ./page_tests/helpers/pages { design_on, pegboard, skip_to_verdict }
-import ./page_tests/helpers/pointers { finger, mouse, spot_of, tap_with }
-import ./page_tests/helpers/saves { store_text, warns_of_unsaved_work }
-import ./page_tests/helpers/tabs { Screen, desktop, open_page, phone }
-import ./rules/code
-import ./rules/design { Design }
-import ./rules/samples { cell, start_of }
+import ../rules/code
+import ../rules/design { Design }
+import ../rules/samples { cell, start_of }
+import ./helpers/pages { design_on, pegboard, skip_to_verdict }
+import ./helpers/pointers { finger, mouse, readout, spot_of, tap_with }
+import ./helpers/saves { store_text, warns_of_unsaved_work }
+import ./helpers/tabs { Screen, desktop, open_page, phone }
 
 with test_tabs
 
@@ -138,4 +138,12 @@ test "in any window, scrolled or not, nothing that the page says moves or resize
     tab.set_storage_full(false)
     tab.close()
   }
+}
+
+test "a crash's long verdict doesn't move the buttons, nor a long readout make the page scroll" {
+  tab = open_tab("/#one-tick-apart")
+  button = tab.bounding_box("One tick")
+  skip_to_verdict(tab)
+  expect tab.bounding_box("One tick") == button
+  expect readout(tab, "G5").size > 100 and tab.bounding_box(css(".page")).height <= 800.0
 }

@@ -1,9 +1,11 @@
 // The leads at crossings and joins, as the page shows them.
-import test_tabs { BrowserTab, css, wait }
+import test_tabs { BrowserTab, css, open_tab, wait }
 
-import ./page_tests/helpers/pages { color_near, pegboard, skip_to_verdict, verdict }
-import ./page_tests/helpers/pointers { finger, readout, tap_with }
-import ./page_tests/helpers/tabs { open_page, sharp, touch_desktop }
+import ../rules/design { Design }
+import ../rules/samples { crossed_board }
+import ./helpers/pages { color_near, pegboard, skip_to_verdict, step_to, verdict }
+import ./helpers/pointers { finger, readout, tap_with }
+import ./helpers/tabs { link_to, open_page, sharp, touch_desktop }
 
 with test_tabs
 
@@ -100,4 +102,30 @@ test "a side that hasn't been followed yet says so, to a finger and to the keys"
   expect tab.texts(css(".readout")) == expected
   for key in ["up", "down"] { tab.press_in(pegboard, key) }
   expect tab.texts(css(".readout")) == expected
+}
+
+test "one bench's leads aren't shown on the next" {
+  tab = open_tab("/")
+  expect readout(tab, "F4") == "F4: Crossing, 1 tick, above leads by 11, left by 1"
+  tab.visit("/#loom-unwound")
+  expect readout(tab, "F4") == "F4: Crossing, 1 tick, not timed yet"
+}
+
+test "a crossing's diamond is gold for a gap of 1, gray for more, and red for a crash" {
+  for (design, expected) in [
+    (Design { board: crossed_board(:ramp) }, (255, 212, 94)),
+    (Design { board: crossed_board(:zigzag) }, (185, 205, 209)),
+    (Design { board: crossed_board(:ramp), beat: 2 }, (255, 92, 77)),
+  ] {
+    tab = open_tab(link_to(design))
+    if design.beat == 3 {
+      tab.click("Pause")
+      step_to(tab, 95)
+    }
+
+    wait(50ms)
+    color = color_near(tab, "B3", 21.0 + 7.5, 21.0)
+    expect (color.r, color.g, color.b) == expected
+    tab.close()
+  }
 }

@@ -1,13 +1,13 @@
 // The page on a phone, mostly one that's held sideways.
 import test_tabs { BrowserTab, becomes_true, css }
 
-import ./benches/catalog
-import ./benches/challenges
-import ./benches/showpieces
-import ./page_tests/helpers/pages { is_inside, pegboard, slider, tick }
-import ./page_tests/helpers/pointers { tap_with }
-import ./page_tests/helpers/tabs { Screen, open_page }
-import ./rules/code
+import ../benches/catalog
+import ../benches/challenges
+import ../benches/showpieces
+import ../rules/code
+import ./helpers/pages { is_inside, pegboard, slider, tick }
+import ./helpers/pointers { tap_with }
+import ./helpers/tabs { Screen, open_page }
 
 with test_tabs
 

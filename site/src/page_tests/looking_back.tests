@@ -1,11 +1,12 @@
+// One tick back, and the slider.
 import test_tabs { becomes_true, css, open_tab, wait }
 
-import ../page_tests/helpers/pages {
+import ./helpers/pages {
   figures, is_looking_back, share, shows_wreck, skip_to_verdict, slide_to, slider, slider_ticks,
   tick, verdict, wax_seals,
 }
-import ../page_tests/helpers/pointers { readout, tap_with }
-import ../page_tests/helpers/tabs { Screen, open_page, phone }
+import ./helpers/pointers { readout, tap_with }
+import ./helpers/tabs { Screen, open_page, phone }
 
 with test_tabs
 

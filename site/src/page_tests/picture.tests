@@ -1,17 +1,67 @@
-// With less motion, a run waits on tick 90 and the camera stays put.
+// The marbles, the screw and the rockers, read back from the canvas. Tests that ask for less motion
+// do so to have a run wait on tick 90, and the camera stay put.
 import math { pi }
-import test_tabs { BrowserTab, TestColor, wait }
+import test_tabs { BrowserTab, TestColor, open_tab, wait }
 
 import ../benches/showpieces
-import ../page_tests/helpers/pages { figures, pegboard, slider }
-import ../page_tests/helpers/tabs { link_to, open_page, sharp }
+import ../picture/layout
+import ../picture/motion { moment_of_impact, positions, resting_positions }
+import ../picture/point { Point }
 import ../rules/design { Design }
 import ../rules/samples { crossed_board, machine_for, run_until }
-import ./layout
-import ./motion { moment_of_impact, positions, resting_positions }
-import ./point { Point }
+import ./helpers/pages { color_near, figures, is_bright, pegboard, slider, step_to }
+import ./helpers/tabs { link_to, open_page, sharp }
 
 with test_tabs
+
+test "a marble is drawn in the cell that it has reached" {
+  // A shared machine opens on tick 90. Marbles go down through the crossing on ticks 90, 96 and so
+  // on, and across it one tick before each of those.
+  tab = open_tab(link_to(Design { board: crossed_board(:ramp) }))
+  tab.click("Pause")
+  step_to(tab, 94)
+  expect not is_bright(color_near(tab, "B2", 0.0, 0.0))
+    and not is_bright(color_near(tab, "B3", 0.0, 0.0))
+  step_to(tab, 95)
+  expect is_bright(color_near(tab, "B3", 0.0, 0.0)) and is_bright(color_near(tab, "B2", 0.0, 0.0))
+}
+
+test "the screw is drawn turning, once in each beat" {
+  tab = open_tab("/#workshop")
+
+  // No marble gets this high in the first few ticks. The points are beside the shaft.
+  var looks = List<List<Bool>>()
+  for wanted in 1..=4 {
+    step_to(tab, wanted)
+    looks.push(List.filled_by(8, step => is_bright(color_near(tab, "A3", -66.0, 8.0 * F64(step)))))
+  }
+
+  expect looks[0] != looks[1] and looks[1] != looks[2] and looks[3] == looks[0]
+}
+
+test "a rocker's arrow points the way that its next marble will go" {
+  tab = open_tab(link_to(Design { board: crossed_board(:ramp) }))
+  tab.click("Pause")
+
+  // On tick 95, a marble has just gone down.
+  step_to(tab, 95)
+  expect is_bright(color_near(tab, "B1", 13.0, 0.0))
+    and not is_bright(color_near(tab, "B1", 0.0, 13.0))
+  tab.click("Stop")
+  wait(50ms)
+  expect is_bright(color_near(tab, "B1", 0.0, 13.0))
+    and not is_bright(color_near(tab, "B1", 13.0, 0.0))
+}
+
+test "a near miss lights its crossing, and adds 10 points" {
+  // The near misses come on ticks 42, 48 and so on, which makes 9 by tick 90.
+  tab = open_tab(link_to(Design { board: crossed_board(:ramp) }))
+  tab.click("Pause")
+  step_to(tab, 95)
+  expect figures(tab)[..3] == ["95", "9", "90"] and color_near(tab, "B3", 0.0, -20.0).r < 40
+  step_to(tab, 96)
+  expect figures(tab)[..3] == ["96", "10", "100"] and color_near(tab, "B3", 0.0, -20.0).r > 80
+}
 
 fn colors_at(tab: BrowserTab, points: [Point]) -> List<TestColor> {
   wait(200ms)
