@@ -33,41 +33,23 @@ fn check_easy_to_tap(tab: BrowserTab) {
   expect not tab.overflows_horizontally(css(".toolbox button, .controls button"))
 }
 
-test "a crash can be seen without scrolling, with the tools, Undo and Run again" {
-  screen = Screen { width: 800, height: 400, has_touch: each(false, true) }
-  tab = open_page("/#one-tick-apart", screen: screen, frame_rate: 4)
-  tab.press("s")
-  expect becomes_true(10s, () => tab.is_visible("Crash!"))
-  expect tab.count(css(".tool")) == 4 and tab.is_visible("Run again")
-  check_first_screen(tab, screen)
-}
-
-test "a crash can be looked back from without scrolling" {
-  screen = Screen { width: 667, height: 375, has_touch: each(false, true) }
-  tab = open_page("/#one-tick-apart", screen: screen, frame_rate: 4)
-  tab.press("s")
-  expect becomes_true(10s, () => tab.is_visible("Crash!"))
-  tab.press("b")
-  expect tick(tab) == 69 and tab.count(css(".tool")) == 4
-  expect tab.is_visible("Resume") and tab.is_visible("Crash!")
-  check_first_screen(tab, screen)
-  tap_with(tab, "Zigzag", "H1")
-  expect tab.is_disabled(slider) and tab.is_disabled("One tick back")
-}
-
-test "with a touch screen, the Loom's verdict shows, and so do Stop and Fast at a wreck" {
+test "the Loom's verdict, a wreck and a look back from it can each be seen without scrolling" {
   set_time_limit(2m)
   (width, height) = each((800, 400), (667, 375))
-  screen = Screen { width, height, has_touch: true }
-  tab = open_page("/#loom", screen: screen, frame_rate: 10)
+  screen = Screen { width, height, has_touch: each(false, true) }
+  tab = open_page("/#loom", screen: screen, frame_rate: 4)
   expect is_inside(tab.bounding_box(css(".verdict h3")), screen.box())
   tab.visit("/#one-tick-apart")
-  for (key, main_button) in [("s", "Run again"), ("b", "Resume")] {
+  for (key, main_button, shown_tick) in [("s", "Run again", 70), ("b", "Resume", 69)] {
     tab.press(key)
     expect becomes_true(10s, () => tab.is_visible(main_button))
+    expect tab.is_visible("Crash!") and tick(tab) == shown_tick and tab.count(css(".tool")) == 4
     expect ["Stop", "Fast"].all(button => is_inside(tab.bounding_box(button), screen.box()))
     check_first_screen(tab, screen)
   }
+
+  tap_with(tab, "Zigzag", "H1")
+  expect tab.is_disabled(slider) and tab.is_disabled("One tick back")
 }
 
 test "on any phone, the slider and the whole board can be seen together" {
