@@ -1,9 +1,10 @@
 // The showpieces, the challenges, and their goals and best thrills.
 import test_tabs { BrowserTab, css, open_tab, wait }
 
+import ../benches/challenges
 import ../rules/design { Design }
 import ../rules/samples { cell, plain_board }
-import ./helpers/pages { skip_to_verdict, tick, title, verdict }
+import ./helpers/pages { skip_to_verdict, tick, title, toasts, verdict }
 import ./helpers/pointers { mouse, readout, tap_with }
 import ./helpers/saves { saved_text, store_text }
 import ./helpers/tabs { link_to, open_page }
@@ -71,6 +72,21 @@ test "a goal is met by its own thrill, and not by one less" {
   }
 }
 
+test "the next challenge is the first unmet one, going round, until all eight are met" {
+  tab = open_tab("/#free-hand")
+  store_text(tab, saved_text(best_thrills: [("close-the-loop", 0), ("free-hand", 1000)]))
+  tab.reload()
+  expect tab.has_text(css("a.next"), "Next challenge")
+  expect tab.has_text(css("a.next"), "One Tick Apart")
+
+  goals = challenges.all.map(bench => (bench.id, bench.goal else panic("a challenge has a goal")))
+  store_text(tab, saved_text(best_thrills: goals))
+  tab.reload()
+  expect tally(tab) == ["8/8"]
+  expect tab.texts(css(".next"))
+    == ["You've met every challenge. Share a machine, and dare a friend to beat it."]
+}
+
 test "a seal on one bench isn't credited to the next" {
   tab = open_tab("/")
   skip_to_verdict(tab)
@@ -90,6 +106,27 @@ test "a bolted bench refuses what it doesn't allow, and says why" {
   expect readout(tab, "G3") == "G3: Ramp, 1 tick, down"
   tap_with(tab, "Spiral", "G2")
   expect standing(tab)[1] == "Slow pieces: 0 of 1"
+}
+
+// README.md's example is the first half of this.
+test "the one slow piece can be swapped for another, and a worse seal leaves the goal met" {
+  set_time_limit(2m)
+  tab = open_page("/#one-tick-apart", frame_rate: 10)
+  skip_to_verdict(tab)
+  expect verdict(tab) == ["Crash!", "Two marbles met in the crossing at G5, on tick 70."]
+  tap_with(tab, "Zigzag", "G3")
+  skip_to_verdict(tab)
+  expect verdict(tab)[0] == "Endless · thrill 125"
+  expect verdict(tab)[1].contains("The loop is 2,584 ticks long, with 323 near misses.")
+  expect readout(tab, "G5") == "G5: Crossing, 1 tick, above leads by 7, right by 1"
+
+  tap_with(tab, "Spiral", "G3")
+  expect toasts(tab).is_empty() and readout(tab, "G3") == "G3: Spiral, 3 ticks, down"
+  expect standing(tab)[1] == "Slow pieces: 1 of 1"
+  skip_to_verdict(tab)
+  expect verdict(tab)[0] == "Endless · thrill 0"
+  expect readout(tab, "G5") == "G5: Crossing, 1 tick, above leads by 6, right by 2"
+  expect standing(tab) == ["Met: a seal with thrill 125", "Slow pieces: 1 of 1", "Best thrill: 125"]
 }
 
 test "a change that's refused leaves the run going, and nothing to undo" {

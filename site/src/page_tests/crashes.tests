@@ -105,6 +105,21 @@ test "marbles that crash in a bowl came the same way, and it isn't a join" {
     == "H3: Bowl, 5 ticks, down. The leader entered on tick 44. The follower entered on tick 47"
 }
 
+const three_at_once = "/#4-36-bbbbbbbc_______________nbc____________io_c____________kcaa________"
+  + "_____c_______________c_______________c_______________c_______________c_______________bbbbbbbbc"
+
+test "when three marbles meet, two of them are traced, and all three sides lead by 0" {
+  tab = open_tab(three_at_once)
+  expect account(tab) == [
+    "Two marbles met in the ramp at H4, on tick 62.",
+    "The leader entered A1 on tick 44 and took 18 ticks.",
+    "The follower entered A1 on tick 48 and took 14 ticks.",
+    "They parted at the rocker at H2. Shared track has both lines.",
+  ]
+  expect readout(tab, "H4")
+    .starts_with("H4: Ramp, 1 tick, down, a join, above leads by 0, left by 0, right by 0.")
+}
+
 test "marbles that have been round before are traced on their present trips" {
   tab = open_tab("/#borrowed-time")
   skip_to_verdict(tab)

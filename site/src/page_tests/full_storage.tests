@@ -98,6 +98,48 @@ test "work that had no room is saved with the next change, and costs another tab
   expect readout(plait, "B1").starts_with("B1: Ramp") and plait.is_disabled("Undo")
 }
 
+test "a Start over that had no room is saved by a seal on another bench, and can be undone" {
+  set_time_limit(2m)
+  tab = open_page("/#workshop", frame_rate: 10)
+  tap_with(tab, "Bowl", "B1")
+  tab.set_storage_full(true)
+  tab.click("Start over")
+  expect warns_of_unsaved_work(tab)
+  tab.set_storage_full(false)
+  tab.visit("/#plait")
+  skip_to_verdict(tab)
+  expect not warns_of_unsaved_work(tab)
+  tab.reload()
+  tab.click("Workshop")
+  expect readout(tab, "B1") == "B1: Ramp, 1 tick, right"
+  tab.click("Undo")
+  expect readout(tab, "B1") == "B1: Bowl, 5 ticks, right"
+}
+
+test "a thrill that had no room doesn't lower the better one that another tab has saved since" {
+  set_time_limit(2m)
+  tab = open_page("/#plait", frame_rate: 10)
+  tab.set_storage_full(true)
+  skip_to_verdict(tab)
+  expect tab.is_visible("Best thrill: 333")
+  tab.click("Workshop")
+  tab.set_storage_full(false)
+
+  other = open_page("/#plait", frame_rate: 10)
+  expect not other.has_text(css(".standing"), "Best thrill")
+  tap_with(other, "Spiral", "G1")
+  skip_to_verdict(other)
+  expect other.is_visible("Best thrill: 666")
+
+  tap_with(tab, "Bowl", "B1")
+  expect toasts(tab).is_empty() and not warns_of_unsaved_work(tab)
+  tab.reload()
+  expect design_on(tab) == with_bowls(["B1"])
+  tab.visit("/#plait")
+  expect readout(tab, "G1") == "G1: Spiral, 3 ticks, right"
+  expect tab.is_visible("Best thrill: 666") and tab.is_visible("Met: a seal with thrill 666")
+}
+
 test "if another tab changed the same bench meanwhile, this one takes that change and says so" {
   set_time_limit(2m)
   own = each("a change", "Undo")

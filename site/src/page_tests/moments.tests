@@ -259,6 +259,29 @@ test "using the run gives up the search, and its moment doesn't come later" {
   expect not is_searching(tab) and tick(tab) == expected and toasts(tab).is_empty()
 }
 
+test "Run and a skip give up the search too, and start the run from its first tick" {
+  set_time_limit(2m)
+  mine = open_tab("/#plait")
+  link = "/#{share(mine)}/200000/200000/endless-333/paused"
+  mine.close()
+  tab = open_page(link, frame_rate: 10)
+  expect is_searching(tab)
+  tab.click("Run")
+  expect not is_searching(tab) and tick(tab) == 0
+
+  // The search would have taken 34 seconds.
+  wait(40s)
+  expect verdict(tab)[0] == "No crash yet" and 320 < tick(tab) < 350
+
+  tab.reload()
+  expect is_searching(tab)
+  skip_to_verdict(tab)
+  expect verdict(tab)[1].starts_with("Tick 750 was exactly like tick 120.")
+  wait(1s)
+  expect 750 < tick(tab) < 770 and tab.is_visible("Pause")
+  expect not is_searching(tab) and toasts(tab).is_empty()
+}
+
 test "a search that would never end gives way to Stop, a change, another tab or another link" {
   link = link_to(start_of("plait"))
   tab = open_page(link + far_off, frame_rate: 10)

@@ -5,7 +5,9 @@ import test_tabs { BoundingBox, BrowserTab, css, open_tab, wait }
 import ../benches/catalog
 import ../building/tool { Tool }
 import ../rules/samples { cell }
-import ./helpers/pages { board_frame, design_on, pegboard, tick }
+import ./helpers/pages {
+  board_frame, design_on, is_inside, pegboard, skip_to_verdict, tick, verdict,
+}
 import ./helpers/pointers { finger, mouse, readout, second_finger, spread }
 import ./helpers/tabs { Screen, open_page, phone }
 
@@ -82,6 +84,32 @@ test "a pinch zooms, and leaves the tool, the run and the steps of Undo as they 
   var expected = catalog.workshop.start
   expected.board.put(cell("H4"), none)
   expect design_on(tab) == expected
+}
+
+test "a pinch stops at three times the size, and the next bench is shown whole" {
+  tab = open_page("/#workshop", screen: phone, frame_rate: 10)
+  whole = tab.bounding_box(pegboard).width
+  spread(tab, "H4", "J4", 5.0)
+  expect (tab.bounding_box(pegboard).width / whole - 3.0).abs() < 0.001 and tab.is_disabled("Undo")
+  tab.visit("/#plait")
+  wait(1s)
+  expect tab.bounding_box(pegboard).width == whole
+  expect is_inside(tab.bounding_box(pegboard), tab.bounding_box(board_frame))
+}
+
+test "a pinch ends a replay and zooms, and replaying the crash undoes that zoom" {
+  tab = open_page("/#one-tick-apart", screen: phone, frame_rate: 10)
+  whole = tab.bounding_box(pegboard).width
+  skip_to_verdict(tab)
+  wait(2s)
+  expect tab.is_visible("Slow replay")
+  spread(tab, "H4", "J4", 2.0)
+  expect not tab.is_visible("Slow replay")
+  expect (tab.bounding_box(pegboard).width / whole - 2.0).abs() < 0.01
+  expect verdict(tab)[0] == "Crash!" and tab.is_disabled("Undo")
+  tab.click("Replay the crash")
+  wait(1s)
+  expect tab.bounding_box(pegboard).width == whole and tab.is_visible("Slow replay")
 }
 
 test "a second finger drops the first one's drag, and nothing is built until both have lifted" {
