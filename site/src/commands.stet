@@ -53,7 +53,7 @@ pub fn press(event: KeyEvent) {
 }
 
 fn back_out() {
-  if hand.is_pressing {
+  if hand.is_building {
     hand.cancel()
   } else if player.is_filming {
     player.end_replay()

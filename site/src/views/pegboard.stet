@@ -1,7 +1,7 @@
-// The canvas.
+// The canvas, which shows the scene and tells the hand of every pointer and key.
 import browser
 
-import ../hand { Device }
+import ../hand
 import ../picture/layout
 import ../picture/painter { Painter }
 import ../picture/point { Point }
@@ -54,26 +54,20 @@ fn point_of(event: PointerEvent) -> Point {
   Point { x: event.x, y: event.y }.times(layout.width / event.width)
 }
 
-fn device_of(event: PointerEvent) -> Device {
-  if event.touch { :finger(event.id) } else { :pointer(event.id) }
-}
-
 // With the Look tool, the zoom follows every drag and pinch by itself. With any other, a drag
 // builds, so the zoom is told only of a pinch.
 fn keep_from_zoom(event: PointerEvent) {
-  if hand.tool != :look { event.stop_propagation() }
+  if hand.has_building_tool { event.stop_propagation() }
 }
 
 fn press(event: PointerEvent) {
   keep_from_zoom(event)
-  if event.button != 0 { return }
-  viewport.hold(event)
-  hand.press(device_of(event), point_of(event))
+  if event.button == 0 { hand.land(viewport.in_frame(event), point_of(event)) }
 }
 
 fn move(event: PointerEvent) {
-  hand.move_to(device_of(event), point_of(event))
-  if hand.tool != :look { viewport.follow_pinch(event) }
+  pinch = hand.move(viewport.in_frame(event), point_of(event)) else return
+  viewport.follow_pinch(pinch)
 }
 
 fn nudge(across: Int, down: Int, is_dragging: Bool) {
@@ -85,13 +79,13 @@ fn nudge(across: Int, down: Int, is_dragging: Bool) {
 }
 
 fn tap_cursor() {
-  if hand.cell_toward(0, 0) is some(cell) and viewport.can_show(cell) { hand.tap_cursor() }
+  if viewport.can_show(hand.cell_to_tap()) { hand.tap_cursor() }
   viewport.show_cursor()
 }
 
 fn release_shift() {
   if not hand.is_dragging_by_keys { return }
-  hand.release(:keyboard)
+  hand.finish_drag_by_keys()
   viewport.show_cursor()
 }
 
@@ -106,7 +100,7 @@ fn press_key(event: KeyEvent) {
     " " => if not event.repeat { player.play_or_pause() }
 
     // The page's own shortcut doesn't hear Escape while Shift is down.
-    "Escape" if hand.is_pressing => hand.cancel()
+    "Escape" if hand.is_building => hand.cancel()
     else => return
   }
 
@@ -119,13 +113,13 @@ view Canvas() {
     role="application"
     tabindex="0"
     aria-label="The pegboard"
-    class.building={hand.tool != :look}
+    class.building={hand.has_building_tool}
     on.mount={await keep_painting(element)}
     on.pointerdown={press(event)}
     on.pointermove={move(event)}
-    on.pointerup={hand.release(device_of(event))}
-    on.pointercancel={hand.interrupt(device_of(event))}
-    on.pointerleave={if not event.touch { hand.leave(device_of(event)) }}
+    on.pointerup={hand.finish(event)}
+    on.pointercancel={hand.interrupt(event)}
+    on.pointerleave={hand.leave(event)}
     on.dblclick={keep_from_zoom(event)}
     on.keydown={press_key(event)}
     on.keyup={if event.key == "Shift" { release_shift() }}
@@ -135,7 +129,10 @@ view Canvas() {
 
 pub view Pegboard() {
   <div class="pegboard">
-    <Viewport><Canvas/></Viewport>
+    // The zoom takes a pointer over as it pans, so the canvas may not hear it lift.
+    <Viewport on.pointerup={hand.lift(event)} on.pointerleave={hand.lift(event)}>
+      <Canvas/>
+    </Viewport>
     if player.is_replaying { <p class="replay-tag">"Slow replay"</p> }
     if player.seal is not none { <div class="stamp"><WaxSeal/></div> }
   </div>

@@ -1,7 +1,7 @@
 // The part of the board that's in view: its zoom, and how far the page is scrolled.
 import browser
 import page { Rect }
-import extra/gestures
+import extra/gestures { Motion }
 import extra/zoomable { Zoom, Zoomable }
 import extra/zoomable/zoom { Extent, drawn_at, point_at }
 
@@ -21,23 +21,17 @@ var current = Zoom.new()
 // Where the keys or a pinch last took the picture.
 var last_steered: Zoom? = none
 
-// The pointers that are down on the board, whether or not they're building.
-var pointers_down = Set<Int>()
-
-// Those of them that are fingers.
-var fingers = gestures.Pointers.new()
-
 // A crash may come in the middle of a press, and then the cells have to stay under the pointer.
-pub live follows_film = player.is_filming and not hand.is_pressing and @pointers_down.is_empty()
+pub live follows_film = player.is_filming and not hand.is_pressing
 
 // The picture can't move under a press, so then only a cell that's already in view can be shown.
 pub fn can_show(cell: Cell) -> Bool {
-  @pointers_down.is_empty() or (pan_for(cell) == (0.0, 0.0) and scroll_for(cell) == (0.0, 0.0))
+  not hand.is_pointer_down or (pan_for(cell) == (0.0, 0.0) and scroll_for(cell) == (0.0, 0.0))
 }
 
 pub fn show_cursor() {
   cell = hand.cursor else return
-  if not @pointers_down.is_empty() { return }
+  if hand.is_pointer_down { return }
   pan(pan_for(cell))
   (right, down) = scroll_for(cell)
   window.scroll_by(left: -right, top: -down, behavior: :instant)
@@ -103,37 +97,21 @@ fn pan(way: (F64, F64)) {
   @last_steered = @current
 }
 
-// The canvas reports each press, since it keeps some of them from bubbling.
-pub fn hold(event: PointerEvent) {
-  @pointers_down.add(event.id)
-  if not event.touch { return }
-  @fingers.press(in_frame(event))
-  if @fingers.count() > 1 { hand.begin_pinch() }
-}
-
-// The picture holds still for a drag by the mouse or the keys.
-pub fn follow_pinch(event: PointerEvent) {
-  if not event.touch { return }
-  motion = @fingers.move(in_frame(event)) else return
-  if not hand.is_pinching or hand.is_pressing { return }
+pub fn follow_pinch(motion: Motion) {
   Rect { width, height, .. } = frame()
   @current.follow(motion, Extent(width, width), Extent(height, height), largest_scale)
   @last_steered = @current
 }
 
-// The canvas moves as it's zoomed, so fingers are measured from its frame.
-fn in_frame(event: PointerEvent) -> PointerEvent {
+// The canvas moves as it's zoomed, so fingers are measured from its frame. No other pointer
+// pinches.
+pub fn in_frame(event: PointerEvent) -> PointerEvent {
+  if not event.touch { return event }
   Rect { x, y, width, height } = frame()
   PointerEvent { ..event, x: event.client_x - x, y: event.client_y - y, width, height }
 }
 
-fn let_go(event: PointerEvent) {
-  _ = @pointers_down.swap_remove(event.id)
-  @fingers.cancel(event)
-  if @fingers.count() == 0 { hand.end_pinch() }
-}
-
-pub view Viewport(children: view()) {
+pub view Viewport(children: view(), ...div) {
   task show_whole_bench {
     restart on workbench.bench.id
 
@@ -146,12 +124,7 @@ pub view Viewport(children: view()) {
     @current = Zoom.new()
   }
 
-  // The zoom takes a pointer over as it pans, so the canvas may not hear it lift.
-  <div
-    class.steered={@last_steered == @current}
-    on.pointerup={let_go(event)}
-    on.pointerleave={let_go(event)}
-  >
+  <div class.steered={@last_steered == @current} ...>
     <Zoomable label="Zoom" zoom={edit @current} most={largest_scale}>children()</Zoomable>
   </div>
 }
