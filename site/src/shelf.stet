@@ -2,15 +2,17 @@
 import storage
 import widgets/toasts
 
+import ./backlog { Backlog }
 import ./benches/catalog
 import ./rules/bench { Bench }
-import ./savings { Backlog, Outcome, Savings }
+import ./salvage { read_savings }
+import ./savings { Outcome, Savings }
 import ./stage { Stage }
 import ./work { Move, Work }
 
 const storage_key = "marble-run"
 
-live shelf = storage.slot(storage_key, Savings(), from_text: savings.from_text)
+live shelf = storage.slot(storage_key, Savings(), from_text: read_savings)
 
 // After a failed save, the slot no longer takes in what other tabs save. So until a save works, the
 // storage is read directly, and this tab's own work is laid over it.
@@ -60,7 +62,7 @@ fn save<R: Owned>(change: pure fn(edit Savings) -> R) -> (R, List<Text>) {
 
 fn read_storage() {
   @stored = if Storage.get(:local, storage_key) is some(text) {
-    savings.from_text(text) else Savings()
+    read_savings(text) else Savings()
   } else {
     Savings()
   }

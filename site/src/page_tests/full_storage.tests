@@ -5,6 +5,7 @@ import test_tabs { BrowserTab, css, open_tab, wait }
 import ../benches/catalog
 import ../rules/design { Design }
 import ../rules/samples { bench_named, cell }
+import ../salvage { read_savings }
 import ../savings { Savings }
 import ./helpers/pages { design_on, press_shortcut, skip_to_verdict, toasts }
 import ./helpers/pointers { readout, tap_with }
@@ -261,7 +262,7 @@ test "whatever tabs do as the storage fills and empties, each one's work is save
     }
 
     wait(10ms)
-    stored = savings.from_text(stored_text(tab) else "\{}") else Savings()
+    stored = read_savings(stored_text(tab) else "\{}") else Savings()
     for index, bench in benches {
       (work, expected) = (stored.work_on(bench), saved[index])
       expect work.design == expected.design()
