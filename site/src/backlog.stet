@@ -88,14 +88,17 @@ spec fn higher(a: Int?, b: Int?) -> Int? {
 }
 
 // The savings to store, and the ids of the benches where this tab's work gives way to another's.
-pub fn Backlog.merged_with(self, stored: Savings) -> (Savings, List<Text>) {
+pub data Merge { savings: Savings, overtaken: List<Text> }
+
+pub fn Backlog.merged_with(self, stored: Savings) -> Merge {
   claim every id: Text {
-    result.1.has(id) == (@drafts.get(id) is some(draft) and draft.is_overtaken(stored.entry(id)))
+    result.overtaken.has(id)
+      == (@drafts.get(id) is some(draft) and draft.is_overtaken(stored.entry(id)))
   }
 
   claim every id: Text {
-    result.0.entry(id)
-      == if @drafts.get(id) is some(draft) and not result.1.has(id) {
+    result.savings.entry(id)
+      == if @drafts.get(id) is some(draft) and not result.overtaken.has(id) {
         draft.entry
       } else {
         stored.entry(id)
@@ -103,13 +106,14 @@ pub fn Backlog.merged_with(self, stored: Savings) -> (Savings, List<Text>) {
   }
 
   claim every id: Text {
-    result.0.best_thrills.get(id) == higher(@best_thrills.get(id), stored.best_thrills.get(id))
+    result.savings.best_thrills.get(id)
+      == higher(@best_thrills.get(id), stored.best_thrills.get(id))
   }
 
   overtaken = @drafts.keys().filter(id => @drafts[id].is_overtaken(stored.entry(id)))
   var kept = self
   kept.drafts.retain((id, draft) => not draft.is_overtaken(stored.entry(id)))
-  (kept.laid_on(stored), overtaken)
+  Merge { savings: kept.laid_on(stored), overtaken }
 }
 
 // A tab had `own` when it failed to save over `before`, and now finds that `stored` is there.
@@ -119,17 +123,18 @@ pub proof fn late_save_loses_nothing(before: Savings, own: Savings, stored: Savi
 
   // The tab's work is kept, unless another has built on that bench, whose work is kept instead.
   claim if Backlog(before, own).merged_with(stored) returns merged {
-    merged.0.entry(id) == (if has_built and not has_other_built { own } else { stored }).entry(id)
-      and merged.1.has(id) == (has_built and merged.0.entry(id) != own.entry(id))
+    merged.savings.entry(id)
+        == (if has_built and not has_other_built { own } else { stored }).entry(id)
+      and merged.overtaken.has(id) == (has_built and merged.savings.entry(id) != own.entry(id))
   }
 
   // Neither loses a best thrill.
   claim if Backlog(before, own).merged_with(stored) returns merged {
     (if stored.best_thrills.get(id) is some(best) {
-      merged.0.best_thrills.get(id) is some(kept) and kept >= best
+      merged.savings.best_thrills.get(id) is some(kept) and kept >= best
     })
       and (if own.best_thrills.get(id) is some(best) and before.best_thrills.get(id) != best {
-        merged.0.best_thrills.get(id) is some(kept) and kept >= best
+        merged.savings.best_thrills.get(id) is some(kept) and kept >= best
       })
   }
 }

@@ -29,26 +29,28 @@ pub fn best_thrill(bench: Bench) -> Int? { @shown.best_thrill(bench) }
 pub fn has_met(bench: Bench) -> Bool { @shown.has_met(bench) }
 
 pub fn make(bench: Bench, seen: Work, move: Move) -> Outcome {
-  (outcome, overtaken) = save(it => it.make(bench, seen, move))
+  Saved { outcome, overtaken } = save(it => it.make(bench, seen, move))
 
   // For the move's own bench, the outcome says so.
   report(overtaken.filter(id => id != bench.id))
   outcome
 }
 
-pub fn save_thrill(stage: Stage) { report(save(it => it.keep_thrill(stage)).1) }
+pub fn save_thrill(stage: Stage) { report(save(it => it.keep_thrill(stage)).overtaken) }
 
-// Saves a change along with any backlog. Returns the change's result, and the benches whose unsaved
-// work gave way to another tab's.
-fn save<R: Owned>(change: pure fn(edit Savings) -> R) -> (R, List<Text>) {
+// What a change returned, and the ids of the benches whose unsaved work gave way to another tab's.
+data Saved<R> { outcome: R, overtaken: List<Text> = [] }
+
+// Saves a change along with any backlog.
+fn save<R: Owned>(change: pure fn(edit Savings) -> R) -> Saved<R> {
   saved = if @backlog is some(unsaved) {
     read_storage()
-    var (merged, overtaken) = unsaved.merged_with(@stored)
-    outcome = change(edit merged)
-    @shelf.set(merged)
-    (outcome, overtaken)
+    var merge = unsaved.merged_with(@stored)
+    outcome = change(edit merge.savings)
+    @shelf.set(merge.savings)
+    Saved { outcome, overtaken: merge.overtaken }
   } else {
-    (@shelf.change(change), List<Text>())
+    Saved { outcome: @shelf.change(change) }
   }
 
   @backlog = none
