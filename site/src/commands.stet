@@ -2,6 +2,7 @@
 import widgets/shortcuts { Command, Listener }
 
 import ./building/tool { Tool }
+import ./film
 import ./hand
 import ./player
 import ./views/controls
@@ -56,7 +57,7 @@ fn back_out() {
   if hand.is_building {
     hand.cancel()
   } else if player.is_filming {
-    player.end_replay()
+    film.end()
   } else {
     player.stop()
   }

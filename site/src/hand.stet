@@ -4,6 +4,7 @@ import extra/gestures { Motion }
 
 import ./building/gesture { Gesture }
 import ./building/tool { Tool }
+import ./film
 import ./picture/layout { cell_under, center_of }
 import ./picture/point { Point }
 import ./player
@@ -129,7 +130,7 @@ pub fn nudge(to: Cell, is_dragging: Bool) {
   move_to(:keyboard, center_of(to))
 
   // The replay would hide the cursor.
-  if player.is_replaying and not @is_building { player.end_replay() }
+  if player.is_replaying and not @is_building { film.end() }
 }
 
 pub fn finish_drag_by_keys() { release(:keyboard) }
@@ -151,7 +152,7 @@ fn press(device: Device, point: Point) {
   if @is_building { return }
 
   // The replay's camera has moved the cells, so a press there only ends it.
-  if player.is_replaying { return player.end_replay() }
+  if player.is_replaying { return film.end() }
   @cursor = cell_under(point)
   @holder = device
   if not @has_building_tool or @is_pinching { return }

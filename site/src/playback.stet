@@ -3,7 +3,7 @@ import ./picture/effects { Flash }
 import ./picture/scene { Snapshot }
 import ./rules/bookmark { Bookmark, decode, encode, words_for }
 import ./rules/grid { Cell }
-import ./rules/machine { Machine, pocket_count }
+import ./rules/machine { Crash, Machine, pocket_count }
 import ./rules/run { Run, near_misses_by }
 import ./rules/scoring { points_per_near_miss }
 import ./rules/stopwatch { Stopwatch }
@@ -36,8 +36,12 @@ pub fn Playback.new(take machine: Machine) -> Playback {
 
 pub fn Playback.is_looking_back(self) -> Bool { @tick < @run.tick }
 
-// Whether the tick that's shown is that of a crash, from which there's no going on.
-pub fn Playback.is_at_wreck(self) -> Bool { @run.verdict is :crashed(_) and not @is_looking_back() }
+// The run's crash, if its tick is the one that's shown. There's no going on from there.
+pub fn Playback.wreck(self) -> Crash? {
+  if @run.verdict is :crashed(crash) and not @is_looking_back() { crash } else { none }
+}
+
+pub fn Playback.is_at_wreck(self) -> Bool { @wreck() is not none }
 
 // Lets some time go by, and returns the crossings that had a near miss meanwhile.
 pub fn Playback.play(edit self, ticks: F64) -> List<Cell> {

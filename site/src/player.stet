@@ -1,8 +1,8 @@
 // The machine that's being shown, and the controls that pace its run.
 import ./benches/catalog
 import ./chimes
+import ./film
 import ./playback { Playback }
-import ./replay { film_end, replay_start }
 import ./rules/bench { Bench, Objection }
 import ./rules/bookmark { Bookmark }
 import ./rules/design { Design }
@@ -39,9 +39,6 @@ pub var search: Search? = none
 
 pub var wants_less_motion = Window.matches_media("(prefers-reduced-motion: reduce)")
 
-// How far the film of a crash has got.
-pub var seconds_since_crash = 0.0
-
 // A run's leads stay up after it has stopped, since they're what a builder works from.
 var last_leads: List<Lead> = []
 
@@ -59,12 +56,12 @@ pub live tick = @stage.playback?.tick else 0
 pub live earliest_tick = @stage.playback?.tape.first_tick else 0
 pub live furthest_tick = @stage.playback?.run.tick else 0
 
-pub live is_looking_back = @tick < @furthest_tick
+pub live is_looking_back = @stage.playback is some(shown) and shown.is_looking_back()
 pub live can_step_back = @tick > @earliest_tick
-pub live is_at_wreck = @has_crashed and not @is_looking_back
+pub live is_at_wreck = @stage.playback is some(shown) and shown.is_at_wreck()
 pub live is_moving = @pace != :paused and not @is_at_wreck
-pub live is_filming = @is_at_wreck and @seconds_since_crash < film_end
-pub live is_replaying = @is_filming and @seconds_since_crash >= replay_start
+pub live is_filming = @is_at_wreck and not film.is_over
+pub live is_replaying = @is_filming and film.is_in_replay
 
 pub fn set_speed(chosen: Speed) { @speed = chosen }
 
@@ -92,7 +89,7 @@ pub fn stop() {
 
 fn come_to_rest(take leads: List<Lead>) {
   @last_leads = leads
-  @seconds_since_crash = 0.0
+  film.rewind()
   @pace = :paused
   @search = none
 }
@@ -121,7 +118,7 @@ pub fn go_to(mark: Bookmark) -> Bool {
   @search = none
   if not @stage.show(found, mark) { return false }
   @are_leads_stale = false
-  @seconds_since_crash = if @has_crashed and @is_looking_back { film_end } else { 0.0 }
+  if @has_crashed and @is_looking_back { film.end() } else { film.rewind() }
   @pace = if mark.is_moving and not @wants_less_motion { :playing } else { :paused }
   true
 }
@@ -152,7 +149,7 @@ pub fn look_at(wanted: Int) {
   @search = none
 
   // A crash that's still to come keeps its film.
-  if @has_crashed { end_replay() }
+  if @has_crashed { film.end() }
 }
 
 pub fn step_back() {
@@ -166,11 +163,9 @@ pub fn skip() {
 
 pub fn replay() {
   @stage.look_at(@furthest_tick)
-  @seconds_since_crash = replay_start
+  film.go_to_replay()
   @search = none
 }
-
-pub fn end_replay() { @seconds_since_crash = film_end }
 
 task announce_verdict {
   restart on @verdict
@@ -185,7 +180,7 @@ task keep_time {
   loop {
     now = await Window.next_frame()
     seconds = min(now - last_frame, longest_frame_ms) / 1000.0
-    if @is_at_wreck { @seconds_since_crash += seconds } else { pass_time(seconds) }
+    if @is_at_wreck { film.play(seconds) } else { pass_time(seconds) }
     last_frame = now
   }
 }

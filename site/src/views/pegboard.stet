@@ -1,13 +1,13 @@
 // The canvas, which shows the scene and tells the hand of every pointer and key.
 import browser
 
+import ../film
 import ../hand
 import ../picture/layout
 import ../picture/painter { Painter }
 import ../picture/point { Point }
 import ../picture/scene { Scene }
 import ../player
-import ../replay
 import ../rules/track { faults }
 import ../workbench
 import ./verdict { WaxSeal }
@@ -28,8 +28,8 @@ fn scene_to_show() -> Scene {
   shown = player.stage.playback else return scene
   if shown.run.machine.track.board != hand.board { return scene }
   scene.trace = player.trace
-  if shown.run.verdict is :crashed(crash) and not shown.is_looking_back() {
-    shot = replay.shot_at(player.seconds_since_crash, crash)
+  if shown.wreck() is some(crash) {
+    shot = film.shot_of(crash)
     scene.snapshot = shown.snapshot_before(shot.ticks_back)
     scene.wreck = shot.wreck
     if viewport.follows_film and not player.wants_less_motion { scene.camera = shot.camera }
