@@ -41,8 +41,8 @@ var listener = Listener()
 
 pub fn press(event: KeyEvent) {
   match @listener.press(event, @all) else return {
-    :play_or_pause => if not event.repeat { player.play_or_pause() }
-    :step => player.step()
+    :play_or_pause => if not event.repeat { player.operate(:play_or_pause) }
+    :step => player.operate(:step)
     :step_back => player.step_back()
     :skip => controls.skip()
     :back_out => if not event.in_text_field { back_out() }
@@ -59,6 +59,6 @@ fn back_out() {
   } else if player.is_filming {
     film.end()
   } else {
-    player.stop()
+    player.operate(:stop)
   }
 }

@@ -12,6 +12,9 @@ import ./rules/tape { Frame, Tape, recent_ticks }
 // Nothing can happen until the first marble is out of the screw, so that part is hurried.
 const wind_up_hurry = 4.0
 
+// A skip is spread over frames, so that the page still answers while a long one goes on.
+pub const skipped_ticks_per_frame = 600
+
 // In the middle of a tick, it's plain which piece each marble is on.
 const mid_tick = 0.5
 

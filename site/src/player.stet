@@ -2,13 +2,14 @@
 import ./benches/catalog
 import ./chimes
 import ./film
-import ./playback { Playback }
+import ./playback { skipped_ticks_per_frame }
 import ./rules/bench { Bench, Objection }
-import ./rules/bookmark { Bookmark }
+import ./rules/bookmark
 import ./rules/design { Design }
 import ./rules/run { Verdict }
 import ./rules/stopwatch { Lead }
 import ./rules/trace { Trace }
+import ./search
 import ./stage { Stage }
 
 pub table Speed | label: Str | ticks_per_second: F64 {
@@ -19,11 +20,10 @@ pub table Speed | label: Str | ticks_per_second: F64 {
 
 pub type Pace = paused | playing | skipping
 
-// How far a run that's out of sight has got, on its way to a link's moment.
-pub data Search { tick: Int, furthest_tick: Int }
+pub type Control = play_or_pause | step | look_at(tick: Int) | skip | replay | stop
 
-// A skip is spread over frames, so that the page still answers while a long one goes on.
-const skipped_ticks_per_frame = 600
+// How going to a link's moment has turned out.
+pub type Arrival = shown | given_up | no_such_moment
 
 const head_start_turns = 30
 
@@ -33,9 +33,6 @@ const longest_frame_ms = 100.0
 pub var stage = Stage(catalog.first)
 pub var pace = Pace.paused
 pub var speed = Speed.normal
-
-// Any use of the run, or a change, gives up a search by clearing this.
-pub var search: Search? = none
 
 pub var wants_less_motion = Window.matches_media("(prefers-reduced-motion: reduce)")
 
@@ -69,7 +66,8 @@ pub fn set_speed(chosen: Speed) { @speed = chosen }
 pub fn open(bench: Bench, design: Design) {
   @stage = Stage(bench)
   _ = @stage.change(design)
-  come_to_rest([])
+  operate(:stop)
+  @last_leads = []
   @are_leads_stale = false
 }
 
@@ -77,21 +75,10 @@ pub fn open(bench: Bench, design: Design) {
 pub fn change(wanted: Design) -> Objection? {
   measured = @leads
   if @stage.change(wanted) is some(objection) { return objection }
-  come_to_rest(measured)
+  operate(:stop)
+  @last_leads = measured
   @are_leads_stale = true
   none
-}
-
-pub fn stop() {
-  come_to_rest(@leads)
-  @stage.stop()
-}
-
-fn come_to_rest(take leads: List<Lead>) {
-  @last_leads = leads
-  film.rewind()
-  @pace = :paused
-  @search = none
 }
 
 // Starts a showpiece's run with the marbles already spread over the track. It waits to be played if
@@ -102,25 +89,34 @@ pub fn show_off() {
   @pace = if @wants_less_motion { :paused } else { :playing }
 }
 
-// Shows a link's moment, unless the search for it is given up. It returns false if the machine's
-// run has no such moment. The stage is left alone until then, so a false link shows and earns
+// Shows a link's moment. The stage is left alone until it's found, so a false link shows and earns
 // nothing.
-pub fn go_to(mark: Bookmark) -> Bool {
-  var found = Playback(@stage.design.machine() else return false)
-  loop {
-    found.approach(mark, skipped_ticks_per_frame)
-    if not mark.is_ahead_of(found.run) { break }
-    @search = Search { tick: found.run.tick, furthest_tick: mark.furthest_tick }
-    _ = await Window.next_frame()
-    if @search is none { return true }
-  }
-
-  @search = none
-  if not @stage.show(found, mark) { return false }
+pub fn go_to(moment: Str) -> Arrival {
+  mark = bookmark.decode(moment) else return :no_such_moment
+  machine = @stage.design.machine() else return :no_such_moment
+  found = await search.run_toward(mark, machine) else return :given_up
+  if not @stage.show(found, mark) { return :no_such_moment }
   @are_leads_stale = false
   if @has_crashed and @is_looking_back { film.end() } else { film.rewind() }
   @pace = if mark.is_moving and not @wants_less_motion { :playing } else { :paused }
-  true
+  :shown
+}
+
+// Every use of the run comes through here, so each one gives up any search for a moment.
+pub fn operate(control: Control) {
+  search.give_up()
+  match control {
+    :play_or_pause => play_or_pause()
+    :step => step()
+    :look_at(wanted) => look_at(wanted)
+    :skip => skip()
+    :replay => replay()
+    :stop => stop()
+  }
+}
+
+pub fn step_back() {
+  if @can_step_back { operate(:look_at(@tick - 1)) }
 }
 
 // Makes sure that there's a run, and sets its pace. An open track has no run.
@@ -128,43 +124,43 @@ fn proceed(pace: Pace) {
   if @stage.playback is none and not @stage.start() { return }
   @are_leads_stale = false
   @pace = pace
-  @search = none
 }
 
 // At the wreck, this runs the machine again.
-pub fn play_or_pause() {
+fn play_or_pause() {
   if @is_at_wreck { stop() }
   proceed(if @is_moving { :paused } else { :playing })
 }
 
-pub fn step() {
+fn step() {
   proceed(:paused)
   for cell in @stage.step() { chimes.near_miss(cell) }
 }
 
 // Pauses the run, if there is one, and shows a tick that it has had.
-pub fn look_at(wanted: Int) {
+fn look_at(wanted: Int) {
   @stage.look_at(wanted)
   @pace = :paused
-  @search = none
 
   // A crash that's still to come keeps its film.
   if @has_crashed { film.end() }
 }
 
-pub fn step_back() {
-  if @can_step_back { look_at(@tick - 1) }
-}
-
-pub fn skip() {
+fn skip() {
   @stage.look_at(@furthest_tick)
   proceed(:skipping)
 }
 
-pub fn replay() {
+fn replay() {
   @stage.look_at(@furthest_tick)
   film.go_to_replay()
-  @search = none
+}
+
+fn stop() {
+  @last_leads = @leads
+  @stage.stop()
+  @pace = :paused
+  film.rewind()
 }
 
 task announce_verdict {

@@ -5,8 +5,8 @@ import widgets/toasts
 import ./benches/catalog
 import ./player
 import ./rules/bench { Bench, Objection }
-import ./rules/bookmark
 import ./rules/design { Design }
+import ./search
 import ./shelf
 import ./work { Move, Work }
 
@@ -33,24 +33,25 @@ var opened_id: Text? = none
 task follow_address {
   restart on @bench_in_address.id, @moment_in_address
 
-  is_opening = @opened_id != @bench_in_address.id or player.search is not none
+  is_opening = @opened_id != @bench_in_address.id or search.is_under_way
   @opened_id = @bench_in_address.id
   if is_opening { open(@bench_in_address) }
-  if @moment_in_address is some(moment) {
-    if @is_changed {
-      toasts.show(
-        "You've changed this machine, so the link's moment can't be shown.",
-        kind: :warning,
-      )
-    } else if bookmark.decode(moment) is some(mark) and await player.go_to(mark) {
-      return
-    } else {
-      toasts.show("That link's machine is whole, but its moment can't be shown.", kind: :warning)
+  match @moment_in_address {
+    none => {}
+    some(_) if @is_changed =>
+      warn("You've changed this machine, so the link's moment can't be shown.")
+    some(moment) => match await player.go_to(moment) {
+      :no_such_moment => warn("That link's machine is whole, but its moment can't be shown.")
+
+      // A head start would replace the moment, or undo whatever gave it up.
+      :shown | :given_up => return
     }
   }
 
   if is_opening { player.show_off() }
 }
+
+fn warn(message: Str) { toasts.show(message, kind: :warning) }
 
 task report_broken_link {
   restart on @id_in_address

@@ -2,6 +2,7 @@
 import icons { Icon }
 
 import ../player { Speed }
+import ../search
 import ../workbench
 
 live can_run = workbench.machine is not none
@@ -9,7 +10,7 @@ live can_step = @can_run and not player.is_at_wreck
 live can_skip = @can_step and (player.seal is none or player.is_looking_back)
 
 pub fn skip() {
-  if @can_skip { player.skip() }
+  if @can_skip { player.operate(:skip) }
 }
 
 live play_label = if player.is_moving {
@@ -24,7 +25,7 @@ live play_label = if player.is_moving {
 
 pub view Controls() {
   <div class="controls">
-    <button class="primary play" disabled={not @can_run} on.click={player.play_or_pause()}>
+    <button class="primary play" disabled={not @can_run} on.click={player.operate(:play_or_pause)}>
       <Icon name={if player.is_moving { icons.pause } else { icons.play }}/>
       {@play_label}
     </button>
@@ -42,7 +43,7 @@ pub view Controls() {
       aria-label="One tick"
       data-tip="One tick"
       disabled={not @can_step}
-      on.click={player.step()}
+      on.click={player.operate(:step)}
     >
       <Icon name={icons.step_forward}/>
     </button>
@@ -50,13 +51,13 @@ pub view Controls() {
       class="icon"
       aria-label="Stop"
       data-tip="Stop, and put the marbles back"
-      disabled={player.stage.playback is none and player.search is none}
-      on.click={player.stop()}
+      disabled={player.stage.playback is none and not search.is_under_way}
+      on.click={player.operate(:stop)}
     >
       <Icon name={icons.square}/>
     </button>
     if player.has_crashed {
-      <button class="whole-row" on.click={player.replay()}>
+      <button class="whole-row" on.click={player.operate(:replay)}>
         <Icon name={icons.rewind}/>"Replay the crash"
       </button>
     } else {

@@ -97,7 +97,7 @@ fn press_key(event: KeyEvent) {
     "ArrowUp" => nudge(0, -1, event.shift)
     "ArrowDown" => nudge(0, 1, event.shift)
     "Enter" => tap_cursor()
-    " " => if not event.repeat { player.play_or_pause() }
+    " " => if not event.repeat { player.operate(:play_or_pause) }
 
     // The page's own shortcut doesn't hear Escape while Shift is down.
     "Escape" if hand.is_building => hand.cancel()

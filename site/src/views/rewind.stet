@@ -19,8 +19,8 @@ pub view Rewind() {
       max={player.furthest_tick}
       value={player.tick}
       disabled={player.verdict is none}
-      on.pointerdown={player.look_at(player.tick)}
-      on.input={player.look_at(value)}
+      on.pointerdown={player.operate(:look_at(player.tick))}
+      on.input={player.operate(:look_at(value))}
     />
   </div>
 }

@@ -1,18 +1,19 @@
 // Says how the run stands.
 import icons { Icon }
 
-import ../player { Search }
+import ../player
 import ../rules/machine { Crash }
 import ../rules/run { Seal }
 import ../rules/scoring { points_per_near_miss }
 import ../rules/trace { Trace, Trip }
 import ../rules/track { Fault, faults }
+import ../search { Progress }
 import ../workbench
 
 pub view Verdict() {
   <div class="verdict" role="status">
-    if player.search is some(search) {
-      <Searching search={search}/>
+    if search.progress is some(progress) {
+      <Searching progress={progress}/>
     } else {
       match player.verdict {
         none => <Building/>
@@ -27,11 +28,11 @@ pub view Verdict() {
 view Note(title: Str, children: view(), ...div) {<div ...><h3>{title}</h3><p>children()</p></div>}
 
 // The tick is on a bar and not in the text, which a screen reader would repeat at every change.
-view Searching(search: Search) {
+view Searching(progress: Progress) {
   <Note title="Skipping ahead…">
-    "The machine is being run to tick {search.furthest_tick.with_commas()}, for the link's moment. "
+    "The machine is being run to tick {progress.furthest_tick.with_commas()}, for the link's moment. "
     "Stop if you'd rather not wait."
-    <progress aria-label="Ticks run" value={search.tick} max={search.furthest_tick}></progress>
+    <progress aria-label="Ticks run" value={progress.tick} max={progress.furthest_tick}></progress>
   </Note>
 }
 
