@@ -23,6 +23,12 @@ test "it reaches 1,000 ticks back from the furthest, or to tick 0" {
   }
 }
 
+test "a marble that enters a crossing one tick after another scores 10 points" {
+  // The first near miss is on tick 42, and another follows every 6 ticks.
+  machine = machine_for(crossed_board(:ramp))
+  expect [41, 42, 642].map(tick => stepped_to(machine, tick).points()) == [0, 10, 1010]
+}
+
 test "going forward again passes the same near misses, and stops at the crash" {
   var sealed = stepped_to(machine_for(crossed_board(:ramp)), 60)
   sealed.look_at(41)

@@ -102,12 +102,6 @@ pub fn Run.new(take machine: Machine) -> Run {
   Run { machine, state, tick: 0, near_misses: 0, verdict: :undecided, landmarks: [] }
 }
 
-pub fn Run.points(self) -> Int {
-  claim result == 10 * near_misses_by(@machine, @tick)
-
-  @near_misses * points_per_near_miss
-}
-
 // Runs one tick, unless there has been a crash, and returns the crossings that had a near miss.
 pub fn Run.advance(edit self) -> List<Cell> {
   claim @machine == old @machine

@@ -9,7 +9,7 @@ test "a plain loop is sealed when every marble is back in its own place" {
   // the same marbles to fill them.
   run = run_until(machine_for(plain_board(), beat: 3, marble_count: 36), 999)
   expect run.verdict is :endless(Seal { period: 108, near_misses: 0, .. })
-  expect run.points() == 0
+  expect run.near_misses == 0
 }
 
 test "a short line of marbles repeats once a lap" {
@@ -21,14 +21,14 @@ test "a short line of marbles repeats once a lap" {
 test "a crash ends the run, and scores nothing" {
   var run = run_until(machine_for(crossed_board(:ramp), beat: 2), 999)
   expect run.verdict == :crashed(Crash { cell: cell("B3"), first: 1, second: 2 })
-  expect run.advance().is_empty() and run.tick == 29 and run.points() == 0
+  expect run.advance().is_empty() and run.tick == 29 and run.near_misses == 0
 }
 
-test "a marble that enters a crossing one tick after another scores 10 points" {
+test "a marble that enters a crossing one tick after another has a near miss" {
   // The first marble is in the crossing on tick 36, the second on 41 and the third on 42.
   var run = run_until(machine_for(crossed_board(:ramp), beat: 3), 41)
-  expect run.points() == 0
-  expect run.advance() == [cell("B3")] and run.points() == 10
+  expect run.near_misses == 0
+  expect run.advance() == [cell("B3")] and run.near_misses == 1
 }
 
 test "thrill is the points in 100 ticks of the loop" {
@@ -43,14 +43,14 @@ test "following another marble along the same lane isn't a near miss" {
   board.put(cell("B3"), :chute(:ramp, :left))
   board.put(cell("A6"), :crossing)
   run = run_until(machine_for(board, beat: 3), 9999)
-  expect run.verdict is :endless(_) and run.points() == 0
+  expect run.verdict is :endless(_) and run.near_misses == 0
 }
 
 test "a sealed machine runs on, and keeps its seal" {
   var run = run_until(machine_for(crossed_board(:ramp), beat: 3), 9999)
-  (verdict, points) = (run.verdict, run.points())
+  (verdict, so_far) = (run.verdict, run.near_misses)
   for _ in 0..600 { _ = run.advance() }
-  expect run.verdict == verdict and run.points() == points + 1000
+  expect run.verdict == verdict and run.near_misses == so_far + 100
 }
 
 test "Borrowed Time crashes because its screw turns empty, which two more marbles would prevent" {
