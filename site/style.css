@@ -26,8 +26,9 @@ body {
 /* The frame */
 
 .page {
-  /* The board is as wide as it can be while it and its tools fit the window's height. */
-  --board-width: max(44rem, (100dvh - 11.5rem) * 1080 / 730);
+  /* The board is as wide as it can be while it and its tools fit the window's height. app.stet sets
+     --picture-ratio, from the width and the height in picture/layout.stet. */
+  --board-width: max(44rem, (100dvh - 11.5rem) * var(--picture-ratio));
 
   max-width: calc(var(--board-width) + 23rem);
   margin-inline: auto;
@@ -117,7 +118,7 @@ a.next:hover { border-color: var(--good) }
   box-shadow: inset 0 1px 0 #ffffff40, 0 14px 34px #0008;
 }
 
-.pegboard canvas { display: block; width: 100%; aspect-ratio: 1080 / 730; border-radius: 8px }
+.pegboard canvas { display: block; width: 100%; aspect-ratio: var(--picture-ratio); border-radius: 8px }
 
 .pegboard :is(.zoomable-fit, .zoomable-picture) { width: 100% }
 .pegboard .zoomable-frame { border-radius: 8px }
@@ -234,8 +235,8 @@ a.next:hover { border-color: var(--good) }
 .rewind input { width: 100%; height: 1.5rem; min-height: 0; margin: 0 }
 
 .controls { display: grid; grid-template-columns: 1fr auto auto auto; gap: 0.5rem }
-.controls .whole-row { grid-column: 1 / -1; width: 100% }
-.controls .segmented button { flex: 1 }
+.controls :is(.skip-or-replay, .speeds) { grid-column: 1 / -1; width: 100% }
+.controls .speeds button { flex: 1 }
 
 .figures {
   display: grid;
@@ -357,7 +358,7 @@ dialog.help {
 
 /* A phone on its side has no room below the board, so the tools and the run go beside it. */
 @media (width < 60rem) and (height < 30rem) and (orientation: landscape) {
-  .page { --board-width: min(100vw - 16rem, (100svh - 3.5rem) * 1080 / 730); max-width: none }
+  .page { --board-width: min(100vw - 16rem, (100svh - 3.5rem) * var(--picture-ratio)); max-width: none }
   .page > header { gap: 0 0.5rem; padding-block: 0.25rem }
   h1 { font-size: 1rem }
   h1 svg { width: 1.25rem; height: 1.25rem }
@@ -397,9 +398,9 @@ dialog.help {
   .pegboard .zoomable-buttons { top: 2px; gap: 2px }
   .controls { grid-template-columns: minmax(0, 1fr) auto auto auto }
   .controls button { gap: 0.25rem; font-size: 0.8rem; line-height: 1.1 }
-  .controls button.whole-row { grid-column: 1; padding: 0 0.5rem; white-space: normal }
-  .controls button.whole-row svg { display: none }
-  .controls .segmented { grid-column: 2 / -1; contain: inline-size }
-  .controls .segmented button { min-width: 0; padding-inline: 0; font-size: 0.75rem }
+  .controls .skip-or-replay { grid-column: 1; padding: 0 0.5rem; white-space: normal }
+  .controls .skip-or-replay svg { display: none }
+  .controls .speeds { grid-column: 2 / -1; contain: inline-size }
+  .controls .speeds button { min-width: 0; padding-inline: 0; font-size: 0.75rem }
   .verdict { padding-top: 0.25rem }
 }

@@ -4,6 +4,7 @@ import widgets/toasts
 import widgets/tooltips
 
 import ./commands
+import ./picture/layout
 import ./views/brief { Brief, NextChallenge }
 import ./views/controls { Controls }
 import ./views/figures { Figures }
@@ -19,6 +20,7 @@ import ./views/verdict { Verdict }
 view Page() {
   <div
     class="page dark"
+    style.--picture-ratio="{layout.width} / {layout.height}"
     style.min-height="{page_height.least}px"
     on.keydown={commands.press(event)}
   >

@@ -57,16 +57,16 @@ pub view Controls() {
       <Icon name={icons.square}/>
     </button>
     if player.has_crashed {
-      <button class="whole-row" on.click={player.operate(:replay)}>
+      <button class="skip-or-replay" on.click={player.operate(:replay)}>
         <Icon name={icons.rewind}/>"Replay the crash"
       </button>
     } else {
-      <button class="whole-row" disabled={not @can_skip} on.click={skip()}>
+      <button class="skip-or-replay" disabled={not @can_skip} on.click={skip()}>
         <Icon name={icons.fast_forward}/>
         "Skip to the verdict"
       </button>
     }
-    <div class="segmented whole-row" role="group" aria-label="Speed">
+    <div class="segmented speeds" role="group" aria-label="Speed">
       for speed in Speed.all {
         <button aria-pressed={speed == player.speed} on.click={player.set_speed(speed)}>
           {speed.label}
