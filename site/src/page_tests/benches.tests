@@ -111,9 +111,12 @@ test "a bolted bench refuses what it doesn't allow, and says why" {
 // README.md's example is the first half of this.
 test "the one slow piece can be swapped for another, and a worse seal leaves the goal met" {
   set_time_limit(2m)
-  tab = open_page("/#one-tick-apart", frame_rate: 10)
+  tab = open_page("/", frame_rate: 10)
+  tab.click("Challenges 0/8")
+  tab.click("One Tick Apart")
   skip_to_verdict(tab)
   expect verdict(tab) == ["Crash!", "Two marbles met in the crossing at G5, on tick 70."]
+  wait(8s)
   tap_with(tab, "Zigzag", "G3")
   skip_to_verdict(tab)
   expect verdict(tab)[0] == "Endless · thrill 125"

@@ -18,6 +18,7 @@ import ./helpers/tabs { link_to, open_page, touch_desktop }
 
 with test_tabs
 
+// README.md gives this as an example.
 test "one drag splits the track, crosses it and joins it again" {
   tab = open_tab("/#workshop")
   mouse.drag_through(tab, ["H2", "J2", "J7", "G7", "G10", "H10"])

@@ -52,7 +52,7 @@ test "the Loom's verdict, a wreck and a look back from it can each be seen witho
   expect tab.is_disabled(slider) and tab.is_disabled("One tick back")
 }
 
-test "on any phone, the slider and the whole board can be seen together" {
+test "on phones under 960 pixels across, the slider and the whole board can be seen together" {
   set_time_limit(2m)
   has_touch = each(false, true)
   for (width, height) in [(390, 664), (360, 640), (320, 480), (568, 320), (844, 340)] {

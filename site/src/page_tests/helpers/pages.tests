@@ -33,8 +33,7 @@ pub fn skip_to_verdict(tab: BrowserTab) {
 }
 
 // A setting's list keeps the focus after a choice, and takes letters for itself. So this first
-// moves the focus to Share, a button that's always there and never disabled. It doesn't press that
-// button.
+// moves the focus to Share, which is always there and never disabled. Nothing is shared.
 pub fn press_shortcut(tab: BrowserTab, keys: Str) { tab.press_in("Share", keys) }
 
 pub fn toasts(tab: BrowserTab) -> List<Text> {
